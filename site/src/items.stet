@@ -1,0 +1,10 @@
+// The things that diners ask for, in the order in which they stand along the kitchen's pass.
+
+// Something that doesn't fit on the tray has to be carried in a hand.
+pub table Item | label: Str | fits_tray: Bool {
+  mustard      | "Mustard"  | true
+  bread        | "Bread"    | true
+  cake         | "Cake"     | true
+  wine         | "Wine"     | false
+  soup         | "Soup"     | false
+}
