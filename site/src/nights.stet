@@ -1,0 +1,41 @@
+// Who's booked for each night of the week.
+import ./gaze { Seat }
+import ./guests { Guest }
+import ./room
+
+// `seconds` is the length of the night.
+pub table Night | title: Str  | seconds: Size {
+  tuesday       | "Tuesday"   | 90
+  wednesday     | "Wednesday" | 105
+  thursday      | "Thursday"  | 120
+  friday        | "Friday"    | 120
+  saturday      | "Saturday"  | 135
+}
+
+// The party at each of the eight tables.
+table parties(night: Night) -> List<List<Guest>> {
+  :tuesday   => [[:vicar], [:professor], [:aunt], [:colonel], [:doctor], [:poet], [:juliet, :ravi], [:captain]]
+  :wednesday => [[:professor, :poet], [:painter], [:judge], [:banker, :doctor], [:dowager], [:aunt], [:vicar, :captain], [:colonel]]
+  :thursday  => [[:juliet, :ravi], [:singer], [:banker, :judge], [:painter], [:critic], [:doctor, :professor], [:colonel], [:aunt, :vicar]]
+  :friday    => [[:captain, :colonel], [:poet], [:doctor, :judge], [:nanny, :toby, :tilly], [:aunt, :vicar], [:juliet, :ravi], [:painter], [:dowager, :banker]]
+  :saturday  => [[:nanny, :toby, :tilly], [:colonel, :dowager], [:juliet, :ravi], [:critic], [:singer, :painter], [:professor, :poet], [:aunt, :vicar, :doctor], [:captain, :judge, :banker]]
+}
+
+// A party sits evenly round its table, and the chairs are turned another way on each night.
+pub fn Night.seats(self) -> List<Seat> {
+  var seats = List<Seat>()
+  for i, party in parties(self) {
+    for place, guest in party {
+      angle = (135 * i + 75 * Int(self) + 360 * place / party.size) % 360
+      seats.push(Seat { guest, table_number: i + 1, angle: F64(angle) })
+    }
+  }
+
+  seats
+}
+
+test "all eight tables are taken, and nobody is booked twice" (night: Night) {
+  seats = night.seats()
+  expect Set.of(seats.map(seat => seat.table_number)).size == room.table_count
+  expect Set.of(seats.map(seat => seat.guest)).size == seats.size
+}

@@ -1,0 +1,70 @@
+// One night's work, in which the waiter, the diners and the supper meet.
+import ./diner { Diner, tick }
+import ./geometry { Point }
+import ./items { Item }
+import ./load { Load }
+import ./nights { Night }
+import ./room
+import ./route { Route }
+import ./sight { Cover }
+import ./supper { Supper }
+import ./waiter { Waiter }
+
+pub type Shift {
+  pub readonly night: Night,
+  pub readonly diners: List<Diner>,
+  pub readonly now: Int = 0,
+  pub readonly waiter: Waiter = Waiter(),
+  pub readonly load: Load = Load(),
+  pub readonly supper: Supper = Supper(),
+}
+
+pub fn Shift.new(night: Night) -> Shift {
+  Shift { night, diners: night.seats().map(seat => Diner(seat)) }
+}
+
+pub fn Shift.time_left(self) -> Int { @night.seconds * 1000 - @now }
+pub fn Shift.is_over(self) -> Bool { @time_left() <= 0 }
+pub fn Shift.tips(self) -> Int { @diners.sum(diner => diner.tip) }
+
+// How many more of an item are wanted than carried. It's negative if there are some to spare.
+pub fn Shift.shortfall(self, item: Item) -> Int {
+  @diners.count(diner => diner.wants(item)) - @load.count(item)
+}
+
+// Everything that blocks the view at this moment.
+pub fn Shift.covers(self) -> List<Cover> {
+  readers = @diners.filter(diner => diner.seat.is_reading(@now))
+  room.fixed_covers + readers.map(diner => diner.seat.menu())
+}
+
+pub fn Shift.follow(edit self, take route: Route) { @waiter.follow(route) }
+
+pub fn Shift.set_down(edit self, item: Item) { _ = @load.put_down(item) }
+
+pub fn Shift.pass_tick(edit self) {
+  if @is_over() { return }
+  @now += tick
+  was_walking = @waiter.is_walking()
+  @waiter.pass_tick()
+  position = @waiter.position()
+  can_eat = not was_walking and room.is_at_supper(position) and @load.has_free_hand()
+  @supper.pass_tick(@now, can_eat)
+  @collect(has_arrived: was_walking and not @waiter.is_walking())
+  covers = @covers()
+  for edit diner in @diners { attend(edit diner, edit @load, position, covers, @now) }
+}
+
+// Passing a dish picks up as many as are wanted. Stopping at it picks one up even if none are.
+fn Shift.collect(edit self, has_arrived: Bool) {
+  item = Item.all.first_where(item => room.is_at_station(@waiter.position(), item)) else return
+  if @shortfall(item) > 0 or (has_arrived and @load.count(item) == 0) { _ = @load.pick_up(item) }
+}
+
+fn attend(edit diner: Diner, edit load: Load, position: Point, covers: [Cover], now: Int) {
+  if diner.request is some(request) and room.is_at_table(position, diner.seat.table_number) {
+    if load.put_down(request.item) { return diner.serve(now) }
+  }
+
+  diner.pass_tick(now, diner.gaze(now) is some(gaze) and gaze.sees(position, covers))
+}

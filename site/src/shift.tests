@@ -1,0 +1,113 @@
+import ./gaze { Seat }
+import ./geometry { point }
+import ./guests { Guest }
+import ./helpers { diner_of, head_for, pass, walk_to }
+
+// These guests sit at table 4, evenly spaced from its left side, and the waiter stands at
+// `position`.
+fn table_for(guests: [Guest], position: Point) -> Shift {
+  diners = List.filled_by(guests.size, i => {
+    Diner(Seat { guest: guests[i], table_number: 4, angle: F64(180 + 360 * i / guests.size) })
+  })
+
+  var empty_room = Shift { night: :tuesday, diners: [] }
+  walk_to(edit empty_room, position)
+  Shift { night: :tuesday, diners, waiter: empty_room.waiter }
+}
+
+const before_pillar = point(465.0, 320.0)
+const behind_pillar = point(541.0, 320.0)
+
+test "the Colonel asks a waiter in front of a pillar, and never one behind it" {
+  var seen = table_for([:colonel], before_pillar), hidden = table_for([:colonel], behind_pillar)
+  pass(edit seen, 20_000)
+  pass(edit hidden, 90_000)
+  expect seen.diners[0].wants(:mustard)
+  expect hidden.diners[0].asked == 0 and hidden.diners[0].mood() == :fretting
+}
+
+test "a raised menu hides the waiter from the reader's neighbor" {
+  var shift = table_for([:colonel, :professor], before_pillar), sightings = 0
+  while not shift.is_over() {
+    shift.pass_tick()
+    if shift.diners[0].sees_waiter {
+      sightings += 1
+      expect not shift.diners[1].seat.is_reading(shift.now)
+    }
+  }
+
+  expect sightings > 100
+}
+
+test "what's wanted is picked up in passing, and goes to the one who asked" {
+  var shift = table_for([:colonel, :juliet], before_pillar)
+  pass(edit shift, 10_000)
+  walk_to(edit shift, point(104.0, 600.0))
+  walk_to(edit shift, point(104.0, 40.0))
+  expect shift.load.tray == [:mustard] and shift.load.hands.is_empty()
+  walk_to(edit shift, room.table_center(1))
+  expect shift.load.tray == [:mustard] and diner_of(shift, :colonel).wants(:mustard)
+  walk_to(edit shift, room.table_center(4))
+  expect shift.load.tray.is_empty()
+  expect diner_of(shift, :colonel).served == 1 and diner_of(shift, :juliet).served == 0
+}
+
+test "the wrong thing is not served" {
+  var shift = table_for([:colonel], before_pillar)
+  pass(edit shift, 10_000)
+  walk_to(edit shift, room.station(:bread))
+  walk_to(edit shift, room.table_center(4))
+  expect shift.load.tray == [:bread] and shift.diners[0].wants(:mustard)
+}
+
+test "stopping at a dish takes one spare, which can be set down again" {
+  var shift = table_for([], room.kitchen_door)
+  walk_to(edit shift, room.station(:cake))
+  pass(edit shift, 1000)
+  expect shift.load.tray == [:cake] and shift.load.hands.is_empty() and shift.shortfall(:cake) == -1
+  shift.set_down(:cake)
+  pass(edit shift, 1000)
+  expect shift.load.tray.is_empty()
+}
+
+test "a hot bite takes about two seconds, and one step starts it over" {
+  var shift = table_for([], room.supper_seat)
+  pass(edit shift, 1900)
+  head_for(edit shift, point(918.0, 355.0))
+  pass(edit shift, 20)
+  expect room.is_at_supper(shift.waiter.position()) and shift.supper.chewed == 0
+  shift.follow(Route(shift.waiter.position()))
+  pass(edit shift, 2020)
+  expect shift.supper.bites == 0
+  pass(edit shift, 20)
+  expect shift.supper.bites == 1
+}
+
+expect supper.bite_time(60_000) == 2600 and supper.bite_time(135_000) == 3200
+
+test "nothing is eaten away from the supper, or with both hands full" {
+  var shift = table_for([], room.kitchen_door)
+  for place in [room.station(:soup), room.station(:wine), room.supper_seat] {
+    walk_to(edit shift, place)
+    pass(edit shift, 4000)
+  }
+
+  expect shift.supper.bites == 0
+  shift.set_down(:soup)
+  pass(edit shift, 3000)
+  expect shift.supper.bites == 1
+}
+
+test "hiding all night clears the plate, and loses every tip" {
+  var shift = Shift(:tuesday)
+  expect shift.tips() == 9 * 150
+  walk_to(edit shift, room.supper_seat)
+  pass(edit shift, 200_000)
+  expect shift.now == 90_000 and shift.supper.bites == 12 and shift.tips() == 0
+}
+
+test "a route that starts somewhere else is ignored" {
+  var shift = Shift(:tuesday)
+  shift.follow(Route(room.supper_seat))
+  expect shift.waiter.position() == room.kitchen_door
+}

@@ -1,0 +1,49 @@
+// The waiter's legs.
+import ./diner { tick }
+import ./geometry { Point, turn_between }
+import ./room
+import ./route { Route }
+
+// This is in units of the floor plan for each millisecond.
+pub const speed = 0.2
+
+pub type Waiter {
+  pub readonly route: Route,
+  pub readonly heading: F64,
+  // How long it's been since the last step.
+  pub readonly still_for: Int = 0,
+}
+  claim @still_for >= 0
+
+pub fn Waiter.new() -> Waiter { Waiter { route: Route(room.kitchen_door), heading: -45.0 } }
+
+pub fn Waiter.position(self) -> Point { @route.position }
+pub fn Waiter.is_walking(self) -> Bool { not @route.ahead.is_empty() }
+
+// A route that starts anywhere but here is ignored, so the waiter can't jump.
+pub fn Waiter.follow(edit self, take route: Route) {
+  if route.position == @position() { @route = route }
+}
+
+pub fn Waiter.pass_tick(edit self) {
+  claim if old @is_walking() {
+    @still_for == 0
+  } else {
+    @still_for == old @still_for + tick and identical(@route, old @route)
+  }
+
+  if @route.ahead.first() is some(next) {
+    @heading = turned(@heading, @position().angle_to(next))
+    @route.advance(speed * F64(tick))
+    @still_for = 0
+  } else {
+    if room.is_at_supper(@position()) {
+      @heading = turned(@heading, @position().angle_to(room.supper_table))
+    }
+
+    @still_for += tick
+  }
+}
+
+// Turning only part of the way in each tick smooths out a shaky drawing.
+fn turned(heading: F64, goal: F64) -> F64 { heading + turn_between(heading, goal) * 0.25 }
