@@ -4,9 +4,10 @@ import ./geometry { Point }
 import ./items { Item }
 import ./load { Load }
 import ./nights { Night }
+import ./promises
 import ./room
 import ./route { Route }
-import ./sight { Cover }
+import ./sight { Cover, is_clear, spot_at }
 import ./supper { Supper }
 import ./waiter { Waiter }
 
@@ -18,6 +19,8 @@ pub type Shift {
   pub readonly load: Load = Load(),
   pub readonly supper: Supper = Supper(),
 }
+  // All of the time that's gone into a bite comes from the stop that the waiter is making now.
+  claim @supper.chewed <= @waiter.still_for
 
 pub fn Shift.new(night: Night) -> Shift {
   Shift { night, diners: night.seats().map(seat => Diner(seat)) }
@@ -34,6 +37,11 @@ pub fn Shift.shortfall(self, item: Item) -> Int {
 
 // Everything that blocks the view at this moment.
 pub fn Shift.covers(self) -> List<Cover> {
+  claim every cover in room.fixed_covers { result.has(cover) }
+  claim every diner in @diners {
+    if diner.seat.is_reading(@now) { result.has(diner.seat.menu()) }
+  }
+
   readers = @diners.filter(diner => diner.seat.is_reading(@now))
   room.fixed_covers + readers.map(diner => diner.seat.menu())
 }
@@ -43,6 +51,17 @@ pub fn Shift.follow(edit self, take route: Route) { @waiter.follow(route) }
 pub fn Shift.set_down(edit self, item: Item) { _ = @load.put_down(item) }
 
 pub fn Shift.pass_tick(edit self) {
+  claim @diners.size == old @diners.size
+  claim every i, diner in @diners {
+    promises.keeps_request((old @diners)[i], diner, @waiter.position(), @now)
+  }
+
+  claim every i, diner in @diners {
+    if promises.has_new_request((old @diners)[i], diner) { promises.has_clear_line(diner, self) }
+  }
+
+  claim @supper.bites == old @supper.bites or promises.is_fair_bite(old self, self)
+
   if @is_over() { return }
   @now += tick
   was_walking = @waiter.is_walking()
@@ -52,7 +71,7 @@ pub fn Shift.pass_tick(edit self) {
   @supper.pass_tick(@now, can_eat)
   @collect(has_arrived: was_walking and not @waiter.is_walking())
   covers = @covers()
-  for edit diner in @diners { attend(edit diner, edit @load, position, covers, @now) }
+  attend_all(edit @diners, edit @load, position, covers, @now)
 }
 
 // Passing a dish picks up as many as are wanted. Stopping at it picks one up even if none are.
@@ -61,7 +80,35 @@ fn Shift.collect(edit self, has_arrived: Bool) {
   if @shortfall(item) > 0 or (has_arrived and @load.count(item) == 0) { _ = @load.pick_up(item) }
 }
 
+fn attend_all(
+  edit diners: List<Diner>,
+  edit load: Load,
+  position: Point,
+  covers: [Cover],
+  now: Int,
+) {
+  claim diners.size == old diners.size
+  claim every i, diner in diners {
+    promises.keeps_request((old diners)[i], diner, position, now)
+  }
+
+  claim every i, diner in diners {
+    if promises.has_new_request((old diners)[i], diner) {
+      not diner.seat.is_reading(now)
+        and is_clear(spot_at(diner.seat.eye()), spot_at(position), covers)
+    }
+  }
+
+  for edit diner in diners { attend(edit diner, edit load, position, covers, now) }
+}
+
 fn attend(edit diner: Diner, edit load: Load, position: Point, covers: [Cover], now: Int) {
+  // What's served comes out of the load, and is the very thing that this diner asked for.
+  claim every item: Item {
+    was_served = diner.served > old diner.served and (old diner).wants(item)
+    load.count(item) == old load.count(item) - if was_served { 1 } else { 0 }
+  }
+
   if diner.request is some(request) and room.is_at_table(position, diner.seat.table_number) {
     if load.put_down(request.item) { return diner.serve(now) }
   }

@@ -1,0 +1,44 @@
+// The brief's rules, in the form in which `Shift.pass_tick` is proved to keep them.
+import ./diner { Diner, patience, tick }
+import ./geometry { Point }
+import ./room
+import ./shift { Shift }
+import ./sight { spot_at }
+import ./supper
+
+pub spec fn has_new_request(before: Diner, after: Diner) -> Bool {
+  after.request is not none and after.request != before.request
+}
+
+// The diner isn't behind their own menu, and no pillar, leaf of the screen or other menu is between
+// them and the waiter.
+pub spec fn has_clear_line(diner: Diner, shift: Shift) -> Bool {
+  eye = spot_at(diner.seat.eye())
+  waiter = spot_at(shift.waiter.position())
+  not diner.seat.is_reading(shift.now)
+    and (every cover in room.fixed_covers { not cover.blocks(eye, waiter) })
+    and every other in shift.diners {
+      if other.seat.is_reading(shift.now) { not other.seat.menu().blocks(eye, waiter) }
+    }
+}
+
+// The same person is in the same seat. If they had a request, it's still theirs, unless it was just
+// served at their table or has waited too long.
+pub spec fn keeps_request(before: Diner, after: Diner, waiter: Point, now: Int) -> Bool {
+  if not identical(after.seat, before.seat) { return false }
+  request = before.request else return after.served == before.served
+  if after.request is not none { return after.request == request }
+  if after.served == before.served + 1 { return room.is_at_table(waiter, after.seat.table_number) }
+
+  after.withdrawn == before.withdrawn + 1 and now - request.asked_at >= patience
+}
+
+// One bite was taken, at the supper and with a hand free, by a waiter who had stood still for the
+// whole of it. None of that time is left over to count toward the next.
+pub spec fn is_fair_bite(before: Shift, after: Shift) -> Bool {
+  after.supper.bites == before.supper.bites + 1
+    and room.is_at_supper(after.waiter.position())
+    and before.load.hands.size < 2
+    and after.waiter.still_for >= before.supper.chewed + tick >= supper.bite_time(after.now) >= 2000
+    and after.supper.chewed == 0
+}
