@@ -1,8 +1,12 @@
-import ./load
+import ./room
+import ./scenery
 
 view Page() {
-  <main class="flow">
+  <main>
     <h1>"Don’t Catch Their Eye"</h1>
-    <p>"You have {load.hand_count} hands, and a tray with {load.tray_slots} slots."</p>
+    <svg viewBox="0 0 {room.width} {room.height}" role="img" aria-label="The dining room">
+      <scenery.Floor/>
+      <scenery.Furniture/>
+    </svg>
   </main>
 }

@@ -1,0 +1,114 @@
+// The parts of the room that never move.
+import ./dishes { Dish }
+import ./drawing { Sign, points, translate }
+import ./geometry { point }
+import ./items { Item }
+import ./room
+
+pub view Floor() {
+  <defs>
+    <pattern id="carpet" width="56" height="56" patternUnits="userSpaceOnUse">
+      <rect width="56" height="56" fill="#16353a"/>
+      <path d="M28 0 L56 28 L28 56 L0 28Z" fill="none" stroke="#1d4348" stroke-width="1.5"/>
+      <path d="M28 22 L34 28 L28 34 L22 28Z" fill="#1b3f44"/>
+    </pattern>
+    <pattern id="tiles" width="32" height="32" patternUnits="userSpaceOnUse">
+      <rect width="32" height="32" fill="#27454a"/>
+      <path d="M0 0 H16 V32 H32 V16 H0Z" fill="#315257"/>
+    </pattern>
+    <radialGradient id="lamplight">
+      <stop offset="0" stop-color="#ffd98a" stop-opacity="0.55"/>
+      <stop offset="1" stop-color="#ffd98a" stop-opacity="0"/>
+    </radialGradient>
+  </defs>
+  <rect width={room.width} height={room.height} fill="url(#carpet)"/>
+  <rect width="128" height={room.height} fill="url(#tiles)"/>
+  <path d="M129 0 V640" stroke="#a9853f" stroke-width="2" opacity="0.6"/>
+  <polygon points="{points(room.screen)} 1000,414 1000,226" fill="#4a2f26"/>
+  <circle transform={translate(room.supper_table)} r="95" fill="url(#lamplight)"/>
+}
+
+// These are drawn over the diners' light, so that it seems to stop at them.
+pub view Furniture() {
+  <Walls/>
+  <Pass/>
+  for number in 1..=room.table_count { <Table number={number}/> }
+  for i, center in room.pillars key i {
+    <g class="pillar" transform={translate(center)}>
+      <circle cx="3" cy="5" r={room.pillar_radius + 2} fill="#0007"/>
+      <circle r={room.pillar_radius} fill="#b9b2a2"/>
+      <circle r="17" fill="none" stroke="#847d6f" stroke-width="5" stroke-dasharray="2.2 3.14"/>
+      <circle r="12.5" fill="#d8d2c2" stroke="#b08d45" stroke-width="2"/>
+    </g>
+  }
+  <Screen/>
+}
+
+view Walls() {
+  <rect width={room.width} height={room.height} fill="none" stroke="#2b1712" stroke-width="30"/>
+  <rect x="15" y="15" width="970" height="610" fill="none" stroke="#a9853f" stroke-width="2"/>
+  for x in 325..900 by 240 {
+    <path d="M{x} 7 h120 M{x - 120} 633 h120" stroke="#41698f" stroke-width="6"/>
+  }
+  <Palm x={975} y={25}/>
+  <Palm x={975} y={615}/>
+}
+
+view Palm(x: Int, y: Int) {
+  <g transform="translate({x} {y})">
+    <circle r="15" fill="#9c5a36"/>
+    for angle in 0..360 by 40 {
+      <path
+        d="M0 0 Q16 -11 38 0 Q16 8 0 0Z"
+        fill="#3f8a55"
+        stroke="#22583a"
+        transform="rotate({angle})"
+      />
+    }
+  </g>
+}
+
+view Pass() {
+  <rect x="0" y="0" width="84" height={room.height} fill="#2b1712"/>
+  <rect
+    x="8"
+    y="58"
+    width="76"
+    height="492"
+    rx="6"
+    fill="#6b4029"
+    stroke="#a9853f"
+    stroke-width="2"
+  />
+  <path d="M80 562 v23 M80 589 v23" stroke="#c9a35c" stroke-width="7"/>
+  for item in Item.all {
+    <Sign at={point(46.0, room.station(item).y)}>
+      <circle cy="-8" r="25" fill="#f6ecd6" stroke="#d0bd94" stroke-width="2"/>
+      <g transform="translate(0 -8) scale(1.2)"><Dish item={item}/></g>
+      <text class="caption" y="32">{item.label}</text>
+    </Sign>
+  }
+}
+
+view Table(number: room.TableNumber) {
+  <Sign at={room.table_center(number)}>
+    <circle cx="3" cy="5" r="39" fill="#0006"/>
+    <circle r="38" fill="#f6ecd6"/>
+    <circle r="34.5" fill="none" stroke="#dccba4" stroke-dasharray="3 3"/>
+    <text class="table-number" y="6">"{number}"</text>
+  </Sign>
+}
+
+view Screen() {
+  <g fill="none" stroke-linejoin="round" stroke-linecap="round">
+    <polyline
+      points={points(room.screen)}
+      stroke="#0007"
+      stroke-width="11"
+      transform="translate(3 4)"
+    />
+    <polyline points={points(room.screen)} stroke="#d7ac55" stroke-width="10"/>
+    <polyline points={points(room.screen)} stroke="#a3262c" stroke-width="6"/>
+  </g>
+  for i, hinge in room.screen key i { <circle cx={hinge.x} cy={hinge.y} r="4" fill="#f0cf85"/> }
+}
