@@ -7,3 +7,11 @@ test "the room has eight numbered tables, and five dishes on the pass" {
   expect tab.texts(css(".table-number")) == ["1", "2", "3", "4", "5", "6", "7", "8"]
   expect tab.texts(css(".caption")) == ["Mustard", "Bread", "Cake", "Wine", "Soup"]
 }
+
+test "each of Tuesday's nine diners either looks about or holds up a menu" {
+  tab = open_tab("/")
+  expect tab.count(css(".diner")) == 9
+  expect tab.count(css(".view")) + tab.count(css(".menu")) == 9
+  expect tab.count(css(".diner[data-guest=poet] .menu")) == 0
+  expect tab.count(css(".view[data-guest=poet]")) == 1
+}

@@ -21,12 +21,16 @@ table parties(night: Night) -> List<List<Guest>> {
   :saturday  => [[:nanny, :toby, :tilly], [:colonel, :dowager], [:juliet, :ravi], [:critic], [:singer, :painter], [:professor, :poet], [:aunt, :vicar, :doctor], [:captain, :judge, :banker]]
 }
 
-// A party sits evenly round its table, and the chairs are turned another way on each night.
+// The first guest at each table faces into the room, at a slightly different angle on each night.
+const first_chairs = [215, 320, 315, 190, 350, 145, 140, 45]
+const chair_shifts = [0, -20, 15, -10, 25]
+
+// A party sits evenly round its table.
 pub fn Night.seats(self) -> List<Seat> {
   var seats = List<Seat>()
   for i, party in parties(self) {
     for place, guest in party {
-      angle = (135 * i + 75 * Int(self) + 360 * place / party.size) % 360
+      angle = first_chairs[i] + chair_shifts[(i + Int(self)) % 5] + 360 * place / party.size
       seats.push(Seat { guest, table_number: i + 1, angle: F64(angle) })
     }
   }

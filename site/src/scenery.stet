@@ -8,13 +8,13 @@ import ./room
 pub view Floor() {
   <defs>
     <pattern id="carpet" width="56" height="56" patternUnits="userSpaceOnUse">
-      <rect width="56" height="56" fill="#16353a"/>
-      <path d="M28 0 L56 28 L28 56 L0 28Z" fill="none" stroke="#1d4348" stroke-width="1.5"/>
-      <path d="M28 22 L34 28 L28 34 L22 28Z" fill="#1b3f44"/>
+      <rect width="56" height="56" fill="#221c38"/>
+      <path d="M28 0 L56 28 L28 56 L0 28Z" fill="none" stroke="#2c2548" stroke-width="1.5"/>
+      <path d="M28 22 L34 28 L28 34 L22 28Z" fill="#2a2344"/>
     </pattern>
     <pattern id="tiles" width="32" height="32" patternUnits="userSpaceOnUse">
-      <rect width="32" height="32" fill="#27454a"/>
-      <path d="M0 0 H16 V32 H32 V16 H0Z" fill="#315257"/>
+      <rect width="32" height="32" fill="#302a45"/>
+      <path d="M0 0 H16 V32 H32 V16 H0Z" fill="#3b3454"/>
     </pattern>
     <radialGradient id="lamplight">
       <stop offset="0" stop-color="#ffd98a" stop-opacity="0.55"/>
@@ -26,13 +26,13 @@ pub view Floor() {
   <path d="M129 0 V640" stroke="#a9853f" stroke-width="2" opacity="0.6"/>
   <polygon points="{points(room.screen)} 1000,414 1000,226" fill="#4a2f26"/>
   <circle transform={translate(room.supper_table)} r="95" fill="url(#lamplight)"/>
+  for number in 1..=room.table_count { <Table number={number}/> }
 }
 
 // These are drawn over the diners' light, so that it seems to stop at them.
 pub view Furniture() {
   <Walls/>
   <Pass/>
-  for number in 1..=room.table_count { <Table number={number}/> }
   for i, center in room.pillars key i {
     <g class="pillar" transform={translate(center)}>
       <circle cx="3" cy="5" r={room.pillar_radius + 2} fill="#0007"/>
