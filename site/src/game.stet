@@ -1,0 +1,72 @@
+// The night that's being played, and the clock that drives it.
+import ./diner { tick }
+import ./geometry { Point }
+import ./route { Route }
+import ./shift { Shift }
+import ./waiter
+
+pub type Phase = ready | playing | over
+
+// A press this close to the waiter takes hold of them, and doesn't send them anywhere.
+const grip = 28.0
+
+// A frame that comes later than this, in milliseconds, doesn't move the game on any further.
+const longest_frame = 250.0
+
+pub var shift = Shift(:tuesday)
+pub var phase = Phase.ready
+
+// The path that's being drawn. Time stands still for as long as there is one.
+pub var sketch: Route? = none
+
+// The milliseconds that have passed since the last tick.
+var leftover = 0.0
+
+// The waiter is drawn partway to the next tick, so that walking looks smooth at any frame rate.
+pub live shown_route = {
+  var route = @shift.waiter.route
+  route.advance(waiter.speed * @leftover)
+  route
+}
+
+pub fn begin_sketch(pointer: Point) {
+  if @phase == :over { return }
+  @sketch = Route(@shift.waiter.position())
+  extend_sketch(pointer)
+}
+
+pub fn extend_sketch(pointer: Point) {
+  if edit @sketch is some(route) {
+    if route.ahead.is_empty() and pointer.distance_to(route.position) < grip { return }
+    route.extend_to(pointer)
+  }
+}
+
+// The first path that leads anywhere starts the night.
+pub fn finish_sketch() {
+  route = @sketch.take() else return
+  if @phase == :ready and not route.ahead.is_empty() { @phase = :playing }
+  @shift.follow(route)
+}
+
+pub fn drop_sketch() { @sketch = none }
+
+task run_clock {
+  run while @phase == :playing and @sketch is none
+
+  var last_frame = await Window.next_frame()
+  loop {
+    now = await Window.next_frame()
+    @leftover += min(now - last_frame, longest_frame)
+    last_frame = now
+    while @leftover >= F64(tick) and @phase == :playing {
+      @leftover -= F64(tick)
+      pass_tick()
+    }
+  }
+}
+
+fn pass_tick() {
+  @shift.pass_tick()
+  if @shift.is_over() { @phase = :over }
+}

@@ -1,0 +1,28 @@
+// Ways to play the game through the page.
+import test_tabs { BrowserTab, css, open_tab }
+import ./geometry { Point, point }
+
+pub fn open_game() -> BrowserTab {
+  tab = open_tab("/")
+  tab.set_frame_rate(5)
+  tab
+}
+
+pub fn point_to(tab: BrowserTab, at: Point) { tab.point_at(css(".room"), at.x, at.y) }
+
+pub fn click_at(tab: BrowserTab, at: Point) {
+  point_to(tab, at)
+  tab.pointer_down()
+  tab.pointer_up()
+}
+
+// This reads a transform that begins "translate(X Y)".
+pub fn position_of(tab: BrowserTab, selector: Str) -> Point {
+  transform = tab.attribute(css(selector), "transform") else panic("it has no transform")
+  (x, rest) = transform.replace("translate(", "").cut(')').0.cut(' ')
+  point(x.to_float() else panic("no x"), rest?.to_float() else panic("no y"))
+}
+
+pub fn is_waiter_at(tab: BrowserTab, at: Point) -> Bool {
+  position_of(tab, ".waiter").distance_to(at) < 2.0
+}

@@ -1,0 +1,62 @@
+// The picture of the room, on which the player draws.
+import ./crowd
+import ./drawing { points, rotate, translate }
+import ./figures { WaiterFigure }
+import ./game
+import ./geometry { Point, point }
+import ./room
+import ./route { Route }
+import ./scenery
+
+// The event gives pixels on the screen, and the picture may be drawn at any size.
+fn floor_point(event: PointerEvent) -> Point {
+  point(event.x, event.y) * (room.width / event.width)
+}
+
+pub view Stage() {
+  // Only the finger that began a path may go on with it.
+  var pointer_id = 0
+
+  fn press(event: PointerEvent) {
+    if event.button != 0 or game.sketch is not none { return }
+    @pointer_id = event.id
+    game.begin_sketch(floor_point(event))
+  }
+
+  <svg
+    class="room"
+    class.drawing={game.sketch is not none}
+    viewBox="0 0 {room.width} {room.height}"
+    role="img"
+    aria-label="The dining room"
+    on.pointerdown={press(event)}
+    on.pointermove={if event.id == @pointer_id { game.extend_sketch(floor_point(event)) }}
+    on.pointerup={if event.id == @pointer_id { game.finish_sketch() }}
+    on.pointercancel={if event.id == @pointer_id { game.drop_sketch() }}
+  >
+    <scenery.Floor/>
+    <crowd.Views shift={game.shift}/>
+    <scenery.Furniture/>
+    <crowd.Diners shift={game.shift}/>
+    <Path route={game.sketch else game.shown_route}/>
+    <Waiter/>
+    <crowd.Thoughts shift={game.shift}/>
+  </svg>
+}
+
+// The line is drawn from its end, so that its dots stay put while the waiter walks along it.
+view Path(route: Route) {
+  if not route.ahead.is_empty() {
+    <polyline class="path" points={points(route.ahead.reversed() + [route.position])}/>
+    <circle class="path-end" cx={route.end().x} cy={route.end().y} r="9"/>
+  }
+}
+
+view Waiter() {
+  live waiter = game.shift.waiter
+  live stride = if @waiter.is_walking() { (F64(game.shift.now) / 55.0).sin() } else { 0.0 }
+
+  <g class="waiter" transform="{translate(game.shown_route.position)} {rotate(@waiter.heading)}">
+    <WaiterFigure load={game.shift.load} stride={@stride}/>
+  </g>
+}
