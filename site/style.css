@@ -22,3 +22,5 @@ body { background: var(--night); color: var(--cream) }
 
 svg text { text-anchor: middle }
 .dial { fill: none; stroke: currentColor; stroke-width: 4 }
+
+h2 { color: var(--brass); font-size: 0.78rem; font-weight: 700; letter-spacing: 0.14em; text-transform: uppercase }

@@ -1,8 +1,30 @@
+import widgets/tooltips
+import ./game
+import ./panels
 import ./stage { Stage }
+import ./words { clock, pounds }
 
 view Page() {
   <main>
-    <h1>"Don’t Catch Their Eye"</h1>
-    <Stage/>
+    <Header/>
+    <div class="floor"><Stage/></div>
+    <aside>
+      <panels.SupperPanel/>
+      <panels.LoadPanel/>
+      <panels.OrderPad/>
+    </aside>
+    <tooltips.Tooltips/>
   </main>
+}
+
+view Header() {
+  <header>
+    <h1>"Don’t Catch Their " <em>"Eye"</em></h1>
+    <dl>
+      <div>
+        <dt>{game.shift.night.title}</dt><dd role="timer">{clock(game.shift.time_left())}</dd>
+      </div>
+      <div><dt>"Tips"</dt><dd class="tips">{pounds(game.shift.tips())}</dd></div>
+    </dl>
+  </header>
 }

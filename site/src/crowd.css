@@ -1,7 +1,7 @@
-.view { fill: #ffc857; fill-opacity: 0.24; stroke: #ffc857; stroke-opacity: 0.4; transition: fill 0.15s, fill-opacity 0.15s }
-.view.caught { fill: #ff8a4c; fill-opacity: 0.5 }
+.view { stroke: #ffc857; stroke-opacity: 0.45 }
+.view.caught { fill: #ff6a45; fill-opacity: 0.45; stroke: #ff8a6c }
 .view.harmless { fill: #bfeee0; fill-opacity: 0.07; stroke: #bfeee0; stroke-opacity: 0.35; stroke-dasharray: 4 6 }
-.view.harmless.caught { fill-opacity: 0.2 }
+.view.harmless.caught { fill-opacity: 0.2; stroke-opacity: 0.8 }
 
 .paper { fill: #fffaf0; stroke: var(--ink); stroke-width: 2 }
 .request { color: #4cc98a; animation: pop 0.25s ease-out }

@@ -9,6 +9,11 @@ import ./shift { Shift }
 pub view Views(shift: Shift) {
   live covers = shift.covers()
 
+  <radialGradient id="gaze" gradientUnits="userSpaceOnUse" cx="0" cy="0" r="360">
+    <stop offset="0" stop-color="#ffe37a" stop-opacity="0.62"/>
+    <stop offset="0.45" stop-color="#ffb63d" stop-opacity="0.3"/>
+    <stop offset="1" stop-color="#ff9a3d" stop-opacity="0.15"/>
+  </radialGradient>
   for diner in shift.diners key diner.seat.guest {
     if diner.gaze(shift.now) is some(gaze) {
       <polygon
@@ -16,7 +21,9 @@ pub view Views(shift: Shift) {
         class.harmless={not diner.might_ask(shift.now)}
         class.caught={diner.sees_waiter}
         data-guest={diner.seat.guest.name}
-        points={points(outline(gaze, @covers))}
+        transform={translate(gaze.eye)}
+        fill="url(#gaze)"
+        points={points(outline(gaze, @covers).map(corner => corner - gaze.eye))}
       />
     }
   }
@@ -63,7 +70,7 @@ view Worry(diner: Diner) {
 
 view Bubble(diner: Diner, now: Int) {
   if diner.request is some(request) {
-    <g class="request" class.late={request.patience_left(now) < 0.3}>
+    <g class="request" class.late={request.is_late(now)}>
       <circle class="paper" r="21"/>
       <Dial radius={22.0} share={request.patience_left(now)}/>
       <Dish item={request.item}/>

@@ -24,6 +24,9 @@ const fret_interval = 100
 
 pub data Request { item: Item, asked_at: Int }
 
+pub fn Request.time_left(self, now: Int) -> Int { @asked_at + patience - now }
+pub fn Request.is_late(self, now: Int) -> Bool { @time_left(now) <= patience / 3 }
+
 pub type Mood = calm | anxious | fretting
 
 pub type Diner {
@@ -63,7 +66,7 @@ pub fn Diner.wants(self, item: Item) -> Bool { @request?.item == item }
 // Each of these three is from 0 to 1.
 pub fn Diner.anxiety(self) -> F64 { F64(@worry) / F64(@seat.guest.temper.composure) }
 pub fn Diner.attention(self) -> F64 { min(F64(@stare) / F64(@seat.guest.temper.notice), 1.0) }
-pub fn Request.patience_left(self, now: Int) -> F64 { 1.0 - F64(now - @asked_at) / F64(patience) }
+pub fn Request.patience_left(self, now: Int) -> F64 { F64(@time_left(now)) / F64(patience) }
 
 pub fn Diner.mood(self) -> Mood {
   composure = @seat.guest.temper.composure
@@ -108,7 +111,7 @@ pub fn Diner.pass_tick(edit self, now: Int, sees_waiter: Bool) {
   @sees_waiter = sees_waiter
   @update_worry()
   if @request is some(request) {
-    if now - request.asked_at >= patience { @withdraw(now) }
+    if request.time_left(now) <= 0 { @withdraw(now) }
   } else if now >= @quiet_until {
     @think(now)
   }
@@ -155,7 +158,7 @@ pub fn Diner.serve(edit self, now: Int) {
   claim identical(@seat, old @seat) and @tip > old @tip
 
   request = @request else panic("nothing was asked for")
-  time_to_spare = (patience - (now - request.asked_at)).clamp(0, patience)
+  time_to_spare = request.time_left(now).clamp(0, patience)
   @tip += (thanks + thanks_for_speed * time_to_spare / patience) * @seat.guest.temper.stake
   @request = none
   @served += 1

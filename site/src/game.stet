@@ -1,6 +1,7 @@
 // The night that's being played, and the clock that drives it.
 import ./diner { tick }
 import ./geometry { Point }
+import ./items { Item }
 import ./route { Route }
 import ./shift { Shift }
 import ./waiter
@@ -50,6 +51,8 @@ pub fn finish_sketch() {
 }
 
 pub fn drop_sketch() { @sketch = none }
+
+pub fn set_down(item: Item) { @shift.set_down(item) }
 
 task run_clock {
   run while @phase == :playing and @sketch is none

@@ -30,6 +30,13 @@ pub fn Shift.time_left(self) -> Int { @night.seconds * 1000 - @now }
 pub fn Shift.is_over(self) -> Bool { @time_left() <= 0 }
 pub fn Shift.tips(self) -> Int { @diners.sum(diner => diner.tip) }
 
+// The diners who have a request, with the longest wait first.
+pub fn Shift.waiting(self) -> List<Diner> {
+  @diners
+    .filter(diner => diner.request is not none)
+    .sorted_by(diner => diner.request?.asked_at else 0)
+}
+
 // How many more of an item are wanted than carried. It's negative if there are some to spare.
 pub fn Shift.shortfall(self, item: Item) -> Int {
   @diners.count(diner => diner.wants(item)) - @load.count(item)

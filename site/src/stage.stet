@@ -1,12 +1,14 @@
 // The picture of the room, on which the player draws.
 import ./crowd
-import ./drawing { points, rotate, translate }
+import ./drawing { Dial, Sign, points, rotate, translate }
 import ./figures { WaiterFigure }
 import ./game
 import ./geometry { Point, point }
+import ./plate { Plate, Steam }
 import ./room
 import ./route { Route }
 import ./scenery
+import ./supper { warmth }
 
 // The event gives pixels on the screen, and the picture may be drawn at any size.
 fn floor_point(event: PointerEvent) -> Point {
@@ -40,6 +42,7 @@ pub view Stage() {
     <crowd.Diners shift={game.shift}/>
     <Path route={game.sketch else game.shown_route}/>
     <Waiter/>
+    <SupperTable/>
     <crowd.Thoughts shift={game.shift}/>
   </svg>
 }
@@ -50,6 +53,20 @@ view Path(route: Route) {
     <polyline class="path" points={points(route.ahead.reversed() + [route.position])}/>
     <circle class="path-end" cx={route.end().x} cy={route.end().y} r="9"/>
   }
+}
+
+view SupperTable() {
+  live shift = game.shift
+
+  <Sign at={room.supper_table}>
+    <circle r="25" fill="#8a5433"/>
+    <g transform="scale(0.23)">
+      <Plate night={@shift.night} bites={@shift.supper.bites}/>
+      if not @shift.supper.is_finished() { <Steam warmth={warmth(@shift.now)}/> }
+    </g>
+    <g class="bite"><Dial radius={26.0} share={@shift.supper.progress(@shift.now)}/></g>
+    <text class="supper-label" y="48">"Supper"</text>
+  </Sign>
 }
 
 view Waiter() {

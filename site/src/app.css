@@ -1,0 +1,26 @@
+/* The room is as large as it can be while the whole game still fits in the window. */
+main {
+  --room-width: min(100vw - 21.5rem, (100dvh - 8rem) * 1000 / 640);
+  display: grid;
+  grid-template: "header header" auto "floor side" auto / max(var(--room-width), 28rem) 17.5rem;
+  gap: 0.6rem 0.9rem;
+  place-content: center;
+  min-height: 100dvh;
+  padding: 0.5rem;
+  font-variant-numeric: lining-nums tabular-nums;
+}
+
+header { grid-area: header; display: flex; align-items: center; gap: 1.5rem }
+h1 { flex: 1; margin: 0; font-size: 1.9rem; letter-spacing: 0; white-space: nowrap }
+h1 em { color: var(--brass) }
+
+dl { display: flex; gap: 1.5rem; margin: 0 }
+dl div { display: flex; align-items: baseline; gap: 0.5rem }
+dt { color: var(--faded); font-size: 1rem }
+dd { margin: 0; font-size: 1.6rem; font-weight: 700 }
+.tips { color: var(--brass) }
+
+.floor { grid-area: floor }
+
+/* This takes its height from the room, however many requests there are. */
+aside { grid-area: side; display: flex; flex-direction: column; gap: 0.6rem; contain: size }

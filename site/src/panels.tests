@@ -1,0 +1,62 @@
+import test_tabs { BrowserTab, becomes_true, css, role, wait }
+import ./geometry { point }
+import ./page_helpers { click_at, open_game }
+import ./room
+
+with test_tabs
+
+fn fetch(tab: BrowserTab, item: Item) {
+  click_at(tab, room.station(item))
+  wait(3s)
+}
+
+test "the clock waits for the first path" {
+  tab = open_game()
+  click_at(tab, room.kitchen_door)
+  wait(3s)
+  expect tab.texts(role(:timer)) == ["1:30"] and tab.texts(css(".tips")) == ["£13.50"]
+  click_at(tab, room.supper_table)
+  wait(10500ms)
+  expect tab.texts(role(:timer)) == ["1:20"]
+}
+
+test "with both hands full the plate stays full, until something is set down" {
+  tab = open_game()
+  for item in [Item.soup, Item.wine, Item.cake] { fetch(tab, item) }
+  expect tab.count(css(".hands .dish")) == 2 and tab.count(css(".tray .vacant")) == 2
+  expect tab.attribute(css(".tray .dish"), "data-item") == "cake"
+  click_at(tab, room.supper_table)
+  wait(9s)
+  expect tab.is_visible("0 of 12 bites") and tab.count(css(".supper .morsel")) == 12
+  tab.click("Set down the soup")
+  expect tab.attribute(css(".hands .dish"), "data-item") == "wine"
+  wait(5s)
+  expect tab.is_visible("2 of 12 bites") and tab.count(css(".supper .morsel")) == 10
+  expect tab.count(css(".room .morsel")) == 10
+}
+
+test "the Colonel's request shows by his chair and on the pad, until it's served" {
+  tab = open_game()
+  order = css(".pad li", showing: "Colonel Pym, table 4")
+  bubble = css("[data-guest=colonel] .request [data-item=mustard]")
+  click_at(tab, point(465.0, 320.0))
+  expect becomes_true(15s, () => tab.count(bubble) == 1)
+  expect tab.texts(order) == ["Mustard Colonel Pym, table 4 30s"]
+  fetch(tab, :mustard)
+  expect tab.texts(order) == ["Mustard Colonel Pym, table 4 27s"]
+  click_at(tab, room.table_center(4))
+  wait(3s)
+  expect tab.count(order) == 0 and tab.count(bubble) == 0
+}
+
+test "diners who are left alone turn anxious, and then fret" {
+  tab = open_game()
+  click_at(tab, room.supper_table)
+  wait(6s)
+  expect tab.count(css("[data-guest=colonel] .worry")) == 0
+  expect becomes_true(20s, () => tab.texts(css("[data-guest=colonel] .worry")) == ["?"])
+  wait(9s)
+  expect tab.texts(css("[data-guest=colonel] .worry")) == ["?"]
+  wait(1200ms)
+  expect tab.texts(css("[data-guest=colonel] .worry")) == ["!"]
+}

@@ -1,0 +1,19 @@
+// How amounts are written.
+
+pub fn pounds(pence: Int) -> Text { "£{pence / 100}.{(pence % 100).zero_pad(2)}" }
+
+// This rounds up, so that it only says 0:00 once the time has gone.
+pub fn clock(milliseconds: Int) -> Text {
+  seconds = milliseconds.ceil_div(1000)
+  "{seconds / 60}:{(seconds % 60).zero_pad(2)}"
+}
+
+pub table heat(warmth: Int) -> Str {
+  75..=100 => "piping hot"
+  45..=74  => "warm"
+  15..=44  => "tepid"
+  else     => "stone cold"
+}
+
+expect pounds(0) == "£0.00" and pounds(1305) == "£13.05"
+expect clock(90_000) == "1:30" and clock(59_020) == "1:00" and clock(20) == "0:01"
