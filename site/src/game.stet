@@ -1,5 +1,6 @@
 // The night that's being played, and the clock that drives it.
 import ./diner { tick }
+import ./forecast { Forecast, forecast }
 import ./geometry { Point }
 import ./items { Item }
 import ./route { Route }
@@ -19,6 +20,8 @@ pub var phase = Phase.ready
 
 // The path that's being drawn. Time stands still for as long as there is one.
 pub var sketch: Route? = none
+
+pub live outlook = if @sketch is some(route) { forecast(@shift, route) } else { Forecast {} }
 
 // The milliseconds that have passed since the last tick.
 var leftover = 0.0

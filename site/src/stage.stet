@@ -1,12 +1,12 @@
 // The picture of the room, on which the player draws.
 import ./crowd
-import ./drawing { Dial, Sign, points, rotate, translate }
+import ./drawing { Dial, Sign, rotate, translate }
 import ./figures { WaiterFigure }
 import ./game
 import ./geometry { Point, point }
+import ./path { Exposure, Omens, Path }
 import ./plate { Plate, Steam }
 import ./room
-import ./route { Route }
 import ./scenery
 import ./supper { warmth }
 
@@ -40,19 +40,13 @@ pub view Stage() {
     <crowd.Views shift={game.shift}/>
     <scenery.Furniture/>
     <crowd.Diners shift={game.shift}/>
+    <Exposure forecast={game.outlook}/>
     <Path route={game.sketch else game.shown_route}/>
     <Waiter/>
     <SupperTable/>
     <crowd.Thoughts shift={game.shift}/>
+    <Omens forecast={game.outlook}/>
   </svg>
-}
-
-// The line is drawn from its end, so that its dots stay put while the waiter walks along it.
-view Path(route: Route) {
-  if not route.ahead.is_empty() {
-    <polyline class="path" points={points(route.ahead.reversed() + [route.position])}/>
-    <circle class="path-end" cx={route.end().x} cy={route.end().y} r="9"/>
-  }
 }
 
 view SupperTable() {

@@ -61,3 +61,16 @@ test "a second finger neither bends a path nor ends it" {
   wait(1s)
   expect tab.attribute(css(".path"), "points") == path and is_waiter_at(tab, room.kitchen_door)
 }
+
+test "the marks on a drawing foretell how many requests it brings" {
+  tab = open_game()
+  point_to(tab, point(465.0, 240.0))
+  tab.pointer_down()
+  point_to(tab, room.supper_table)
+  foretold = tab.count(css(".asks"))
+  expect foretold > 0 and tab.count(css(".exposed")) > 0
+  tab.pointer_up()
+  expect tab.count(css(".omen")) == 0 and tab.count(css(".exposed")) == 0
+  wait(8s)
+  expect tab.count(css(".request")) == foretold
+}
