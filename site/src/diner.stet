@@ -15,8 +15,8 @@ const quiet_time = 12_000
 const relief = 160
 
 pub const opening_tip = 150
-const thanks = 20
-const thanks_for_speed = 40
+const thanks = 10
+const thanks_for_speed = 20
 const withdrawal_cost = 100
 
 // A fretting diner takes a penny off the tip this often.

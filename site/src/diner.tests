@@ -58,20 +58,20 @@ test "quick service earns more, and buys twelve quiet seconds" {
   var evening = evening_of(:colonel)
   evening.pass(500 + 15_000, true)
   evening.diner.serve(evening.now)
-  expect evening.diner.tip == 150 + 40
+  expect evening.diner.tip == 150 + 20
   evening.pass(12_400, true)
   expect evening.diner.request is none
   evening.pass(80, true)
   expect evening.diner.wants(:bread)
   evening.diner.serve(evening.now)
-  expect evening.diner.tip == 150 + 40 + 60
+  expect evening.diner.tip == 150 + 20 + 30
 }
 
 test "everything counts three times with the Critic" {
   var evening = evening_of(:critic)
-  evening.pass(500, true)
+  evening.pass(400, true)
   evening.diner.serve(evening.now)
-  expect evening.diner.tip == 3 * (150 + 60)
+  expect evening.diner.tip == 3 * (150 + 30)
 }
 
 test "a reader sees nothing for half of the time" {

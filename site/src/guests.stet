@@ -6,12 +6,12 @@ import ./items { Item }
 // of something, and fret after `composure` without you. `stake` multiplies their tip.
 pub table Temper | reach: F64 | spread: F64 | sweep: F64 | notice: Size | composure: Size
     | stake: Size {
-  easygoing | 290.0 | 25.0 | 55.0  | 800  | 40_000 | 1
-  reader    | 290.0 | 25.0 | 35.0  | 800  | 44_000 | 1
-  smitten   | 185.0 | 30.0 | 25.0  | 1000 | 52_000 | 1
-  fussy     | 320.0 | 25.0 | 70.0  | 500  | 30_000 | 1
-  child     | 200.0 | 30.0 | 180.0 | 400  | 40_000 | 1
-  critic    | 480.0 | 13.0 | 60.0  | 500  | 30_000 | 3
+  easygoing | 290.0 | 25.0 | 55.0  | 600 | 40_000 | 1
+  reader    | 290.0 | 25.0 | 35.0  | 600 | 44_000 | 1
+  smitten   | 185.0 | 30.0 | 25.0  | 800 | 52_000 | 1
+  fussy     | 320.0 | 25.0 | 70.0  | 500 | 30_000 | 1
+  child     | 200.0 | 30.0 | 180.0 | 300 | 40_000 | 1
+  critic    | 480.0 | 13.0 | 60.0  | 400 | 30_000 | 3
 }
 
 pub table Guest | title: Str      | temper: Temper | favorite: Item {

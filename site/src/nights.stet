@@ -3,14 +3,16 @@ import ./gaze { Seat }
 import ./guests { Guest }
 import ./room
 
-// `seconds` is the length of the night.
-pub table Night | title: Str  | seconds: Size {
-  tuesday       | "Tuesday"   | 90
-  wednesday     | "Wednesday" | 105
-  thursday      | "Thursday"  | 120
-  friday        | "Friday"    | 120
-  saturday      | "Saturday"  | 135
+// `seconds` is the length of the night, and the two goals for tips are in pence.
+pub table Night | title: Str  | seconds: Size | fair_tips: Size | handsome_tips: Size {
+  tuesday       | "Tuesday"   | 90            | 900             | 1300
+  wednesday     | "Wednesday" | 105           | 1100            | 1600
+  thursday      | "Thursday"  | 120           | 1400            | 2000
+  friday        | "Friday"    | 120           | 1500            | 2100
+  saturday      | "Saturday"  | 135           | 1800            | 2600
 }
+
+pub fn Night.next(self) -> Night? { Night.all.get(Int(self) + 1) }
 
 // The party at each of the eight tables.
 table parties(night: Night) -> List<List<Guest>> {
