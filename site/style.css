@@ -16,6 +16,9 @@
   --alarm: #ff7a5c;
   --chill: #8fd0ff;
   --mint: #8fe0b0;
+  --background: var(--night);
+  --card: var(--panel);
+  --popover: var(--panel);
 }
 
 body { background: var(--night); color: var(--cream) }

@@ -1,6 +1,7 @@
 import widgets/tooltips
 import ./game
 import ./panels
+import ./results { Results }
 import ./stage { Stage }
 import ./words { clock, pounds }
 
@@ -13,6 +14,7 @@ view Page() {
       <panels.LoadPanel/>
       <panels.OrderPad/>
     </aside>
+    if game.phase == :over { <Results shift={game.shift} on.choose={game.set_up(value)}/> }
     <tooltips.Tooltips/>
   </main>
 }

@@ -3,6 +3,7 @@ import ./diner { tick }
 import ./forecast { Forecast, forecast }
 import ./geometry { Point }
 import ./items { Item }
+import ./nights { Night }
 import ./route { Route }
 import ./shift { Shift }
 import ./waiter
@@ -31,6 +32,13 @@ pub live shown_route = {
   var route = @shift.waiter.route
   route.advance(waiter.speed * @leftover)
   route
+}
+
+pub fn set_up(night: Night) {
+  @shift = Shift(night)
+  @phase = :ready
+  @sketch = none
+  @leftover = 0.0
 }
 
 pub fn begin_sketch(pointer: Point) {

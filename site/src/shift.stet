@@ -30,6 +30,10 @@ pub fn Shift.time_left(self) -> Int { @night.seconds * 1000 - @now }
 pub fn Shift.is_over(self) -> Bool { @time_left() <= 0 }
 pub fn Shift.tips(self) -> Int { @diners.sum(diner => diner.tip) }
 
+pub fn Shift.tips_at(self, number: room.TableNumber) -> Int {
+  @diners.filter(diner => diner.seat.table_number == number).sum(diner => diner.tip)
+}
+
 // Whether the waiter is in view of someone who might think of a request.
 pub fn Shift.is_exposed(self) -> Bool {
   @diners.any(diner => diner.sees_waiter and diner.might_ask(@now))
