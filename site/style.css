@@ -15,6 +15,7 @@
   --ink: #33211a;
   --alarm: #ff7a5c;
   --chill: #8fd0ff;
+  --rose: #ffb3d1;
   --mint: #8fe0b0;
   --background: var(--night);
   --card: var(--panel);

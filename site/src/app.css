@@ -23,4 +23,4 @@ dd { margin: 0; font-size: 1.6rem; font-weight: 700 }
 .floor { grid-area: floor }
 
 /* This takes its height from the room, however many requests there are. */
-aside { grid-area: side; display: flex; flex-direction: column; gap: 0.6rem; contain: size }
+aside { grid-area: side; display: flex; flex-direction: column; gap: 0.6rem; contain: size; overflow-y: auto }

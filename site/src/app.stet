@@ -1,4 +1,5 @@
 import widgets/tooltips
+import ./briefing { Briefing }
 import ./game
 import ./panels
 import ./results { Results }
@@ -10,11 +11,17 @@ view Page() {
     <Header/>
     <div class="floor"><Stage/></div>
     <aside>
-      <panels.SupperPanel/>
-      <panels.LoadPanel/>
-      <panels.OrderPad/>
+      if game.phase == :ready {
+        <Briefing/>
+      } else {
+        <panels.SupperPanel/>
+        <panels.LoadPanel/>
+        <panels.OrderPad/>
+      }
     </aside>
-    if game.phase == :over { <Results shift={game.shift} on.choose={game.set_up(value)}/> }
+    if game.phase == :over {
+      <Results shift={game.shift} on.choose={game.set_up(value)}/>
+    }
     <tooltips.Tooltips/>
   </main>
 }

@@ -1,9 +1,12 @@
 // The night that's being played, and the clock that drives it.
+import storage
 import ./diner { tick }
 import ./forecast { Forecast, forecast }
 import ./geometry { Point }
 import ./items { Item }
 import ./nights { Night }
+import ./outcome { Outcome }
+import ./records { Records }
 import ./route { Route }
 import ./shift { Shift }
 import ./waiter
@@ -16,7 +19,10 @@ const grip = 28.0
 // A frame that comes later than this, in milliseconds, doesn't move the game on any further.
 const longest_frame = 250.0
 
-pub var shift = Shift(:tuesday)
+live saved = storage.slot("records", Records {})
+pub live records = @saved.value
+
+pub var shift = Shift(@records.next_night())
 pub var phase = Phase.ready
 
 // The path that's being drawn. Time stands still for as long as there is one.
@@ -82,5 +88,11 @@ task run_clock {
 
 fn pass_tick() {
   @shift.pass_tick()
-  if @shift.is_over() { @phase = :over }
+  if @shift.is_over() { close() }
+}
+
+fn close() {
+  @phase = :over
+  outcome = Outcome.of(@shift)
+  @saved.change(it => it.add(outcome))
 }

@@ -16,7 +16,9 @@ pub view Goals(night: Night, outcome: Outcome?) {
     for goal in Goal.all {
       is_met = outcome is some(known) and known.meets(goal)
       <li class.met={is_met}>
-        <span role="img" aria-label={if is_met { "Won:" } else { "To win:" }}>if is_met { "★" } else { "☆" }</span>
+        <span role="img" aria-label={if is_met { "Won:" } else { "To win:" }}>
+          if is_met { "★" } else { "☆" }
+        </span>
         {describe(goal, night)}
       </li>
     }

@@ -1,4 +1,5 @@
 // Who's booked for each night of the week.
+import json { Json }
 import ./gaze { Seat }
 import ./guests { Guest }
 import ./room
@@ -11,6 +12,8 @@ pub table Night | title: Str  | seconds: Size | fair_tips: Size | handsome_tips:
   friday        | "Friday"    | 120           | 1500            | 2100
   saturday      | "Saturday"  | 135           | 1800            | 2600
 }
+
+pub Night is Json
 
 pub fn Night.next(self) -> Night? { Night.all.get(Int(self) + 1) }
 

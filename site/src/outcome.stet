@@ -1,9 +1,11 @@
 // How a night went.
+import json { Json }
 import ./nights { Night }
 import ./shift { Shift }
 import ./supper { bite_count }
 
 pub data Outcome { night: Night, tips: Int, bites: Int }
+pub Outcome is Json
 
 pub fn Outcome.of(shift: Shift) -> Outcome {
   Outcome { night: shift.night, tips: shift.tips(), bites: shift.supper.bites }

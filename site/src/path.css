@@ -8,5 +8,5 @@ polyline { fill: none; stroke-linecap: round; stroke-linejoin: round }
 .omen text { fill: var(--night); font: 700 17px sans-serif }
 .asks { color: var(--alarm) }
 .serves { color: var(--mint) }
-.calms { color: var(--chill) }
+.calms { color: var(--rose) }
 .fetches { color: var(--cream) }

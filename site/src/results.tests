@@ -19,6 +19,9 @@ test "a night spent behind the screen ends with a clean plate and no tips" {
   tab.click("On to Wednesday")
   expect tab.texts(role(:timer)) == ["1:45"] and tab.count(css(".diner")) == 11
   expect tab.count(css("dialog")) == 0 and tab.count(css(".room .morsel")) == 12
+  tab.reload()
+  expect tab.is_visible("Tuesday, 1 star")
+    and tab.is_visible("Your best: £0.00, and 12 of 12 bites")
 }
 
 fn pence_in(tab: BrowserTab, selector: Str) -> List<Int> {

@@ -1,0 +1,19 @@
+section { display: flex; flex-direction: column; gap: 0.7rem; padding: 0.9rem; border-radius: 10px; line-height: 1.3 }
+
+.story { flex: 1 0 auto; justify-content: space-evenly; background: var(--cream); color: var(--ink) }
+.lead { font-size: 1.2rem; font-style: italic; line-height: 1.2 }
+.story ul { display: grid; gap: 0.6rem; list-style: none; margin: 0; padding: 0 }
+.story li { display: flex; align-items: center; gap: 0.6rem; margin: 0 }
+i { display: grid; place-items: center; flex: none; width: 1.8rem; height: 1.8rem; border: 2px solid; border-radius: 50%; font: 700 1rem sans-serif }
+.seen { background: var(--alarm) }
+.unseen { background: var(--chill) }
+.glimpsed { background: var(--rose) }
+
+.tonight { background: var(--panel) }
+.week { display: grid; grid-template-columns: repeat(5, 1fr); gap: 0.2rem }
+.week button { display: grid; justify-items: center; gap: 0; padding: 0.35rem 0; border-radius: 6px; background: #38261f; line-height: 1.15 }
+.week button:hover { background: #523829 }
+.week small { color: var(--brass); font-size: 0.7rem }
+.week button[aria-pressed="true"] { background: var(--brass); color: var(--night); font-weight: 700 }
+.week button[aria-pressed="true"] small { color: inherit }
+.best { color: var(--brass); font-size: 0.9rem }

@@ -1,0 +1,35 @@
+import test_tabs { BrowserTab, css, open_blank_tab, open_tab, role }
+
+with test_tabs
+
+fn open_with_records(text: Str) -> BrowserTab {
+  tab = open_blank_tab()
+  tab.store(:local, "records", text)
+  tab.visit("/")
+  tab
+}
+
+test "choosing a night seats its diners, and shows its clock and goals" {
+  tab = open_tab("/")
+  tab.click("Saturday, 0 stars")
+  expect tab.count(css(".diner")) == 18 and tab.texts(role(:timer)) == ["2:15"]
+
+  // That's seventeen diners at £1.50, and the Critic at three times as much.
+  expect tab.texts(css(".tips")) == ["£30.00"]
+  expect tab.texts(css(".goals li"))
+    == ["☆ Clear your plate", "☆ End with £18.00 in tips", "☆ Clear it and end with £26.00"]
+}
+
+test "someone who comes back starts where they left off, with their stars" {
+  tab = open_with_records(`{"outcomes":[{"night":"tuesday","tips":950,"bites":12}]}`)
+  expect tab.texts(css(".week small")) == ["★★☆", "☆☆☆", "☆☆☆", "☆☆☆", "☆☆☆"]
+  expect tab.texts(css("[aria-pressed=true]")) == ["Wed ☆☆☆"] and tab.count(css(".best")) == 0
+  tab.click("Tuesday, 2 stars")
+  expect tab.texts(css(".best")) == ["Your best: £9.50, and 12 of 12 bites"]
+  expect tab.count(css(".met")) == 2
+}
+
+test "damaged records don't stop the game" {
+  tab = open_with_records("\{nonsense")
+  expect tab.texts(role(:timer)) == ["1:30"] and tab.is_visible("Tuesday, 0 stars")
+}

@@ -1,0 +1,45 @@
+// The player's best result for each night.
+import json { Json }
+import ./nights { Night }
+import ./outcome { Outcome }
+
+pub data Records { outcomes: List<Outcome> = [] }
+pub Records is Json
+
+pub fn Records.best(self, night: Night) -> Outcome? {
+  @outcomes.first_where(outcome => outcome.night == night)
+}
+
+pub fn Records.stars(self, night: Night) -> Int { @best(night)?.stars() else 0 }
+
+// Stars count first, then tips, and then bites.
+fn rank(outcome: Outcome) -> (Int, Int, Int) { (outcome.stars(), outcome.tips, outcome.bites) }
+
+pub fn Records.add(edit self, outcome: Outcome) {
+  if @outcomes.find_where(other => other.night == outcome.night) is some(at) {
+    if rank(outcome) > rank(@outcomes[at]) { @outcomes[at] = outcome }
+  } else {
+    @outcomes.push(outcome)
+  }
+}
+
+// The night to offer someone who comes back is the first on which they haven't two stars.
+pub fn Records.next_night(self) -> Night {
+  Night.all.first_where(night => @stars(night) < 2) else :saturday
+}
+
+test "more stars beat more tips, and each night has its own record" {
+  var records = Records {}
+  records.add(Outcome { night: :tuesday, tips: 950, bites: 12 })
+  records.add(Outcome { night: :tuesday, tips: 1500, bites: 3 })
+  records.add(Outcome { night: :friday, tips: 2200, bites: 12 })
+  expect records.best(:tuesday)?.tips == 950 and records.stars(:friday) == 3
+  records.add(Outcome { night: :tuesday, tips: 960, bites: 12 })
+  expect records.best(:tuesday)?.tips == 960 and records.next_night() == :wednesday
+}
+
+test "a star that's been won is never lost" (outcomes: List<Outcome>) {
+  var records = Records {}
+  for outcome in outcomes { records.add(outcome) }
+  expect outcomes.all(outcome => records.stars(outcome.night) >= outcome.stars())
+}
