@@ -2,7 +2,7 @@
 main {
   --room-width: min(100vw - 21.5rem, (100dvh - 8rem) * 1000 / 640);
   display: grid;
-  grid-template: "header header" auto "floor side" auto / max(var(--room-width), 28rem) 17.5rem;
+  grid-template: "header header" auto "floor side" auto "advice side" auto / max(var(--room-width), 28rem) 17.5rem;
   gap: 0.6rem 0.9rem;
   place-content: center;
   min-height: 100dvh;
@@ -20,6 +20,7 @@ dt { color: var(--faded); font-size: 1rem }
 dd { margin: 0; font-size: 1.6rem; font-weight: 700 }
 .tips { color: var(--brass) }
 
+.advice { grid-area: advice; display: grid; place-items: center; min-height: 2.4rem; font-size: 1.1rem; font-style: italic; line-height: 1.1; text-align: center }
 .floor { grid-area: floor }
 
 /* This takes its height from the room, however many requests there are. */

@@ -1,10 +1,13 @@
 section { display: flex; flex-direction: column; gap: 0.7rem; padding: 0.9rem; border-radius: 10px; line-height: 1.3 }
 
-.story { flex: 1 0 auto; justify-content: space-evenly; background: var(--cream); color: var(--ink) }
-.lead { font-size: 1.2rem; font-style: italic; line-height: 1.2 }
+.story { flex: 1 0 auto; background: var(--panel) }
+
+/* The plate takes whatever height is left over. */
+.story svg { flex: 1 1 0; min-height: 0; width: 100% }
+.lead { color: var(--brass); font-size: 1.15rem; font-style: italic; line-height: 1.2 }
 .story ul { display: grid; gap: 0.6rem; list-style: none; margin: 0; padding: 0 }
 .story li { display: flex; align-items: center; gap: 0.6rem; margin: 0 }
-i { display: grid; place-items: center; flex: none; width: 1.8rem; height: 1.8rem; border: 2px solid; border-radius: 50%; font: 700 1rem sans-serif }
+i { display: grid; place-items: center; flex: none; width: 1.8rem; height: 1.8rem; color: var(--night); border-radius: 50%; font: 700 1rem sans-serif }
 .seen { background: var(--alarm) }
 .unseen { background: var(--chill) }
 .glimpsed { background: var(--rose) }

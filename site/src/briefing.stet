@@ -2,6 +2,7 @@
 import ./game
 import ./goals { Goals }
 import ./nights { Night }
+import ./plate { Cutlery, Plate, Steam }
 import ./supper { bite_count }
 import ./words { pounds }
 
@@ -18,6 +19,11 @@ pub view Briefing() {
   live best = game.records.best(@night)
 
   <section class="story">
+    <svg viewBox="-130 -112 260 216" aria-hidden="true">
+      <Cutlery/>
+      <Plate night={@night} bites={0}/>
+      <Steam warmth={100}/>
+    </svg>
     <p class="lead">"Your supper is cooling behind the screen. Eight tables are in the way."</p>
     <ul>
       <li>

@@ -8,7 +8,7 @@
 .request.late, .thought { color: var(--alarm) }
 
 .worry { color: var(--chill); fill: currentColor }
-.worry text { fill: var(--night); font: 700 17px sans-serif }
+.worry text { fill: var(--night); font: 700 15px sans-serif }
 .worry.fretting { color: var(--alarm); animation: tremble 0.3s linear infinite }
 
 @keyframes pop { 0% { scale: 0.2 } 70% { scale: 1.25 } }

@@ -62,7 +62,7 @@ view Worry(diner: Diner) {
       <Dial radius={25.0} share={diner.anxiety()}/>
       <circle cx="22" cy="-20" r="11"/>
       <text x="22" y="-14">
-        if diner.mood() == :fretting { "!" } else { "?" }
+        if diner.mood() == :fretting { "?!" } else { "?" }
       </text>
     </g>
   </Sign>

@@ -1,6 +1,7 @@
 // The night that's being played, and the clock that drives it.
 import storage
 import ./diner { tick }
+import ./events { Event }
 import ./forecast { Forecast, forecast }
 import ./geometry { Point }
 import ./items { Item }
@@ -19,6 +20,8 @@ const grip = 28.0
 // A frame that comes later than this, in milliseconds, doesn't move the game on any further.
 const longest_frame = 250.0
 
+const news_lifetime = 1800
+
 live saved = storage.slot("records", Records {})
 pub live records = @saved.value
 
@@ -29,6 +32,11 @@ pub var phase = Phase.ready
 pub var sketch: Route? = none
 
 pub live outlook = if @sketch is some(route) { forecast(@shift, route) } else { Forecast {} }
+
+pub data News { key id: Int, at: Int, event: Event }
+
+pub var recent_news: List<News> = []
+var news_count = 0
 
 // The milliseconds that have passed since the last tick.
 var leftover = 0.0
@@ -45,6 +53,7 @@ pub fn set_up(night: Night) {
   @phase = :ready
   @sketch = none
   @leftover = 0.0
+  @recent_news = []
 }
 
 pub fn begin_sketch(pointer: Point) {
@@ -87,8 +96,14 @@ task run_clock {
 }
 
 fn pass_tick() {
-  @shift.pass_tick()
+  for event in events.step(edit @shift) { report(event) }
+  @recent_news.retain(news => @shift.now - news.at < news_lifetime)
   if @shift.is_over() { close() }
+}
+
+fn report(event: Event) {
+  @news_count += 1
+  @recent_news.push(News { id: @news_count, at: @shift.now, event })
 }
 
 fn close() {

@@ -42,7 +42,9 @@ test "the Colonel's request shows by his chair and on the pad, until it's served
   click_at(tab, point(465.0, 320.0))
   expect becomes_true(15s, () => tab.count(bubble) == 1)
   expect tab.texts(order) == ["Mustard Colonel Pym, table 4 30s"]
+  expect tab.is_visible("Waiter! Mustard!")
   fetch(tab, :mustard)
+  expect not tab.is_visible("Waiter! Mustard!")
   expect tab.texts(order) == ["Mustard Colonel Pym, table 4 27s"]
   click_at(tab, room.table_center(4))
   wait(3s)
@@ -58,5 +60,5 @@ test "diners who are left alone turn anxious, and then fret" {
   wait(9s)
   expect tab.texts(css("[data-guest=colonel] .worry")) == ["?"]
   wait(1200ms)
-  expect tab.texts(css("[data-guest=colonel] .worry")) == ["!"]
+  expect tab.texts(css("[data-guest=colonel] .worry")) == ["?!"]
 }

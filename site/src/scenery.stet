@@ -33,6 +33,9 @@ pub view Floor() {
 pub view Furniture() {
   <Walls/>
   <Pass/>
+  for number in 1..=room.table_count {
+    <Sign at={room.table_center(number)}><text class="table-number" y="6">"{number}"</text></Sign>
+  }
   for i, center in room.pillars key i {
     <g class="pillar" transform={translate(center)}>
       <circle cx="3" cy="5" r={room.pillar_radius + 2} fill="#0007"/>
@@ -95,7 +98,6 @@ view Table(number: room.TableNumber) {
     <circle cx="3" cy="5" r="39" fill="#0006"/>
     <circle r="38" fill="#f6ecd6"/>
     <circle r="34.5" fill="none" stroke="#dccba4" stroke-dasharray="3 3"/>
-    <text class="table-number" y="6">"{number}"</text>
   </Sign>
 }
 

@@ -12,3 +12,14 @@
 
 .bite { color: var(--mint) }
 .supper-label { fill: var(--cream); font-size: 15px }
+
+.suggestion { fill: none; stroke: #fff9; stroke-width: 5; stroke-linecap: round; stroke-dasharray: 0 14; animation: march 0.7s linear infinite }
+.beacon { fill: none; stroke: #fff; stroke-width: 3; animation: ripple 1.5s ease-out infinite }
+.you { fill: #fff; font-size: 24px; font-style: italic; font-weight: 700 }
+
+@keyframes march { to { stroke-dashoffset: -14 } }
+@keyframes ripple { to { scale: 1.8; opacity: 0 } }
+
+@media (prefers-reduced-motion: reduce) {
+  .suggestion, .beacon { animation: none }
+}

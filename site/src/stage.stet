@@ -1,14 +1,25 @@
 // The picture of the room, on which the player draws.
 import ./crowd
-import ./drawing { Dial, Sign, rotate, translate }
+import ./drawing { Dial, Sign, points, rotate, translate }
 import ./figures { WaiterFigure }
 import ./game
 import ./geometry { Point, point }
 import ./path { Exposure, Omens, Path }
 import ./plate { Plate, Steam }
+import ./remarks { Remarks }
 import ./room
+import ./route { Route }
 import ./scenery
 import ./supper { warmth }
+
+const suggestion = {
+  var route = Route(room.kitchen_door)
+  for at in [point(150.0, 450.0), point(230.0, 405.0), point(840.0, 415.0), room.supper_seat] {
+    route.extend_to(at)
+  }
+
+  [route.position] + route.ahead
+}
 
 // The event gives pixels on the screen, and the picture may be drawn at any size.
 fn floor_point(event: PointerEvent) -> Point {
@@ -45,8 +56,17 @@ pub view Stage() {
     <Waiter/>
     <SupperTable/>
     <crowd.Thoughts shift={game.shift}/>
+    <Remarks/>
+    if game.phase == :ready and game.sketch is none { <Invitation/> }
     <Omens forecast={game.outlook}/>
   </svg>
+}
+
+// This shows a newcomer which figure they are, and where they'd like to be.
+view Invitation() {
+  <polyline class="suggestion" points={points(suggestion)}/>
+  <Sign at={room.kitchen_door}><circle class="beacon" r="28"/></Sign>
+  <Sign at={room.kitchen_door + point(66.0, 6.0)}><text class="you" y="7">"You"</text></Sign>
 }
 
 view SupperTable() {

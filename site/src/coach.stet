@@ -1,0 +1,52 @@
+// One line of advice on whatever matters most at the moment.
+import ./diner { Diner }
+import ./room
+import ./shift { Shift }
+
+pub fn advice(shift: Shift) -> Text {
+  is_at_supper = room.is_at_supper(shift.waiter.position()) and not shift.supper.is_finished()
+  if is_at_supper and not shift.load.has_free_hand() {
+    return "You need a free hand to eat. Press what you’re holding to set it down."
+  }
+
+  if shift.diners.first_where(diner => diner.mood() == :fretting and diner.tip > 0) is some(diner) {
+    return "{name_and_table(diner)} is fretting, and the tip is shrinking. Let them see you."
+  }
+
+  if is_at_supper and not shift.waiter.is_walking() {
+    return "Keep still. One step, and this bite starts over."
+  }
+
+  if errand(shift) is some(text) { return text }
+  if shift.diners.first_where(diner => diner.mood() == :anxious) is some(diner) {
+    return "{name_and_table(diner)} is getting anxious. A glimpse of you will do."
+  }
+
+  if shift.supper.is_finished() {
+    "The plate is clean. Now look after those tips."
+  } else {
+    "The coast is clear. Slip behind the screen and eat."
+  }
+}
+
+fn errand(shift: Shift) -> Text? {
+  waiting = shift.waiting()
+  for diner in waiting {
+    request = diner.request else continue
+    if shift.load.count(request.item) > 0 {
+      return "Take the {request.item.name} to table {diner.seat.table_number}. Passing close by is enough."
+    }
+  }
+
+  first = try waiting.first()
+  item = (try first.request).item
+  if not shift.load.has_room_for(item) {
+    return "There’s no room for the {item.name}. Press what you’re holding to set it down."
+  }
+
+  "{name_and_table(first)} wants {item.name}. Go by it on the sideboard to pick it up."
+}
+
+fn name_and_table(diner: Diner) -> Text {
+  "{diner.seat.guest.title} (table {diner.seat.table_number})"
+}

@@ -1,0 +1,25 @@
+import ./geometry { point }
+import ./helpers { pass, walk_to }
+
+test "the advice follows a request from the asking to the table" {
+  var shift = Shift(:tuesday)
+  expect advice(shift).starts_with("The coast is clear.")
+  walk_to(edit shift, point(465.0, 320.0))
+  while shift.waiting().is_empty() { shift.pass_tick() }
+  expect advice(shift).starts_with("Professor Lin (table 2) wants bread.")
+  walk_to(edit shift, room.station(:bread))
+  expect advice(shift).starts_with("Take the bread to table 2.")
+}
+
+test "at the supper it's about full hands, then keeping still, and then who's fretting" {
+  var shift = Shift(:tuesday)
+  for place in [room.station(:soup), room.station(:wine), room.supper_seat] {
+    walk_to(edit shift, place)
+  }
+
+  expect advice(shift).starts_with("You need a free hand")
+  shift.set_down(:wine)
+  expect advice(shift).starts_with("Keep still.")
+  pass(edit shift, 30_000)
+  expect advice(shift).contains("is fretting")
+}

@@ -1,0 +1,42 @@
+// Words that float up for a moment when something happens.
+import ./drawing { Sign }
+import ./events { Event }
+import ./game
+import ./gaze { Seat }
+import ./geometry { Point, point }
+import ./items { Item }
+import ./room
+
+pub view Remarks() {
+  for news in game.recent_news { <Remark event={news.event}/> }
+}
+
+view Remark(event: Event) {
+  match event {
+    :asked(seat, item) => <g class="asking"><Words at={seat.eye()} text={phrase(seat, item)}/></g>
+    :served(seat, pence) => <g class="thanks"><Words at={seat.eye()} text="+{pence}p"/></g>
+    :withdrew(seat) => <g class="loss"><Words at={seat.eye()} text="Oh, never mind."/></g>
+    :reassured(seat) => <g class="relief"><Words at={seat.eye()} text="There you are ♥"/></g>
+    :took_bite => <g class="thanks"><Words at={room.supper_seat} text="Mm!"/></g>
+    :lost_bite => <g class="loss"><Words at={room.supper_seat} text="Mmf!"/></g>
+    :picked_up(_) => {}
+  }
+}
+
+// The words keep away from the walls, where they'd be cut off.
+view Words(at: Point, text: Str) {
+  <Sign at={point(at.x, at.y.clamp(110.0, room.height - 110.0))}>
+    <text class="remark" y="-34">{text}</text>
+  </Sign>
+}
+
+fn phrase(seat: Seat, item: Item) -> Text {
+  match seat.guest.temper {
+    :easygoing => "Ooh, any {item.name}?"
+    :reader => "Ah. Some {item.name}, I think."
+    :smitten => "{item.label} for my darling!"
+    :fussy => "Waiter! {item.label}!"
+    :child => "I want {item.name}!"
+    :critic => "One expects {item.name}."
+  }
+}
