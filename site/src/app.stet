@@ -1,7 +1,10 @@
+import icons { Icon }
 import widgets/tooltips
 import ./briefing { Briefing }
 import ./coach
 import ./game
+import ./help { Help }
+import ./keys
 import ./panels
 import ./results { Results }
 import ./stage { Stage }
@@ -16,7 +19,7 @@ live advice: Text = if game.sketch is not none {
 }
 
 view Page() {
-  <main>
+  <main on.keydown={keys.press(event)} on.keyup={keys.release(event)}>
     <Header/>
     <div class="floor"><Stage/></div>
     <p class="advice">{@advice}</p>
@@ -32,11 +35,14 @@ view Page() {
     if game.phase == :over {
       <Results shift={game.shift} on.choose={game.set_up(value)}/>
     }
+    if game.is_paused { <Help/> }
     <tooltips.Tooltips/>
   </main>
 }
 
 view Header() {
+  live pause_label = if game.phase == :playing { "Pause" } else { "How to play" }
+
   <header>
     <h1>"Don’t Catch Their " <em>"Eye"</em></h1>
     <dl>
@@ -45,5 +51,10 @@ view Header() {
       </div>
       <div><dt>"Tips"</dt><dd class="tips">{pounds(game.shift.tips())}</dd></div>
     </dl>
+    <nav aria-label="Game">
+      <button class="icon ghost" aria-label={@pause_label} data-tip={@pause_label} on.click={game.pause()}>
+        <Icon name={if game.phase == :playing { icons.pause } else { icons.circle_question_mark }}/>
+      </button>
+    </nav>
   </header>
 }

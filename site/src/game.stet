@@ -27,6 +27,10 @@ pub live records = @saved.value
 
 pub var shift = Shift(@records.next_night())
 pub var phase = Phase.ready
+pub var is_paused = false
+
+// The directions of the arrow keys that are down.
+var held: List<Point> = []
 
 // The path that's being drawn. Time stands still for as long as there is one.
 pub var sketch: Route? = none
@@ -51,6 +55,8 @@ pub live shown_route = {
 pub fn set_up(night: Night) {
   @shift = Shift(night)
   @phase = :ready
+  @is_paused = false
+  @held = []
   @sketch = none
   @leftover = 0.0
   @recent_news = []
@@ -78,10 +84,40 @@ pub fn finish_sketch() {
 
 pub fn drop_sketch() { @sketch = none }
 
+pub fn head_for(place: Point) {
+  if @sketch is not none { return }
+  begin_sketch(place)
+  finish_sketch()
+}
+
+pub fn hold(direction: Point) {
+  if @phase == :ready and @sketch is none { @phase = :playing }
+  if not @held.has(direction) { @held.push(direction) }
+}
+
+pub fn let_go(direction: Point) { @held.retain(other => other != direction) }
+
 pub fn set_down(item: Item) { @shift.set_down(item) }
+pub fn set_down_spares() { @shift.set_down_spares() }
+
+pub fn pause() {
+  @is_paused = true
+  @sketch = none
+  @held = []
+}
+
+pub fn resume() { @is_paused = false }
+
+// A key or a button that's let go in another window is never reported, so this lets go of them all.
+task pause_when_away {
+  loop {
+    await Window.wait_for(["blur"])
+    if @phase == :playing { pause() } else { drop_sketch() }
+  }
+}
 
 task run_clock {
-  run while @phase == :playing and @sketch is none
+  run while @phase == :playing and @sketch is none and not @is_paused
 
   var last_frame = await Window.next_frame()
   loop {
@@ -95,7 +131,15 @@ task run_clock {
   }
 }
 
+fn steer() {
+  var direction = Point {}
+  for arrow in @held { direction = direction + arrow }
+  if direction == Point {} { return }
+  @shift.follow(Route.step(@shift.waiter.position(), Point {}.angle_to(direction)))
+}
+
 fn pass_tick() {
+  steer()
   for event in events.step(edit @shift) { report(event) }
   @recent_news.retain(news => @shift.now - news.at < news_lifetime)
   if @shift.is_over() { close() }

@@ -13,10 +13,7 @@ const reaction_time = 400
 pub fn play(night: Night, bites_at_once: Int) -> Shift {
   var shift = Shift(night)
   while not shift.is_over() {
-    for item in Item.all {
-      if shift.shortfall(item) < 0 { shift.set_down(item) }
-    }
-
+    shift.set_down_spares()
     if errand(shift) is some(place) {
       head_for(edit shift, place)
       pass(edit shift, reaction_time)

@@ -30,6 +30,14 @@ pub fn Route.extend_to(edit self, pointer: Point) {
   @ahead.extend(find_way(@end(), goal))
 }
 
+// A short step in a direction, which veers round furniture. It goes nowhere if it's boxed in.
+pub fn Route.step(position: Point, angle: F64) -> Route {
+  tries =
+    [0.0, 30.0, -30.0, 55.0, -55.0, 80.0, -80.0].map(veer => position.moved(angle + veer, 8.0))
+  goal = tries.first_where(goal => room.can_walk(position, goal)) else return Route(position)
+  Route { position, ahead: [goal] }
+}
+
 pub fn Route.advance(edit self, distance: F64) {
   var left = distance
   while @ahead.first() is some(next) {

@@ -74,3 +74,14 @@ test "the screen hides the supper from every table" {
     }
   }
 }
+
+test "steering never leads into furniture" (turns: List<u8>) {
+  var route = Route(point(445.0, 240.0))
+  for turn in turns[..min(turns.size, 8)] {
+    for _ in 0..40 {
+      route = Route.step(route.position, F64(turn) * 45.0)
+      route.advance(4.0)
+      expect room.is_free(route.position)
+    }
+  }
+}

@@ -66,6 +66,12 @@ pub fn Shift.follow(edit self, take route: Route) { @waiter.follow(route) }
 
 pub fn Shift.set_down(edit self, item: Item) { _ = @load.put_down(item) }
 
+pub fn Shift.set_down_spares(edit self) {
+  for item in Item.all {
+    for _ in 0..max(-@shortfall(item), 0) { @set_down(item) }
+  }
+}
+
 pub fn Shift.pass_tick(edit self) {
   claim @diners.size == old @diners.size
   claim every i, diner in @diners {

@@ -1,0 +1,72 @@
+// Playing from the keyboard.
+import widgets/shortcuts { Command }
+import ./game
+import ./geometry { Point, point }
+import ./items { Item }
+import ./room
+
+type Order = fetch(Item) | visit(room.TableNumber) | eat | set_down_spares | pause
+
+table key_for(item: Item) -> shortcuts.Keys {
+  :mustard => "m"
+  :bread   => "b"
+  :cake    => "c"
+  :wine    => "w"
+  :soup    => "s"
+}
+
+const commands: List<Command<Order>> = [
+  Command { id: Order.eat, label: "Go and eat", keys: "e" },
+  Command { id: Order.set_down_spares, label: "Set down spares", keys: "x" },
+  Command { id: Order.pause, label: "Pause", keys: "p" },
+]
+  + Item.all.map(item => Command {
+    id: Order.fetch(item),
+    label: "Fetch {item.name}",
+    keys: key_for(item),
+  })
+  + List.filled_by(room.table_count, i => Command {
+    id: Order.visit(i + 1),
+    label: "Table {i + 1}",
+    keys: "{i + 1}",
+  })
+
+var listener = shortcuts.Listener()
+
+table direction_of(key: Str) -> Point? {
+  "ArrowUp"    => point(0.0, -1.0)
+  "ArrowDown"  => point(0.0, 1.0)
+  "ArrowLeft"  => point(-1.0, 0.0)
+  "ArrowRight" => point(1.0, 0.0)
+  else         => none
+}
+
+pub fn press(event: KeyEvent) {
+  if direction_of(event.key) is some(direction) and not (event.alt or event.ctrl or event.meta) {
+    event.prevent_default()
+    if not event.repeat { game.hold(direction) }
+  } else if event.key == "Escape" {
+    event.prevent_default()
+    if game.sketch is none { game.pause() } else { game.drop_sketch() }
+  } else if @listener.press(event, commands) is some(order) {
+    carry_out(order)
+  }
+}
+
+pub fn release(event: KeyEvent) {
+  if direction_of(event.key) is some(direction) { game.let_go(direction) }
+}
+
+fn carry_out(order: Order) {
+  match order {
+    :fetch(item) => game.head_for(room.station(item))
+    :visit(number) => game.head_for(room.table_center(number))
+    :eat => game.head_for(room.supper_seat)
+    :set_down_spares => game.set_down_spares()
+    :pause => game.pause()
+  }
+}
+
+pub view KeyList() {
+  <shortcuts.Sheet commands={commands}/>
+}

@@ -1,0 +1,82 @@
+import test_tabs { css, role, wait }
+import ./page_helpers { is_waiter_at, open_game, point_to, position_of }
+
+with test_tabs
+
+test "letters fetch and eat, and digits visit tables" {
+  tab = open_game()
+  tab.press("w")
+  wait(2s)
+  expect is_waiter_at(tab, room.station(:wine)) and tab.is_visible("Set down the wine")
+  tab.press("x")
+  expect not tab.is_visible("Set down the wine")
+  tab.press("3")
+  wait(5s)
+  expect room.is_at_table(position_of(tab, ".waiter"), 3)
+  tab.press("e")
+  wait(5s)
+  expect is_waiter_at(tab, room.supper_seat) and tab.is_visible("1 of 12 bites")
+}
+
+test "an arrow walks while it's held, and takes no spares on the way" {
+  tab = open_game()
+  tab.key_down("up")
+  wait(4s)
+  tab.key_up("up")
+  expect position_of(tab, ".waiter").y < 45.0 and tab.count(css(".slot .dish")) == 0
+  tab.key_down("right")
+  wait(1s)
+  tab.key_up("right")
+  wait(400ms)
+  stopped_at = position_of(tab, ".waiter")
+  wait(1s)
+  expect stopped_at.x > 280.0 and is_waiter_at(tab, stopped_at)
+}
+
+test "a pause stops the clock, and lets go of a held key" {
+  tab = open_game()
+  tab.key_down("up")
+  wait(1500ms)
+  tab.press("p")
+  tab.key_up("up")
+  paused_at = position_of(tab, ".waiter")
+  wait(10s)
+  expect tab.is_visible("Carry on") and tab.texts(role(:timer)) == ["1:29"]
+  tab.press("p")
+  wait(1200ms)
+  expect tab.texts(role(:timer)) == ["1:28"]
+    and position_of(tab, ".waiter").distance_to(paused_at) < 9.0
+}
+
+test "leaving the tab pauses the night, which can then be started over" {
+  tab = open_game()
+  tab.press("e")
+  wait(8s)
+  tab.hide()
+  tab.show()
+  tab.click("Start over")
+  wait(2s)
+  expect tab.texts(role(:timer)) == ["1:30"] and is_waiter_at(tab, room.kitchen_door)
+  expect tab.count(css("dialog")) == 0 and tab.count(css(".room .morsel")) == 12
+}
+
+test "keys do nothing behind the rules" {
+  tab = open_game()
+  tab.click("How to play")
+  tab.press("e")
+  tab.click("Got it")
+  wait(2s)
+  expect tab.texts(role(:timer)) == ["1:30"]
+}
+
+test "Escape drops a drawing, and letting go then starts nothing" {
+  tab = open_game()
+  point_to(tab, room.supper_table)
+  tab.pointer_down()
+  expect tab.count(css(".path")) == 1
+  tab.press("escape")
+  tab.pointer_up()
+  wait(2s)
+  expect tab.count(css(".path")) == 0 and tab.count(css("dialog")) == 0
+  expect tab.texts(role(:timer)) == ["1:30"]
+}
