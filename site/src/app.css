@@ -18,6 +18,7 @@ dl { display: flex; gap: 1.5rem; margin: 0 }
 dl div { display: flex; align-items: baseline; gap: 0.5rem }
 dt { color: var(--faded); font-size: 1rem }
 dd { margin: 0; font-size: 1.6rem; font-weight: 700 }
+nav { display: flex }
 .tips { color: var(--brass) }
 
 .advice { grid-area: advice; display: grid; place-items: center; min-height: 2.4rem; font-size: 1.1rem; font-style: italic; line-height: 1.1; text-align: center }

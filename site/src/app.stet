@@ -7,6 +7,7 @@ import ./help { Help }
 import ./keys
 import ./panels
 import ./results { Results }
+import ./sound
 import ./stage { Stage }
 import ./words { clock, pounds }
 
@@ -41,6 +42,7 @@ view Page() {
 }
 
 view Header() {
+  live sound_label = if sound.is_muted { "Turn sound on" } else { "Turn sound off" }
   live pause_label = if game.phase == :playing { "Pause" } else { "How to play" }
 
   <header>
@@ -52,7 +54,20 @@ view Header() {
       <div><dt>"Tips"</dt><dd class="tips">{pounds(game.shift.tips())}</dd></div>
     </dl>
     <nav aria-label="Game">
-      <button class="icon ghost" aria-label={@pause_label} data-tip={@pause_label} on.click={game.pause()}>
+      <button
+        class="icon ghost"
+        aria-label={@sound_label}
+        data-tip={@sound_label}
+        on.click={sound.toggle()}
+      >
+        <Icon name={if sound.is_muted { icons.volume_x } else { icons.volume_2 }}/>
+      </button>
+      <button
+        class="icon ghost"
+        aria-label={@pause_label}
+        data-tip={@pause_label}
+        on.click={game.pause()}
+      >
         <Icon name={if game.phase == :playing { icons.pause } else { icons.circle_question_mark }}/>
       </button>
     </nav>

@@ -15,3 +15,11 @@ test "each of Tuesday's nine diners either looks about or holds up a menu" {
   expect tab.count(css(".diner[data-guest=poet] .menu")) == 0
   expect tab.count(css(".view[data-guest=poet]")) == 1
 }
+
+test "turning the sound off is remembered" {
+  tab = open_tab("/")
+  tab.click("Turn sound off")
+  tab.reload()
+  tab.click("Turn sound on")
+  expect tab.is_visible("Turn sound off")
+}

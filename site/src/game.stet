@@ -10,6 +10,7 @@ import ./outcome { Outcome }
 import ./records { Records }
 import ./route { Route }
 import ./shift { Shift }
+import ./sound
 import ./waiter
 
 pub type Phase = ready | playing | over
@@ -78,6 +79,7 @@ pub fn extend_sketch(pointer: Point) {
 // The first path that leads anywhere starts the night.
 pub fn finish_sketch() {
   route = @sketch.take() else return
+  sound.wake()
   if @phase == :ready and not route.ahead.is_empty() { @phase = :playing }
   @shift.follow(route)
 }
@@ -91,6 +93,7 @@ pub fn head_for(place: Point) {
 }
 
 pub fn hold(direction: Point) {
+  sound.wake()
   if @phase == :ready and @sketch is none { @phase = :playing }
   if not @held.has(direction) { @held.push(direction) }
 }
@@ -146,12 +149,14 @@ fn pass_tick() {
 }
 
 fn report(event: Event) {
+  sound.announce(event)
   @news_count += 1
   @recent_news.push(News { id: @news_count, at: @shift.now, event })
 }
 
 fn close() {
   @phase = :over
+  sound.ring_closing_bell()
   outcome = Outcome.of(@shift)
   @saved.change(it => it.add(outcome))
 }
