@@ -2,7 +2,7 @@
 main {
   --room-width: min(100vw - 21.5rem, (100dvh - 8rem) * 1000 / 640);
   display: grid;
-  grid-template: "header header" auto "floor side" auto "advice side" auto / max(var(--room-width), 28rem) 17.5rem;
+  grid-template: "header header" auto "floor side" auto "advice side" auto / max(var(--room-width), 20rem) 17.5rem;
   gap: 0.6rem 0.9rem;
   place-content: center;
   min-height: 100dvh;
@@ -18,11 +18,33 @@ dl { display: flex; gap: 1.5rem; margin: 0 }
 dl div { display: flex; align-items: baseline; gap: 0.5rem }
 dt { color: var(--faded); font-size: 1rem }
 dd { margin: 0; font-size: 1.6rem; font-weight: 700 }
+.aims dd { color: var(--faded); font-size: 1.1rem }
 nav { display: flex }
 .tips { color: var(--brass) }
 
-.advice { grid-area: advice; display: grid; place-items: center; min-height: 2.4rem; font-size: 1.1rem; font-style: italic; line-height: 1.1; text-align: center }
+.advice { grid-area: advice; margin: 0; display: grid; place-items: center; min-height: 2.4rem; font-size: 1.1rem; font-style: italic; line-height: 1.1; text-align: center }
 .floor { grid-area: floor }
 
 /* This takes its height from the room, however many requests there are. */
 aside { grid-area: side; display: flex; flex-direction: column; gap: 0.6rem; contain: size; overflow-y: auto }
+
+@media (max-width: 64rem), (max-height: 34rem), (orientation: portrait) {
+  dl .aims { display: none }
+}
+
+/* A narrow header has room for the title or for the figures, but not for both. */
+@media (max-width: 50rem) {
+  header { gap: 0.5rem; justify-content: space-between }
+  h1 { font-size: 1.5rem }
+  header:not(.ready) h1, header.ready dl { display: none }
+  dl { gap: 0.9rem }
+  dt { font-size: 0.85rem }
+  dd { font-size: 1.3rem }
+  .advice { font-size: 0.95rem }
+}
+
+@media (orientation: portrait) {
+  main { grid-template: "header" "floor" "advice" "side" / minmax(0, 44rem); gap: 0.3rem; align-content: start }
+  .floor { justify-self: center; width: min(100%, max((100dvh - 11rem) * 640 / 1000, 17rem)) }
+  aside { flex-flow: row wrap; gap: 0.4rem; contain: none; overflow: visible }
+}

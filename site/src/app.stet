@@ -19,8 +19,15 @@ live advice: Text = if game.sketch is not none {
   coach.advice(game.shift)
 }
 
+// On a phone the nights are chosen below the room, which may have been scrolled out of sight.
+task show_room {
+  run while game.phase == :playing
+
+  Window.scroll_to("top")
+}
+
 view Page() {
-  <main on.keydown={keys.press(event)} on.keyup={keys.release(event)}>
+  <main id="top" on.keydown={keys.press(event)} on.keyup={keys.release(event)}>
     <Header/>
     <div class="floor"><Stage/></div>
     <p class="advice">{@advice}</p>
@@ -42,16 +49,20 @@ view Page() {
 }
 
 view Header() {
+  live night = game.shift.night
   live sound_label = if sound.is_muted { "Turn sound on" } else { "Turn sound off" }
   live pause_label = if game.phase == :playing { "Pause" } else { "How to play" }
 
-  <header>
+  <header class.ready={game.phase == :ready}>
     <h1>"Don’t Catch Their " <em>"Eye"</em></h1>
     <dl>
       <div>
-        <dt>{game.shift.night.title}</dt><dd role="timer">{clock(game.shift.time_left())}</dd>
+        <dt>{@night.title}</dt><dd role="timer">{clock(game.shift.time_left())}</dd>
       </div>
       <div><dt>"Tips"</dt><dd class="tips">{pounds(game.shift.tips())}</dd></div>
+      <div class="aims">
+        <dt>"Goals"</dt><dd>"£{@night.fair_tips / 100} and £{@night.handsome_tips / 100}"</dd>
+      </div>
     </dl>
     <nav aria-label="Game">
       <button

@@ -12,6 +12,7 @@ i { display: grid; place-items: center; flex: none; width: 1.8rem; height: 1.8re
 .unseen { background: var(--chill) }
 .glimpsed { background: var(--rose) }
 
+p { margin: 0 }
 .tonight { background: var(--panel) }
 .week { display: grid; grid-template-columns: repeat(5, 1fr); gap: 0.2rem }
 .week button { display: grid; justify-items: center; gap: 0; padding: 0.35rem 0; border-radius: 6px; background: #38261f; line-height: 1.15 }
@@ -20,3 +21,12 @@ i { display: grid; place-items: center; flex: none; width: 1.8rem; height: 1.8re
 .week button[aria-pressed="true"] { background: var(--brass); color: var(--night); font-weight: 700 }
 .week button[aria-pressed="true"] small { color: inherit }
 .best { color: var(--brass); font-size: 0.9rem }
+
+@media (orientation: portrait) {
+  .story, .tonight { flex: 1 1 18rem }
+}
+
+@media (orientation: portrait), (max-height: 46rem) {
+  .story { justify-content: space-evenly }
+  .story svg { display: none }
+}

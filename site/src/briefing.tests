@@ -16,6 +16,7 @@ test "choosing a night seats its diners, and shows its clock and goals" {
 
   // That's seventeen diners at £1.50, and the Critic at three times as much.
   expect tab.texts(css(".tips")) == ["£30.00"]
+  expect tab.texts(css(".aims dd")) == ["£18 and £26"]
   expect tab.texts(css(".goals li"))
     == ["☆ Clear your plate", "☆ End with £18.00 in tips", "☆ Clear it and end with £26.00"]
 }

@@ -6,7 +6,7 @@ import ./shift { Shift }
 pub fn advice(shift: Shift) -> Text {
   is_at_supper = room.is_at_supper(shift.waiter.position()) and not shift.supper.is_finished()
   if is_at_supper and not shift.load.has_free_hand() {
-    return "You need a free hand to eat. Press what you’re holding to set it down."
+    return "You need a free hand to eat. Press something under Hands to set it down."
   }
 
   if shift.diners.first_where(diner => diner.mood() == :fretting and diner.tip > 0) is some(diner) {
@@ -41,7 +41,7 @@ fn errand(shift: Shift) -> Text? {
   first = try waiting.first()
   item = (try first.request).item
   if not shift.load.has_room_for(item) {
-    return "There’s no room for the {item.name}. Press what you’re holding to set it down."
+    return "There’s no room for the {item.name}. Press something under Hands to set it down."
   }
 
   "{name_and_table(first)} wants {item.name}. Go by it on the sideboard to pick it up."

@@ -1,5 +1,6 @@
 // Small helpers for the SVG views.
 import ./geometry { Point }
+import ./orientation
 
 pub fn translate(to: Point) -> Text { "translate({to.x.to_fixed(1)} {to.y.to_fixed(1)})" }
 
@@ -11,7 +12,11 @@ pub fn points(list: [Point]) -> Text {
 
 // Draws a label or a picture that has a right way up, around the given point.
 pub view Sign(at: Point, children: view()) {
-  <g transform={translate(at)}><g class="upright">children()</g></g>
+  <g transform={translate(at)}>
+    <g transform={if orientation.is_turned { "rotate(-90)" } else { none }}>
+      children()
+    </g>
+  </g>
 }
 
 // A ring that's filled clockwise from the top. `share` is from 0 to 1.

@@ -7,11 +7,20 @@ pub view Help() {
   live is_playing = game.phase == :playing
   live title = if @is_playing { "Paused" } else { "How to play" }
 
-  <dialog.Dialog class="help" aria-label={@title} on.close={game.resume()} on.keydown={if event.key == "p" and not event.repeat { game.resume() }}>
+  <dialog.Dialog
+    class="help"
+    aria-label={@title}
+    on.close={game.resume()}
+    on.keydown={if event.key == "p" and not event.repeat { game.resume() }}
+  >
     <header>
       <p class="title">{@title}</p>
-      if @is_playing { <button on.click={game.set_up(game.shift.night)}>"Start over"</button> }
-      <button class="primary" autofocus on.click={game.resume()}>if @is_playing { "Carry on" } else { "Got it" }</button>
+      if @is_playing {
+        <button on.click={game.set_up(game.shift.night)}>"Start over"</button>
+      }
+      <button class="primary" autofocus on.click={game.resume()}>
+        if @is_playing { "Carry on" } else { "Got it" }
+      </button>
     </header>
     <Rules/>
     <details>
@@ -37,7 +46,7 @@ view Rules() {
       "Go by a dish to pick up what’s wanted, and by the table to serve it, for 10p to 30p. After 30 seconds they give up, which costs £1. Stop at a dish to take a spare."
     </Rule>
     <Rule title="Carrying">
-      "The tray holds three small things. Wine and soup each need a hand. Press anything that you’re carrying to set it down."
+      "The tray holds three small things. Wine and soup each need a hand. Press anything under Hands or Tray to set it down."
     </Rule>
     <Rule title="Eating">
       "Stand by your plate with a hand free. A bite takes two seconds, or over three once it’s cold, and starts over if you move."

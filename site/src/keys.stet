@@ -3,6 +3,7 @@ import widgets/shortcuts { Command }
 import ./game
 import ./geometry { Point, point }
 import ./items { Item }
+import ./orientation { floor_direction }
 import ./room
 
 type Order = fetch(Item) | visit(room.TableNumber) | eat | set_down_spares | pause
@@ -44,7 +45,7 @@ table direction_of(key: Str) -> Point? {
 pub fn press(event: KeyEvent) {
   if direction_of(event.key) is some(direction) and not (event.alt or event.ctrl or event.meta) {
     event.prevent_default()
-    if not event.repeat { game.hold(direction) }
+    if not event.repeat { game.hold(floor_direction(direction)) }
   } else if event.key == "Escape" {
     event.prevent_default()
     if game.sketch is none { game.pause() } else { game.drop_sketch() }
@@ -54,7 +55,7 @@ pub fn press(event: KeyEvent) {
 }
 
 pub fn release(event: KeyEvent) {
-  if direction_of(event.key) is some(direction) { game.let_go(direction) }
+  if direction_of(event.key) is some(direction) { game.let_go(floor_direction(direction)) }
 }
 
 fn carry_out(order: Order) {

@@ -25,3 +25,19 @@ button.slot:hover { background: #ffc9b8 }
 .pad li span { flex: 1; display: grid }
 .pad small { color: #6b5844 }
 .pad .late time { color: #b3261e; font-weight: 700 }
+
+@media (orientation: portrait), (max-height: 30rem) {
+  section { padding: 0.4rem 0.5rem }
+  .supper { display: flex; align-items: center; gap: 0.3rem }
+  .supper h2 { display: none }
+  .supper svg { flex: none; width: 3.2rem }
+  .supper p { flex-direction: column; font-size: 0.85rem; line-height: 1.1 }
+  .supper small { font-size: 0.8rem }
+  .load div { grid-template-columns: repeat(var(--slots), 2.1rem); gap: 0.1rem }
+  .load h2 { font-size: 0.65rem }
+}
+
+@media (orientation: portrait) {
+  .supper { flex: 1 1 0 }
+  .pad { flex-basis: 100% }
+}

@@ -3,7 +3,7 @@ import ./drawing { Sign }
 import ./events { Event }
 import ./game
 import ./gaze { Seat }
-import ./geometry { Point, point }
+import ./geometry { Point }
 import ./items { Item }
 import ./room
 
@@ -13,22 +13,22 @@ pub view Remarks() {
 
 view Remark(event: Event) {
   match event {
-    :asked(seat, item) => <g class="asking"><Words at={seat.eye()} text={phrase(seat, item)}/></g>
-    :served(seat, pence) => <g class="thanks"><Words at={seat.eye()} text="+{pence}p"/></g>
-    :withdrew(seat) => <g class="loss"><Words at={seat.eye()} text="Oh, never mind."/></g>
-    :reassured(seat) => <g class="relief"><Words at={seat.eye()} text="There you are ♥"/></g>
+    :asked(seat, item) => <g class="asking"><Words at={over(seat)} text={phrase(seat, item)}/></g>
+    :served(seat, pence) => <g class="thanks"><Words at={over(seat)} text="+{pence}p"/></g>
+    :withdrew(seat) => <g class="loss"><Words at={over(seat)} text="Oh, never mind."/></g>
+    :reassured(seat) => <g class="relief"><Words at={over(seat)} text="There you are ♥"/></g>
     :took_bite => <g class="thanks"><Words at={room.supper_seat} text="Mm!"/></g>
     :lost_bite => <g class="loss"><Words at={room.supper_seat} text="Mmf!"/></g>
     :picked_up(_) => {}
   }
 }
 
-// The words keep away from the walls, where they'd be cut off.
 view Words(at: Point, text: Str) {
-  <Sign at={point(at.x, at.y.clamp(110.0, room.height - 110.0))}>
-    <text class="remark" y="-34">{text}</text>
-  </Sign>
+  <Sign at={at}><text class="remark">{text}</text></Sign>
 }
+
+// A diner's words go over their table, where they don't hide the bubble behind their chair.
+fn over(seat: Seat) -> Point { room.table_center(seat.table_number) }
 
 fn phrase(seat: Seat, item: Item) -> Text {
   match seat.guest.temper {

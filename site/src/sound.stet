@@ -15,18 +15,20 @@ pub fn toggle() {
 
 // A browser allows sound only from a click or a key press, so their handlers call this.
 pub fn wake() {
-  if @audio is none and not @is_muted and window.supports("AudioContext") { @audio = AudioContext() }
+  if @audio is none and not @is_muted and window.supports("AudioContext") {
+    @audio = AudioContext()
+  }
 }
 
 // These are frequencies in hertz, which are played one after another.
 table tune(event: Event) -> List<F64> {
   :picked_up(_) => [1319.0]
-  :asked(_, _) => [392.0, 554.0]
+  :asked(_, _)  => [392.0, 554.0]
   :served(_, _) => [784.0, 988.0, 1568.0]
-  :withdrew(_) => [247.0, 208.0, 165.0]
+  :withdrew(_)  => [247.0, 208.0, 165.0]
   :reassured(_) => [659.0, 523.0]
-  :took_bite => [196.0, 262.0, 330.0]
-  :lost_bite => [147.0]
+  :took_bite    => [196.0, 262.0, 330.0]
+  :lost_bite    => [147.0]
 }
 
 pub fn announce(event: Event) { play(tune(event)) }

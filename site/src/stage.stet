@@ -3,7 +3,8 @@ import ./crowd
 import ./drawing { Dial, Sign, points, rotate, translate }
 import ./figures { WaiterFigure }
 import ./game
-import ./geometry { Point, point }
+import ./geometry { point }
+import ./orientation { floor_point }
 import ./path { Exposure, Omens, Path }
 import ./plate { Plate, Steam }
 import ./remarks { Remarks }
@@ -21,11 +22,6 @@ const suggestion = {
   [route.position] + route.ahead
 }
 
-// The event gives pixels on the screen, and the picture may be drawn at any size.
-fn floor_point(event: PointerEvent) -> Point {
-  point(event.x, event.y) * (room.width / event.width)
-}
-
 pub view Stage() {
   // Only the finger that began a path may go on with it.
   var pointer_id = 0
@@ -39,7 +35,7 @@ pub view Stage() {
   <svg
     class="room"
     class.drawing={game.sketch is not none}
-    viewBox="0 0 {room.width} {room.height}"
+    viewBox="0 0 {orientation.picture_size.x} {orientation.picture_size.y}"
     role="img"
     aria-label="The dining room"
     on.pointerdown={press(event)}
@@ -47,19 +43,23 @@ pub view Stage() {
     on.pointerup={if event.id == @pointer_id { game.finish_sketch() }}
     on.pointercancel={if event.id == @pointer_id { game.drop_sketch() }}
   >
-    <scenery.Floor/>
-    <crowd.Views shift={game.shift}/>
-    <scenery.Furniture/>
-    <crowd.Diners shift={game.shift}/>
-    <Exposure forecast={game.outlook}/>
-    <Path route={game.sketch else game.shown_route}/>
-    <Waiter/>
-    <SupperTable/>
-    <crowd.Thoughts shift={game.shift}/>
-    <Remarks/>
-    if game.phase == :ready and game.sketch is none { <Invitation/> }
-    <Omens forecast={game.outlook}/>
+    <g transform={orientation.floor_transform}><Layers/></g>
   </svg>
+}
+
+view Layers() {
+  <scenery.Floor/>
+  <crowd.Views shift={game.shift}/>
+  <scenery.Furniture/>
+  <crowd.Diners shift={game.shift}/>
+  <Exposure forecast={game.outlook}/>
+  <Path route={game.sketch else game.shown_route}/>
+  <Waiter/>
+  <SupperTable/>
+  <crowd.Thoughts shift={game.shift}/>
+  <Remarks/>
+  if game.phase == :ready and game.sketch is none { <Invitation/> }
+  <Omens forecast={game.outlook}/>
 }
 
 // This shows a newcomer which figure they are, and where they'd like to be.
@@ -79,8 +79,8 @@ view SupperTable() {
       if not @shift.supper.is_finished() { <Steam warmth={warmth(@shift.now)}/> }
     </g>
     <g class="bite"><Dial radius={26.0} share={@shift.supper.progress(@shift.now)}/></g>
-    <text class="supper-label" y="48">"Supper"</text>
   </Sign>
+  <Sign at={room.supper_table + point(-4.0, 56.0)}><text class="supper-label">"Supper"</text></Sign>
 }
 
 view Waiter() {
