@@ -11,7 +11,9 @@ import ./sound
 import ./stage { Stage }
 import ./words { clock, pounds }
 
-live advice: Text = if game.sketch is not none {
+live advice: Text = if game.sketch is some(route) and route.is_full() {
+  "That’s as long as a path can be. Let go to walk it."
+} else if game.sketch is not none {
   "Time stands still while you draw. Red is where they’d see you, and ! is where one would ask."
 } else if game.phase == :ready {
   "Draw a path through the room to begin, or just press where you want to go."
@@ -30,7 +32,7 @@ view Page() {
   <main id="top" on.keydown={keys.press(event)} on.keyup={keys.release(event)}>
     <Header/>
     <div class="floor"><Stage/></div>
-    <p class="advice">{@advice}</p>
+    <p class="advice" role="status">{@advice}</p>
     <aside>
       if game.phase == :ready {
         <Briefing/>

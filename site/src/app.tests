@@ -23,3 +23,11 @@ test "turning the sound off is remembered" {
   tab.click("Turn sound on")
   expect tab.is_visible("Turn sound off")
 }
+
+test "clicking and typing at random never breaks the page" {
+  set_time_limit(3m)
+  tab = open_tab("/")
+  tab.set_frame_rate(5)
+  tab.run_random_steps(40)
+  expect tab.count(css(".room")) == 1
+}

@@ -25,7 +25,7 @@ pub fn advice(shift: Shift) -> Text {
   if shift.supper.is_finished() {
     "The plate is clean. Now look after those tips."
   } else {
-    "The coast is clear. Slip behind the screen and eat."
+    "Nobody needs you. Slip behind the screen and eat."
   }
 }
 

@@ -3,7 +3,7 @@ import ./helpers { pass, walk_to }
 
 test "the advice follows a request from the asking to the table" {
   var shift = Shift(:tuesday)
-  expect advice(shift).starts_with("The coast is clear.")
+  expect advice(shift).starts_with("Nobody needs you.")
   walk_to(edit shift, point(465.0, 320.0))
   while shift.waiting().is_empty() { shift.pass_tick() }
   expect advice(shift).starts_with("Professor Lin (table 2) wants bread.")

@@ -4,7 +4,7 @@ import ./items { Item }
 import ./room
 
 // The ink runs out here, which is about three times the length of the room.
-pub const longest = 3000.0
+const longest = 3000.0
 
 // The waiter's position, and then each point that's still to be walked to in a straight line.
 pub type Route { pub readonly position: Point, pub readonly ahead: List<Point> = [] }
@@ -23,10 +23,12 @@ pub fn Route.length(self) -> F64 {
   total
 }
 
+pub fn Route.is_full(self) -> Bool { @length() >= longest }
+
 // Goes on to whatever is being pointed at, by the shortest way round the furniture.
 pub fn Route.extend_to(edit self, pointer: Point) {
   goal = destination(pointer, @end())
-  if goal.distance_to(@end()) < 6.0 or @length() >= longest { return }
+  if goal.distance_to(@end()) < 6.0 or @is_full() { return }
   @ahead.extend(find_way(@end(), goal))
 }
 

@@ -111,3 +111,29 @@ test "a route that starts somewhere else is ignored" {
   shift.follow(Route(room.supper_seat))
   expect shift.waiter.position() == room.kitchen_door
 }
+
+type Place = Int where 0 <= it < 14
+type Move = go(Place) | linger | set_down(Item)
+
+fn make(edit shift: Shift, move: Move) {
+  match move {
+    :go(place) if place < 8 => walk_to(edit shift, room.table_center(place + 1))
+    :go(place) if place < 13 => walk_to(edit shift, room.station(Item.all[place - 8]))
+    :go(_) => walk_to(edit shift, room.supper_seat)
+    :linger => pass(edit shift, 3000)
+    :set_down(item) => shift.set_down(item)
+  }
+}
+
+test "after any play, the pad lists everyone who's waiting, and the receipt adds up" (
+  night: Night,
+  moves: List<Move>,
+) {
+  set_time_limit(2m)
+  var shift = Shift(night)
+  for move in moves[..min(moves.size, 8)] { make(edit shift, move) }
+  times_left = shift.waiting().map(diner => diner.request?.time_left(shift.now) else 0)
+  expect times_left.size == shift.diners.sum(diner => diner.asked - diner.served - diner.withdrawn)
+  expect times_left == times_left.sorted() and times_left.all(time => 0 < time <= 30_000)
+  expect List.filled_by(room.table_count, i => shift.tips_at(i + 1)).sum() == shift.tips()
+}

@@ -41,6 +41,7 @@ pub view Stage() {
     on.pointerdown={press(event)}
     on.pointermove={if event.id == @pointer_id { game.extend_sketch(floor_point(event)) }}
     on.pointerup={if event.id == @pointer_id { game.finish_sketch() }}
+    on.contextmenu={event.prevent_default()}
     on.pointercancel={if event.id == @pointer_id { game.drop_sketch() }}
   >
     <g transform={orientation.floor_transform}><Layers/></g>

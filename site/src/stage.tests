@@ -74,3 +74,31 @@ test "the marks on a drawing foretell how many requests it brings" {
   wait(8s)
   expect tab.count(css(".request")) == foretold
 }
+
+test "a long drawing through a full house is forecast, and then walked" {
+  set_time_limit(2m)
+  tab = open_game()
+  tab.click("Saturday, 0 stars")
+  point_to(tab, room.kitchen_door)
+  tab.pointer_down()
+  for x in 150..800 by 25 { point_to(tab, point(F64(x), 410.0)) }
+  for x in 200..850 by 25 { point_to(tab, point(F64(1000 - x), 230.0)) }
+  point_to(tab, room.supper_table)
+  foretold = tab.count(css(".asks"))
+  tab.pointer_up()
+  wait(15s)
+  expect is_waiter_at(tab, room.supper_seat) and foretold > 0
+  expect tab.count(css(".request")) == foretold
+}
+
+test "a drawing that runs out of ink says so" {
+  tab = open_game()
+  point_to(tab, room.kitchen_door)
+  tab.pointer_down()
+  for i in 0..6 {
+    expect tab.has_text(css(".advice"), "Time stands still")
+    point_to(tab, point(112.0, if i % 2 == 0 { 56.0 } else { 586.0 }))
+  }
+
+  expect tab.has_text(css(".advice"), "as long as a path can be")
+}

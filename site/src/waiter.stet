@@ -22,6 +22,8 @@ pub fn Waiter.is_walking(self) -> Bool { not @route.ahead.is_empty() }
 
 // A route that starts anywhere but here is ignored, so the waiter can't jump.
 pub fn Waiter.follow(edit self, take route: Route) {
+  claim identical(@route, old @route) or @position() == old @position()
+
   if route.position == @position() { @route = route }
 }
 
