@@ -77,11 +77,11 @@ proof fn side_is_nearest(
   spec length = run * run + rise * rise
   claim aside * aside <= limit * length
 
+  // The distance splits into a part across the line and a part along it.
   along = run * dx + rise * dy
   prove (dx * dx + dy * dy) * length == (aside * steps) * (aside * steps) + along * along
   prove along * along >= 0 and length >= 0
   prove (dx * dx + dy * dy) * length <= limit * steps * steps * length
-  prove aside * aside * (steps * steps) <= limit * length * (steps * steps)
 }
 
 // If any point of the line of sight is on a menu or the screen, the line is blocked.
@@ -117,10 +117,6 @@ proof fn ends_straddle(a: Spot, b: Spot, step: Int, c: Spot, d: Spot, other_step
   require part_way(a.x, b.x, step, steps) == part_way(c.x, d.x, other_step, steps)
   require part_way(a.y, b.y, step, steps) == part_way(c.y, d.y, other_step, steps)
   claim min(cross(a, b, c), cross(a, b, d)) <= 0 <= max(cross(a, b, c), cross(a, b, d))
-
-  prove part_way(cross(a, b, c), cross(a, b, d), other_step, steps)
-    == (b.x - a.x) * (part_way(c.y, d.y, other_step, steps) - a.y * steps)
-      - (b.y - a.y) * (part_way(c.x, d.x, other_step, steps) - a.x * steps)
 
   ranges_overlap(cross(a, b, c), cross(a, b, d), other_step, 0, 0, 0, steps)
 }
