@@ -1,4 +1,6 @@
 import test_tabs { css, open_tab }
+import ./geometry { point }
+import ./page_helpers { position_of }
 
 with test_tabs
 
@@ -30,4 +32,18 @@ test "clicking and typing at random never breaks the page" {
   tab.set_frame_rate(5)
   tab.run_random_steps(40)
   expect tab.count(css(".room")) == 1
+}
+
+test "the Colonel's view begins at his chair, and reaches as far as he sees" {
+  tab = open_tab("/")
+  view = ".view:not(.harmless)[data-guest=colonel]"
+  expect position_of(tab, view) == point(335.0, 320.0)
+  expect position_of(tab, ".diner[data-guest=colonel]") == point(335.0, 320.0)
+  corners = (tab.attribute(css(view), "points") else "").split(' ').list().map(pair => {
+    (x, y) = pair.cut(',')
+    point(x.to_float() else panic("no x"), y?.to_float() else panic("no y"))
+  })
+
+  expect corners[0] == point(0.0, 0.0) and corners.all(corner => corner.length() < 320.2)
+  expect corners.any(corner => corner.length() > 319.8)
 }

@@ -46,8 +46,12 @@ test "the Colonel's request shows by his chair and on the pad, until it's served
   fetch(tab, :mustard)
   expect not tab.is_visible("Waiter! Mustard!")
   expect tab.texts(order) == ["Mustard Colonel Pym, table 4 27s"]
+  expect tab.count(css(".view.harmless[data-guest=colonel]")) == 1
   click_at(tab, room.table_center(4))
-  wait(3s)
+  wait(2s)
+
+  // He's served with about 25.6 of his 30 seconds to spare, which is worth 10p and then 17p of 20p.
+  expect tab.is_visible("+27p")
   expect tab.count(order) == 0 and tab.count(bubble) == 0
 }
 
@@ -55,6 +59,7 @@ test "diners who are left alone turn anxious, and then fret" {
   tab = open_game()
   click_at(tab, room.supper_table)
   wait(6s)
+  expect tab.texts(css(".supper small")) == ["piping hot"]
   expect tab.count(css("[data-guest=colonel] .worry")) == 0
   expect becomes_true(20s, () => tab.texts(css("[data-guest=colonel] .worry")) == ["?"])
   wait(9s)

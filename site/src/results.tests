@@ -37,6 +37,7 @@ test "the receipt, the ledger and the plate agree with a night of mixed fortunes
   click_at(tab, point(450.0, 400.0))
   wait(80s)
   expect tab.is_visible("You ate 5 of 12 bites") and tab.count(css("figure .morsel")) == 7
+  expect tab.texts(css(".supper small")) == ["tepid"]
   tab.click("Diner by diner")
 
   // The Vicar starts 8 seconds into his 40 of composure, so he frets for the last 58 of the 90.
