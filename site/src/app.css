@@ -14,7 +14,7 @@ header { grid-area: header; display: flex; align-items: center; gap: 1.5rem }
 h1 { flex: 1; margin: 0; font-size: 1.9rem; letter-spacing: 0; white-space: nowrap }
 h1 em { color: var(--brass) }
 
-dl { display: flex; gap: 1.5rem; margin: 0 }
+dl { display: flex; align-items: baseline; gap: 1.5rem; margin: 0 }
 dl div { display: flex; align-items: baseline; gap: 0.5rem }
 dt { color: var(--faded); font-size: 1rem }
 dd { margin: 0; font-size: 1.6rem; font-weight: 700 }

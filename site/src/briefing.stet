@@ -32,7 +32,7 @@ pub view Briefing() {
       </li>
       <li>
         <i class="unseen" aria-hidden="true">"?"</i>
-        <span><b>"Stay out of sight"</b> ", and they fret your tip away."</span>
+        <span><b>"Hide for too long"</b> ", and they fret your tip away."</span>
       </li>
       <li>
         <i class="glimpsed" aria-hidden="true">"♥"</i>

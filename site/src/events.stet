@@ -14,6 +14,13 @@ pub type Event =
   | took_bite
   | lost_bite
 
+pub fn Event.table_number(self) -> Int? {
+  match self {
+    :asked(seat, _) | :served(seat, _) | :withdrew(seat) | :reassured(seat) => seat.table_number
+    :picked_up(_) | :took_bite | :lost_bite => none
+  }
+}
+
 pub fn step(edit shift: Shift) -> List<Event> {
   before = copy shift
   shift.pass_tick()

@@ -150,6 +150,9 @@ fn pass_tick() {
 
 fn report(event: Event) {
   sound.announce(event)
+
+  // Two remarks at one table would be drawn on top of each other, so only the newer is kept.
+  @recent_news.retain(news => news.event.table_number() != event.table_number())
   @news_count += 1
   @recent_news.push(News { id: @news_count, at: @shift.now, event })
 }

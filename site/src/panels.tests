@@ -67,3 +67,12 @@ test "diners who are left alone turn anxious, and then fret" {
   wait(1200ms)
   expect tab.texts(css("[data-guest=colonel] .worry")) == ["?!"]
 }
+
+test "a diner who's calmed and then asks has only the request written over their table" {
+  tab = open_game()
+  click_at(tab, room.supper_table)
+  wait(25s)
+  click_at(tab, point(465.0, 320.0))
+  expect becomes_true(15s, () => tab.is_visible("Waiter! Mustard!"))
+  expect tab.texts(css("[transform='translate(385.0 320.0)'] .remark")) == ["Waiter! Mustard!"]
+}
