@@ -83,6 +83,7 @@ pub fn Shift.pass_tick(edit self) {
   }
 
   claim @supper.bites == old @supper.bites or promises.is_fair_bite(old self, self)
+  claim @supper.chewed <= old @supper.chewed + tick
 
   if @is_over() { return }
   @now += tick
