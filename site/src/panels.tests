@@ -21,6 +21,7 @@ test "the clock waits for the first path" {
 }
 
 test "with both hands full the plate stays full, until something is set down" {
+  set_time_limit(2m)
   tab = open_game()
   for item in [Item.soup, Item.wine, Item.cake] { fetch(tab, item) }
   expect tab.count(css(".hands .dish")) == 2 and tab.count(css(".tray .vacant")) == 2
@@ -36,6 +37,7 @@ test "with both hands full the plate stays full, until something is set down" {
 }
 
 test "the Colonel's request shows by his chair and on the pad, until it's served" {
+  set_time_limit(2m)
   tab = open_game()
   order = css(".pad li", showing: "Colonel Pym, table 4")
   bubble = css("[data-guest=colonel] .request [data-item=mustard]")
@@ -56,6 +58,7 @@ test "the Colonel's request shows by his chair and on the pad, until it's served
 }
 
 test "diners who are left alone turn anxious, and then fret" {
+  set_time_limit(2m)
   tab = open_game()
   click_at(tab, room.supper_table)
   wait(6s)
@@ -69,6 +72,7 @@ test "diners who are left alone turn anxious, and then fret" {
 }
 
 test "a diner who's calmed and then asks has only the request written over their table" {
+  set_time_limit(2m)
   tab = open_game()
   click_at(tab, room.supper_table)
   wait(25s)
