@@ -1,10 +1,35 @@
-// The brief's rules, in the form in which `Shift.pass_tick` is proved to keep them.
+// The game's rules, in the form in which a Shift is proved to keep them.
 import ./diner { Diner, patience, tick }
 import ./geometry { Point }
+import ./items { Item }
+import ./load { Load }
 import ./room
 import ./shift { Shift }
 import ./sight { spot_at }
 import ./supper
+
+// These two count for themselves, so that a slip in the game's own counting isn't in the rules too.
+pub spec fn carried(load: Load, item: Item) -> Int {
+  load.hands.count(held => held == item) + load.tray.count(held => held == item)
+}
+
+pub spec fn wanted(diners: [Diner], item: Item) -> Int {
+  diners.count(diner => diner.request?.item == item)
+}
+
+// Between two ticks, the player can choose a path and set things down. Nothing else changes.
+pub spec fn takes_no_time(before: Shift, after: Shift) -> Bool {
+  identical(after.diners, before.diners)
+    and identical(after.supper, before.supper)
+    and after.night == before.night
+    and after.now == before.now
+    and is_same_place(after.waiter.position(), before.waiter.position())
+    and after.waiter.still_for == before.waiter.still_for
+    and after.load.hands.size <= before.load.hands.size
+    and every item: Item { carried(after.load, item) <= carried(before.load, item) }
+}
+
+spec fn is_same_place(a: Point, b: Point) -> Bool { identical(a, b) or a == b }
 
 pub spec fn has_new_request(before: Diner, after: Diner) -> Bool {
   after.request is not none and after.request != before.request

@@ -4,7 +4,7 @@ import ./geometry { Point }
 import ./items { Item }
 import ./load { Load }
 import ./nights { Night }
-import ./promises
+import ./promises { carried, wanted }
 import ./room
 import ./route { Route }
 import ./sight { Cover, is_clear, spot_at }
@@ -21,6 +21,8 @@ pub type Shift {
 }
   // All of the time that's gone into a bite comes from the stop that the waiter is making now.
   claim @supper.chewed <= @waiter.still_for
+  // Only a tick may touch a diner or the supper. This binds a method that's added later too.
+  claim every pub method except [pass_tick] { promises.takes_no_time(old self, self) }
 
 pub fn Shift.new(night: Night) -> Shift {
   Shift { night, diners: night.seats().map(seat => Diner(seat)) }
@@ -62,13 +64,46 @@ pub fn Shift.covers(self) -> List<Cover> {
   room.fixed_covers + readers.map(diner => diner.seat.menu())
 }
 
-pub fn Shift.follow(edit self, take route: Route) { @waiter.follow(route) }
+pub fn Shift.follow(edit self, take route: Route) {
+  claim identical(@load, old @load)
 
-pub fn Shift.set_down(edit self, item: Item) { _ = @load.put_down(item) }
+  @waiter.follow(route)
+}
+
+pub fn Shift.set_down(edit self, item: Item) {
+  claim identical(@waiter, old @waiter)
+  claim carried(@load, item) == max(carried(old @load, item) - 1, 0)
+  claim every other: Item {
+    other == item or carried(@load, other) == carried(old @load, other)
+  }
+
+  _ = @load.put_down(item)
+}
 
 pub fn Shift.set_down_spares(edit self) {
-  for item in Item.all {
-    for _ in 0..max(-@shortfall(item), 0) { @set_down(item) }
+  claim identical(@waiter, old @waiter)
+
+  // All that nobody wants is set down, and nothing that somebody is waiting for.
+  claim every item: Item {
+    carried(@load, item) == min(carried(old @load, item), wanted(@diners, item))
+  }
+
+  for at, item in Item.all {
+    invariant identical(self, Shift { ..old self, load: @load })
+    invariant every other: Item {
+      had = carried(old @load, other)
+      carried(@load, other) == if Int(other) < at { min(had, wanted(@diners, other)) } else { had }
+    }
+
+    spec before = @load
+    for done in 0..max(-@shortfall(item), 0) {
+      invariant identical(self, Shift { ..old self, load: @load })
+      invariant every other: Item {
+        carried(@load, other) == carried(before, other) - if other == item { done } else { 0 }
+      }
+
+      @set_down(item)
+    }
   }
 }
 

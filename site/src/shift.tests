@@ -70,6 +70,27 @@ test "stopping at a dish takes one spare, which can be set down again" {
   expect shift.load.tray.is_empty()
 }
 
+test "setting down what somebody wants leaves their request waiting" {
+  for guest in [Guest.colonel, :dowager, :vicar, :doctor, :captain] {
+    var shift = table_for([guest], before_pillar)
+    pass(edit shift, 15_000)
+    walk_to(edit shift, room.station(guest.favorite))
+    asking = copy shift.diners
+    expect asking[0].wants(guest.favorite) and shift.load.count(guest.favorite) == 1
+    shift.set_down(guest.favorite)
+    expect shift.diners == asking and shift.load.count(guest.favorite) == 0
+  }
+}
+
+test "setting down the spares keeps what's wanted" {
+  var shift = table_for([:colonel], before_pillar)
+  pass(edit shift, 10_000)
+  for item in [Item.soup, :cake, :mustard] { walk_to(edit shift, room.station(item)) }
+  expect shift.load.tray == [:cake, :mustard] and shift.load.hands == [:soup]
+  shift.set_down_spares()
+  expect shift.load.tray == [:mustard] and shift.load.hands.is_empty()
+}
+
 test "a hot bite takes about two seconds, and one step starts it over" {
   var shift = table_for([], room.supper_seat)
   pass(edit shift, 1900)
