@@ -58,6 +58,45 @@ pub spec fn keeps_request(before: Diner, after: Diner, waiter: Point, now: Int) 
   after.withdrawn == before.withdrawn + 1 and now - request.asked_at >= patience
 }
 
+pub spec fn was_served(before: Diner, after: Diner, item: Item) -> Bool {
+  after.served > before.served and before.request?.item == item
+}
+
+pub spec fn servings(before: [Diner], after: [Diner], item: Item) -> Int {
+  range_list(0, min(before.size, after.size)).count(i => was_served(before[i], after[i], item))
+}
+
+pub proof fn one_more_serving(before: [Diner], done: [Diner], after: [Diner], item: Item) {
+  require after.size == done.size + 1 and after.size <= before.size
+  require every i, diner in done { identical(after[i], diner) }
+  claim servings(before, after, item)
+    == servings(before, done, item) + Int(was_served(before[done.size], after[done.size], item))
+}
+
+// Going by a dish picks one up if it's wanted, and so does stopping there with none, given room.
+pub spec fn picks_up(before: Shift, waiter: Point, has_stopped: Bool, item: Item) -> Bool {
+  had = carried(before.load, item)
+  room.is_at_station(waiter, item)
+    and (before.load.hands.size < 2
+      or (item is :mustard | :bread | :cake and before.load.tray.size < 3))
+    and (wanted(before.diners, item) > had or (has_stopped and had == 0))
+}
+
+// The load gains what's picked up, and loses one of what each served diner had asked for.
+pub spec fn load_adds_up(before: Shift, after: Shift, item: Item) -> Bool {
+  has_stopped = before.waiter.is_walking() and not after.waiter.is_walking()
+  gained = Int(picks_up(before, after.waiter.position(), has_stopped, item))
+  carried(after.load, item)
+    == carried(before.load, item) + gained - servings(before.diners, after.diners, item)
+}
+
+// They're waiting for something that the waiter has brought to their table.
+pub spec fn is_overlooked(diner: Diner, load: Load, waiter: Point) -> Bool {
+  diner.request is some(request)
+    and carried(load, request.item) > 0
+    and room.is_at_table(waiter, diner.seat.table_number)
+}
+
 // One bite was taken, at the supper and with a hand free, by a waiter who had stood still for the
 // whole of it. None of that time is left over to count toward the next.
 pub spec fn is_fair_bite(before: Shift, after: Shift) -> Bool {

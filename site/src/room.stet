@@ -109,3 +109,25 @@ pub fn is_free(position: Point) -> Bool {
 pub fn can_walk(start: Point, end: Point) -> Bool {
   within_walls(end) == end and not solids.any(solid => solid.obstructs(start, end))
 }
+
+// Nobody is at two dishes at once.
+pub proof fn stations_are_apart(position: Point, item: Item, other: Item) {
+  claim if is_at_station(position, item) and is_at_station(position, other) { item == other }
+
+  near_station(position, item)
+  near_station(position, other)
+}
+
+proof fn near_station(position: Point, item: Item) {
+  claim if is_at_station(position, item) {
+    position.x <= 150.0 and station(item).y - 40.0 <= position.y <= station(item).y + 40.0
+  }
+
+  offset = station(item) - position
+  short_offset(offset.x, offset.y)
+  cases item
+}
+
+proof fn short_offset(x: F64, y: F64) {
+  claim if (x * x + y * y).sqrt() <= 36.0 { -37.0 <= x <= 37.0 and -37.0 <= y <= 37.0 }
+}

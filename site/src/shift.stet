@@ -50,6 +50,8 @@ pub fn Shift.waiting(self) -> List<Diner> {
 
 // How many more of an item are wanted than carried. It's negative if there are some to spare.
 pub fn Shift.shortfall(self, item: Item) -> Int {
+  claim result == wanted(@diners, item) - carried(@load, item)
+
   @diners.count(diner => diner.wants(item)) - @load.count(item)
 }
 
@@ -117,6 +119,19 @@ pub fn Shift.pass_tick(edit self) {
     if promises.has_new_request((old @diners)[i], diner) { promises.has_clear_line(diner, self) }
   }
 
+  // Only serving empties the load, and whoever can be served is.
+  claim if not old @is_over() {
+    every item: Item { promises.load_adds_up(old self, self, item) }
+  }
+
+  claim if not old @is_over() {
+    every i, diner in @diners {
+      if promises.is_overlooked((old @diners)[i], @load, @waiter.position()) {
+        diner.served > (old @diners)[i].served
+      }
+    }
+  }
+
   claim @supper.bites == old @supper.bites or promises.is_fair_bite(old self, self)
   claim @supper.chewed <= old @supper.chewed + tick
 
@@ -134,7 +149,20 @@ pub fn Shift.pass_tick(edit self) {
 
 // Passing a dish picks up as many as are wanted. Stopping at it picks one up even if none are.
 fn Shift.collect(edit self, has_arrived: Bool) {
+  claim identical(self, Shift { ..old self, load: @load })
+  claim every item: Item {
+    carried(@load, item)
+      == carried(old @load, item)
+        + Int(promises.picks_up(old self, @waiter.position(), has_arrived, item))
+  }
+
   item = Item.all.first_where(item => room.is_at_station(@waiter.position(), item)) else return
+  prove every other: Item {
+    room.is_at_station(@waiter.position(), other) == (other == item)
+  } by {
+    room.stations_are_apart(@waiter.position(), item, other)
+  }
+
   if @shortfall(item) > 0 or (has_arrived and @load.count(item) == 0) { _ = @load.pick_up(item) }
 }
 
@@ -157,15 +185,50 @@ fn attend_all(
     }
   }
 
-  for edit diner in diners { attend(edit diner, edit load, position, covers, now) }
+  claim every item: Item {
+    carried(load, item) == carried(old load, item) - promises.servings(old diners, diners, item)
+  }
+
+  claim every i, diner in diners {
+    if promises.is_overlooked((old diners)[i], load, position) {
+      diner.served > (old diners)[i].served
+    }
+  }
+
+  for at in 0..diners.size {
+    invariant diners.size == old diners.size
+    invariant every i in at..diners.size { identical(diners[i], (old diners)[i]) }
+    invariant every item: Item {
+      carried(load, item)
+        == carried(old load, item) - promises.servings(old diners, diners[..at], item)
+    }
+
+    invariant every i in 0..at {
+      if promises.is_overlooked((old diners)[i], load, position) {
+        diners[i].served > (old diners)[i].served
+      }
+    }
+
+    spec done = diners[..at]
+    attend(edit diners[at], edit load, position, covers, now)
+    prove every item: Item {
+      promises.servings(old diners, diners[..at + 1], item)
+        == promises.servings(old diners, done, item)
+          + Int(promises.was_served((old diners)[at], diners[at], item))
+    } by {
+      promises.one_more_serving(old diners, done, diners[..at + 1], item)
+    }
+  }
 }
 
 fn attend(edit diner: Diner, edit load: Load, position: Point, covers: [Cover], now: Int) {
   // What's served comes out of the load, and is the very thing that this diner asked for.
   claim every item: Item {
-    was_served = diner.served > old diner.served and (old diner).wants(item)
-    load.count(item) == old load.count(item) - if was_served { 1 } else { 0 }
+    carried(load, item)
+      == carried(old load, item) - Int(promises.was_served(old diner, diner, item))
   }
+
+  claim promises.is_overlooked(old diner, old load, position) == (diner.served > old diner.served)
 
   if diner.request is some(request) and room.is_at_table(position, diner.seat.table_number) {
     if load.put_down(request.item) { return diner.serve(now) }

@@ -15,6 +15,11 @@ fn table_for(guests: [Guest], position: Point) -> Shift {
   Shift { night: :tuesday, diners, waiter: empty_room.waiter }
 }
 
+fn asking(take diner: Diner) -> Diner {
+  while diner.request is none { diner.pass_tick(0, true) }
+  diner
+}
+
 const before_pillar = point(465.0, 320.0)
 const behind_pillar = point(541.0, 320.0)
 
@@ -52,6 +57,23 @@ test "what's wanted is picked up in passing, and goes to the one who asked" {
   expect diner_of(shift, :colonel).served == 1 and diner_of(shift, :juliet).served == 0
 }
 
+test "one mustard serves one of two who want it, and two serve both" {
+  var shift = table_for([:colonel, :aunt], point(385.0, 240.0))
+  shift = Shift { ..shift, diners: shift.diners.map(diner => asking(diner)) }
+  var short = copy shift
+  walk_to(edit shift, room.station(:mustard))
+  expect shift.load.tray == [:mustard, :mustard]
+  walk_to(edit shift, room.table_center(4))
+  expect shift.load.tray.is_empty() and shift.diners.map(diner => diner.served) == [1, 1]
+
+  walk_to(edit short, room.station(:mustard))
+  walk_to(edit short, point(160.0, 200.0))
+  short.set_down(:mustard)
+  walk_to(edit short, room.table_center(4))
+  expect short.load.tray.is_empty() and short.diners.map(diner => diner.served) == [1, 0]
+  expect short.diners[1].wants(:mustard)
+}
+
 test "the wrong thing is not served" {
   var shift = table_for([:colonel], before_pillar)
   pass(edit shift, 10_000)
@@ -75,10 +97,10 @@ test "setting down what somebody wants leaves their request waiting" {
     var shift = table_for([guest], before_pillar)
     pass(edit shift, 15_000)
     walk_to(edit shift, room.station(guest.favorite))
-    asking = copy shift.diners
-    expect asking[0].wants(guest.favorite) and shift.load.count(guest.favorite) == 1
+    before = copy shift.diners
+    expect before[0].wants(guest.favorite) and shift.load.count(guest.favorite) == 1
     shift.set_down(guest.favorite)
-    expect shift.diners == asking and shift.load.count(guest.favorite) == 0
+    expect shift.diners == before and shift.load.count(guest.favorite) == 0
   }
 }
 
