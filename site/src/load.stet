@@ -40,6 +40,7 @@ pub fn Load.pick_up(edit self, item: Item) -> Bool {
 // The hands are emptied first, for the same reason. Returns false if the item isn't being carried.
 pub fn Load.put_down(edit self, item: Item) -> Bool {
   claim result == (old @count(item) > 0)
+  claim @hands.size <= old @hands.size
   claim if result { @count(item) == old @count(item) - 1 } else { identical(self, old self) }
   claim every other: Item { other == item or @count(other) == old @count(other) }
 

@@ -23,13 +23,11 @@ pub spec fn takes_no_time(before: Shift, after: Shift) -> Bool {
     and identical(after.supper, before.supper)
     and after.night == before.night
     and after.now == before.now
-    and is_same_place(after.waiter.position(), before.waiter.position())
+    and identical(after.waiter.position(), before.waiter.position())
     and after.waiter.still_for == before.waiter.still_for
     and after.load.hands.size <= before.load.hands.size
     and every item: Item { carried(after.load, item) <= carried(before.load, item) }
 }
-
-spec fn is_same_place(a: Point, b: Point) -> Bool { identical(a, b) or a == b }
 
 pub spec fn has_new_request(before: Diner, after: Diner) -> Bool {
   after.request is not none and after.request != before.request
@@ -105,4 +103,21 @@ pub spec fn is_fair_bite(before: Shift, after: Shift) -> Bool {
     and before.load.hands.size < 2
     and after.waiter.still_for >= before.supper.chewed + tick >= supper.bite_time(after.now) >= 2000
     and after.supper.chewed == 0
+}
+
+// A tick spent standing still at the supper, with a hand free, goes toward a bite. Any other tick
+// loses the bite so far.
+pub spec fn eats_by_the_rules(before: Shift, after: Shift) -> Bool {
+  (was, now) = (before.supper, after.supper)
+  can_eat = not before.waiter.is_walking()
+    and room.is_at_supper(before.waiter.position())
+    and before.load.hands.size < 2
+    and was.bites < 12
+  if not can_eat { return now.bites == was.bites and now.chewed == 0 }
+  if not identical(after.waiter.position(), before.waiter.position()) { return false }
+  if was.chewed + 20 < supper.bite_time(after.now) {
+    now.bites == was.bites and now.chewed == was.chewed + 20
+  } else {
+    now.bites == was.bites + 1 and now.chewed == 0
+  }
 }

@@ -118,6 +118,21 @@ pub proof fn stations_are_apart(position: Point, item: Item, other: Item) {
   near_station(position, other)
 }
 
+// Nothing can be picked up from the supper, so a hand that's free there stays free.
+pub proof fn supper_is_apart(position: Point) {
+  claim if is_at_supper(position) {
+    every item: Item { not is_at_station(position, item) }
+  }
+
+  offset = supper_seat - position
+  short_offset(offset.x, offset.y)
+  prove every item: Item {
+    if is_at_station(position, item) { position.x <= 150.0 }
+  } by {
+    near_station(position, item)
+  }
+}
+
 proof fn near_station(position: Point, item: Item) {
   claim if is_at_station(position, item) {
     position.x <= 150.0 and station(item).y - 40.0 <= position.y <= station(item).y + 40.0

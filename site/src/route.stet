@@ -32,6 +32,11 @@ pub fn Route.extend_to(edit self, pointer: Point) {
   @ahead.extend(find_way(@end(), goal))
 }
 
+// Takes the other route from now on, if it starts from here.
+pub fn Route.switch_to(edit self, take other: Route) {
+  if other.position == @position { @ahead = other.ahead }
+}
+
 // A short step in a direction, which veers round furniture. It goes nowhere if it's boxed in.
 pub fn Route.step(position: Point, angle: F64) -> Route {
   tries =

@@ -21,6 +21,12 @@ pub type Shift {
 }
   // All of the time that's gone into a bite comes from the stop that the waiter is making now.
   claim @supper.chewed <= @waiter.still_for
+  // For as long as a bite is under way, the waiter is at the supper with a hand free.
+  claim if @supper.chewed > 0 {
+    room.is_at_supper(@waiter.position()) and @load.hands.size < 2
+  }
+  // No two bites share any time.
+  claim @supper.bites * 2000 + @supper.chewed <= @now
   // Only a tick may touch a diner or the supper. This binds a method that's added later too.
   claim every pub method except [pass_tick] { promises.takes_no_time(old self, self) }
 
@@ -110,6 +116,13 @@ pub fn Shift.set_down_spares(edit self) {
 }
 
 pub fn Shift.pass_tick(edit self) {
+  // The clock runs until closing time, and after that nothing changes.
+  claim if old @now < old @night.seconds * 1000 {
+    @now == old @now + 20 and @night == old @night
+  } else {
+    identical(self, old self)
+  }
+
   claim @diners.size == old @diners.size
   claim every i, diner in @diners {
     promises.keeps_request((old @diners)[i], diner, @waiter.position(), @now)
@@ -134,6 +147,7 @@ pub fn Shift.pass_tick(edit self) {
 
   claim @supper.bites == old @supper.bites or promises.is_fair_bite(old self, self)
   claim @supper.chewed <= old @supper.chewed + tick
+  claim if not old @is_over() { promises.eats_by_the_rules(old self, self) }
 
   if @is_over() { return }
   @now += tick
@@ -163,6 +177,7 @@ fn Shift.collect(edit self, has_arrived: Bool) {
     room.stations_are_apart(@waiter.position(), item, other)
   }
 
+  proof room.supper_is_apart(@waiter.position())
   if @shortfall(item) > 0 or (has_arrived and @load.count(item) == 0) { _ = @load.pick_up(item) }
 }
 
@@ -173,7 +188,7 @@ fn attend_all(
   covers: [Cover],
   now: Int,
 ) {
-  claim diners.size == old diners.size
+  claim diners.size == old diners.size and load.hands.size <= old load.hands.size
   claim every i, diner in diners {
     promises.keeps_request((old diners)[i], diner, position, now)
   }
@@ -196,7 +211,7 @@ fn attend_all(
   }
 
   for at in 0..diners.size {
-    invariant diners.size == old diners.size
+    invariant diners.size == old diners.size and load.hands.size <= old load.hands.size
     invariant every i in at..diners.size { identical(diners[i], (old diners)[i]) }
     invariant every item: Item {
       carried(load, item)

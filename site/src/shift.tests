@@ -126,6 +126,7 @@ test "a hot bite takes about two seconds, and one step starts it over" {
   expect shift.supper.bites == 1
 }
 
+expect supper.bite_time(0) == 2000 and supper.bite_time(120_000) == 3200
 expect supper.bite_time(60_000) == 2600 and supper.bite_time(135_000) == 3200
 
 test "nothing is eaten away from the supper, or with both hands full" {
@@ -139,6 +140,22 @@ test "nothing is eaten away from the supper, or with both hands full" {
   shift.set_down(:soup)
   pass(edit shift, 3000)
   expect shift.supper.bites == 1
+}
+
+test "time at the supper with full hands doesn't count toward the next bite" {
+  var shift = table_for([], room.kitchen_door)
+  for place in [room.station(:soup), room.station(:wine), room.supper_seat] {
+    walk_to(edit shift, place)
+  }
+
+  for _ in 0..100 {
+    shift.pass_tick()
+    expect shift.supper.chewed == 0
+  }
+
+  shift.set_down(:wine)
+  pass(edit shift, 2000)
+  expect shift.supper.bites == 0 and shift.supper.chewed == 2000
 }
 
 test "hiding all night clears the plate, and loses every tip" {

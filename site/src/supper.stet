@@ -12,6 +12,8 @@ const cooling_time = 120_000
 pub fn warmth(now: Int) -> Int { 100 - (now * 100 / cooling_time).clamp(0, 100) }
 
 pub fn bite_time(now: Int) -> Int {
+  claim 2000 <= result <= 3200
+
   cold_bite_time - (cold_bite_time - hot_bite_time) * warmth(now) / 100
 }
 

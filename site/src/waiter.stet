@@ -22,9 +22,13 @@ pub fn Waiter.is_walking(self) -> Bool { not @route.ahead.is_empty() }
 
 // A route that starts anywhere but here is ignored, so the waiter can't jump.
 pub fn Waiter.follow(edit self, take route: Route) {
-  claim identical(@route, old @route) or @position() == old @position()
+  claim identical(@position(), old @position())
+  claim identical(
+    @route.ahead,
+    if route.position == old @position() { route.ahead } else { old @route.ahead },
+  )
 
-  if route.position == @position() { @route = route }
+  @route.switch_to(route)
 }
 
 pub fn Waiter.pass_tick(edit self) {
