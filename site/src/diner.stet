@@ -1,6 +1,7 @@
 // One diner's state of mind. Times are in milliseconds, and money is in pence.
 import ./gaze { Gaze, Seat }
 import ./items { Item }
+import ./promises { stake }
 
 // The game moves in steps of this length, so a night plays the same way at any frame rate.
 pub const tick = 20
@@ -47,11 +48,16 @@ pub type Diner {
   claim @asked == @served + @withdrawn + (if @request is none { 0 } else { 1 })
   // Nobody leaves less than nothing.
   claim @tip >= 0
+  // Over a whole night, nobody takes off more than they have cause to, or adds more.
+  claim @tip >= stake(@seat.guest) * (150 + 10 * @served - 100 * @withdrawn - @fretted / 100)
+  claim @tip <= stake(@seat.guest) * (150 + 30 * @served)
+  claim @served >= 0 and @withdrawn >= 0 and @fretted >= 0 and @fretted % tick == 0
   claim 0 <= @worry <= @seat.guest.temper.composure
 
 // People sat down at different times, so they don't all begin to fret at once.
 pub fn Diner.new(seat: Seat) -> Diner {
   claim result.seat.guest == seat.guest and result.request is none and result.asked == 0
+  claim result.tip == 150 * stake(seat.guest)
 
   temper = seat.guest.temper
   Diner {
@@ -101,6 +107,8 @@ pub fn Diner.pass_tick(edit self, now: Int, sees_waiter: Bool) {
     @withdrawn == old @withdrawn and (@request is none or sees_waiter)
   }
 
+  claim promises.tips_by_the_rules(old self, self, now)
+
   // Going unseen always adds to a diner's worry, until they fret. Being seen never does.
   claim if sees_waiter {
     @worry < old @worry or @worry == 0
@@ -122,7 +130,7 @@ fn Diner.update_worry(edit self) {
   @worry = (@worry + change).clamp(0, @seat.guest.temper.composure)
   if @mood() == :fretting {
     @fretted += tick
-    if @fretted % fret_interval == 0 { @lower_tip(1) }
+    if @fretted % fret_interval == 0 { @tip = @tip_less(1) }
   }
 }
 
@@ -144,18 +152,17 @@ fn Diner.withdraw(edit self, now: Int) {
   @request = none
   @withdrawn += 1
   @quiet_until = now + quiet_time
-  @lower_tip(withdrawal_cost)
+  @tip = @tip_less(withdrawal_cost)
 }
 
-fn Diner.lower_tip(edit self, pence: Size) {
-  @tip = max(@tip - pence * @seat.guest.temper.stake, 0)
-}
+fn Diner.tip_less(self, pence: Size) -> Int { max(@tip - pence * @seat.guest.temper.stake, 0) }
 
 // Hands over what was asked for. The sooner it comes, the more it adds to the tip.
 pub fn Diner.serve(edit self, now: Int) {
   require @request is not none
   claim @request is none and @served == old @served + 1 and @withdrawn == old @withdrawn
   claim identical(@seat, old @seat) and @tip > old @tip
+  claim promises.tips_by_the_rules(old self, self, now)
 
   request = @request else panic("nothing was asked for")
   time_to_spare = request.time_left(now).clamp(0, patience)

@@ -74,6 +74,22 @@ test "everything counts three times with the Critic" {
   expect evening.diner.tip == 3 * (150 + 30)
 }
 
+test "the Critic frets away 30p a second" {
+  var evening = evening_of(:critic)
+
+  // The Critic sits down 6 seconds into 30 of composure.
+  evening.pass(23_980, false)
+  expect evening.diner.mood() == :anxious and evening.diner.tip == 450
+  evening.pass(5000, false)
+  expect evening.diner.mood() == :fretting and evening.diner.tip == 300
+}
+
+test "the Critic's withdrawal costs three pounds" {
+  var evening = evening_of(:critic)
+  evening.pass(400 + 30_000, true)
+  expect evening.diner.withdrawn == 1 and evening.diner.tip == 150
+}
+
 test "a reader sees nothing for half of the time" {
   diner = evening_of(:professor).diner
   blind_seconds = List.filled_by(200, i => diner.gaze(i * 1000)).count(gaze => gaze is none)

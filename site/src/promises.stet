@@ -1,6 +1,7 @@
 // The game's rules, in the form in which a Shift is proved to keep them.
 import ./diner { Diner, patience, tick }
 import ./geometry { Point }
+import ./guests { Guest }
 import ./items { Item }
 import ./load { Load }
 import ./room
@@ -120,4 +121,25 @@ pub spec fn eats_by_the_rules(before: Shift, after: Shift) -> Bool {
   } else {
     now.bites == was.bites + 1 and now.chewed == 0
   }
+}
+
+pub spec fn stake(guest: Guest) -> Int {
+  if guest == :critic { 3 } else { 1 }
+}
+
+// Serving adds 10p, and up to 20p more for speed. A withdrawal takes a pound, and each tenth of a
+// second of fretting takes a penny. Nothing else changes a tip.
+pub spec fn tips_by_the_rules(before: Diner, after: Diner, now: Int) -> Bool {
+  times = stake(before.seat.guest)
+  if after.served > before.served {
+    request = before.request else return false
+    time_to_spare = (request.asked_at + 30_000 - now).clamp(0, 30_000)
+    return after.fretted == before.fretted
+      and after.tip == before.tip + times * (10 + 20 * time_to_spare / 30_000)
+  }
+
+  is_fretting = after.worry == after.seat.guest.temper.composure
+  pence = after.fretted / 100 - before.fretted / 100 + 100 * (after.withdrawn - before.withdrawn)
+  after.fretted == before.fretted + (if is_fretting { 20 } else { 0 })
+    and after.tip == max(before.tip - times * pence, 0)
 }

@@ -31,6 +31,12 @@ pub type Shift {
   claim every pub method except [pass_tick] { promises.takes_no_time(old self, self) }
 
 pub fn Shift.new(night: Night) -> Shift {
+  claim result.night == night and result.now == 0
+  claim result.load.hands.is_empty() and result.load.tray.is_empty()
+  claim every diner in result.diners {
+    diner.asked == 0 and diner.tip == 150 * promises.stake(diner.seat.guest)
+  }
+
   Shift { night, diners: night.seats().map(seat => Diner(seat)) }
 }
 
@@ -132,6 +138,10 @@ pub fn Shift.pass_tick(edit self) {
     if promises.has_new_request((old @diners)[i], diner) { promises.has_clear_line(diner, self) }
   }
 
+  claim if not old @is_over() {
+    every i, diner in @diners { promises.tips_by_the_rules((old @diners)[i], diner, @now) }
+  }
+
   // Only serving empties the load, and whoever can be served is.
   claim if not old @is_over() {
     every item: Item { promises.load_adds_up(old self, self, item) }
@@ -200,6 +210,7 @@ fn attend_all(
     }
   }
 
+  claim every i, diner in diners { promises.tips_by_the_rules((old diners)[i], diner, now) }
   claim every item: Item {
     carried(load, item) == carried(old load, item) - promises.servings(old diners, diners, item)
   }
@@ -244,6 +255,7 @@ fn attend(edit diner: Diner, edit load: Load, position: Point, covers: [Cover], 
   }
 
   claim promises.is_overlooked(old diner, old load, position) == (diner.served > old diner.served)
+  claim promises.tips_by_the_rules(old diner, diner, now)
 
   if diner.request is some(request) and room.is_at_table(position, diner.seat.table_number) {
     if load.put_down(request.item) { return diner.serve(now) }
