@@ -52,11 +52,13 @@ pub type Diner {
   claim @tip >= stake(@seat.guest) * (150 + 10 * @served - 100 * @withdrawn - @fretted / 100)
   claim @tip <= stake(@seat.guest) * (150 + 30 * @served)
   claim @served >= 0 and @withdrawn >= 0 and @fretted >= 0 and @fretted % tick == 0
+  claim @stare >= 0
   claim 0 <= @worry <= @seat.guest.temper.composure
 
 // People sat down at different times, so they don't all begin to fret at once.
 pub fn Diner.new(seat: Seat) -> Diner {
   claim result.seat.guest == seat.guest and result.request is none and result.asked == 0
+  claim result.stare == 0 and result.mood() == :calm
   claim result.tip == 150 * stake(seat.guest)
 
   temper = seat.guest.temper
@@ -96,7 +98,7 @@ pub fn Diner.gaze(self, now: Int) -> Gaze? {
 }
 
 pub fn Diner.pass_tick(edit self, now: Int, sees_waiter: Bool) {
-  claim identical(@seat, old @seat) and @served == old @served
+  claim identical(@seat, old @seat) and @served == old @served and @sees_waiter == sees_waiter
   claim if old @request is some(request) {
     if now - request.asked_at < patience {
       @request == request and @withdrawn == old @withdrawn
@@ -107,7 +109,7 @@ pub fn Diner.pass_tick(edit self, now: Int, sees_waiter: Bool) {
     @withdrawn == old @withdrawn and (@request is none or sees_waiter)
   }
 
-  claim promises.tips_by_the_rules(old self, self, now)
+  claim promises.behaves(old self, self, now)
 
   // Going unseen always adds to a diner's worry, until they fret. Being seen never does.
   claim if sees_waiter {
@@ -162,7 +164,7 @@ pub fn Diner.serve(edit self, now: Int) {
   require @request is not none
   claim @request is none and @served == old @served + 1 and @withdrawn == old @withdrawn
   claim identical(@seat, old @seat) and @tip > old @tip
-  claim promises.tips_by_the_rules(old self, self, now)
+  claim promises.behaves(old self, self, now)
 
   request = @request else panic("nothing was asked for")
   time_to_spare = request.time_left(now).clamp(0, patience)

@@ -40,3 +40,7 @@ pub fn Guest.wish(self, earlier_wishes: Int) -> Item {
   if earlier_wishes % 2 == 0 { return @favorite }
   Item.all[(Int(self) + earlier_wishes).floor_mod(Item.all.size)]
 }
+
+claim every temper: Temper {
+  300 <= temper.notice <= 800 and 30_000 <= temper.composure <= 52_000
+}

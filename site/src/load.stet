@@ -5,8 +5,9 @@ pub const hand_count = 2
 pub const tray_slots = 3
 
 pub type Load { pub readonly hands: List<Item>, pub readonly tray: List<Item> }
-  claim @tray.size <= tray_slots and @hands.size <= hand_count
-  claim every item in @tray { item.fits_tray }
+  // These spell out the rules, so that changing a constant or the table of items can't loosen them.
+  claim @tray.size <= 3 and @hands.size <= 2
+  claim every item in @tray { item is :mustard | :bread | :cake }
 
 pub fn Load.new() -> Load { Load { hands: [], tray: [] } }
 

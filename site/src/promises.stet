@@ -1,12 +1,12 @@
 // The game's rules, in the form in which a Shift is proved to keep them.
-import ./diner { Diner, patience, tick }
-import ./geometry { Point }
+import ./diner { Diner, tick }
+import ./geometry { Point, turn_between }
 import ./guests { Guest }
 import ./items { Item }
 import ./load { Load }
 import ./room
 import ./shift { Shift }
-import ./sight { spot_at }
+import ./sight { Cover, is_clear, spot_at }
 import ./supper
 
 // These two count for themselves, so that a slip in the game's own counting isn't in the rules too.
@@ -46,15 +46,87 @@ pub spec fn has_clear_line(diner: Diner, shift: Shift) -> Bool {
     }
 }
 
+// The list has the pillars, the screen and each raised menu, and nothing else.
+pub spec fn are_the_covers(covers: [Cover], diners: [Diner], now: Int) -> Bool {
+  (every cover in room.fixed_covers { covers.has(cover) })
+    and (every diner in diners {
+      if diner.seat.is_reading(now) { covers.has(diner.seat.menu()) }
+    })
+    and every cover in covers {
+      room.fixed_covers.has(cover)
+        or any diner in diners { diner.seat.is_reading(now) and cover == diner.seat.menu() }
+    }
+}
+
+// The covers are listed before the diners are attended to, which moves nobody.
+pub proof fn covers_decide(covers: [Cover], before: [Diner], diner: Diner, shift: Shift) {
+  require are_the_covers(covers, before, shift.now) and before.size == shift.diners.size
+  require every i, other in shift.diners { identical(other.seat, before[i].seat) }
+  claim has_clear_line(diner, shift)
+    == (not diner.seat.is_reading(shift.now)
+      and is_clear(spot_at(diner.seat.eye()), spot_at(shift.waiter.position()), covers))
+}
+
+// The waiter is near enough, and within the angle that the diner is looking at.
+pub spec fn is_in_gaze(diner: Diner, waiter: Point, now: Int) -> Bool {
+  gaze = diner.gaze(now) else return false
+  gaze.eye.distance_to(waiter) <= gaze.reach
+    and turn_between(gaze.facing, gaze.eye.angle_to(waiter)).abs() <= gaze.spread
+}
+
+// Unless they're being served, a diner sees the waiter whenever nothing prevents it, and only then.
+pub spec fn sees_by_the_rules(before: Diner, after: Diner, shift: Shift) -> Bool {
+  after.served > before.served
+    or after.sees_waiter
+      == (is_in_gaze(before, shift.waiter.position(), shift.now) and has_clear_line(after, shift))
+}
+
 // The same person is in the same seat. If they had a request, it's still theirs, unless it was just
-// served at their table or has waited too long.
+// served at their table or has now waited 30 seconds.
 pub spec fn keeps_request(before: Diner, after: Diner, waiter: Point, now: Int) -> Bool {
   if not identical(after.seat, before.seat) { return false }
-  request = before.request else return after.served == before.served
-  if after.request is not none { return after.request == request }
-  if after.served == before.served + 1 { return room.is_at_table(waiter, after.seat.table_number) }
+  ended = (after.served - before.served, after.withdrawn - before.withdrawn)
+  request = before.request else return ended == (0, 0)
+  is_overdue = now - request.asked_at >= 30_000
+  if after.request is not none {
+    return after.request == request and ended == (0, 0) and not is_overdue
+  }
 
-  after.withdrawn == before.withdrawn + 1 and now - request.asked_at >= patience
+  (ended == (1, 0) and room.is_at_table(waiter, after.seat.table_number))
+    or (ended == (0, 1) and is_overdue)
+}
+
+// A diner asks once they've stared for long enough, but not within 12 seconds of the end of their
+// last request. A stare fades as fast as it grew.
+pub spec fn asks_by_the_rules(before: Diner, after: Diner, now: Int) -> Bool {
+  has_ended = before.request is not none and after.request is none
+  if after.quiet_until != (if has_ended { now + 12_000 } else { before.quiet_until }) {
+    return false
+  }
+
+  if before.request is not none or now < before.quiet_until {
+    return not has_new_request(before, after) and after.stare == before.stare
+  }
+
+  stare = max(before.stare + if after.sees_waiter { 20 } else { -20 }, 0)
+  if after.sees_waiter and stare >= before.seat.guest.temper.notice {
+    after.request?.asked_at == now and after.stare == 0
+  } else {
+    after.request is none and after.stare == stare
+  }
+}
+
+// Worry grows with the clock, and a tick in view takes 3.2 seconds off it. Being served ends it.
+pub spec fn worries_by_the_rules(before: Diner, after: Diner) -> Bool {
+  if after.served > before.served { return after.worry == 0 }
+  if after.sees_waiter { return after.worry == max(before.worry - 3200, 0) }
+  after.worry == min(before.worry + 20, before.seat.guest.temper.composure)
+}
+
+pub spec fn behaves(before: Diner, after: Diner, now: Int) -> Bool {
+  asks_by_the_rules(before, after, now)
+    and worries_by_the_rules(before, after)
+    and tips_by_the_rules(before, after, now)
 }
 
 pub spec fn was_served(before: Diner, after: Diner, item: Item) -> Bool {

@@ -69,10 +69,7 @@ pub fn Shift.shortfall(self, item: Item) -> Int {
 
 // Everything that blocks the view at this moment.
 pub fn Shift.covers(self) -> List<Cover> {
-  claim every cover in room.fixed_covers { result.has(cover) }
-  claim every diner in @diners {
-    if diner.seat.is_reading(@now) { result.has(diner.seat.menu()) }
-  }
+  claim promises.are_the_covers(result, @diners, @now)
 
   readers = @diners.filter(diner => diner.seat.is_reading(@now))
   room.fixed_covers + readers.map(diner => diner.seat.menu())
@@ -123,41 +120,42 @@ pub fn Shift.set_down_spares(edit self) {
 
 pub fn Shift.pass_tick(edit self) {
   // The clock runs until closing time, and after that nothing changes.
-  claim if old @now < old @night.seconds * 1000 {
-    @now == old @now + 20 and @night == old @night
-  } else {
-    identical(self, old self)
-  }
+  spec is_open = old @now < old @night.seconds * 1000
+  claim if is_open { @now == old @now + 20 } else { identical(self, old self) }
+  claim @night == old @night and @diners.size == old @diners.size
 
-  claim @diners.size == old @diners.size
   claim every i, diner in @diners {
-    promises.keeps_request((old @diners)[i], diner, @waiter.position(), @now)
+    if is_open {
+      promises.keeps_request((old @diners)[i], diner, @waiter.position(), @now)
+    }
   }
 
   claim every i, diner in @diners {
     if promises.has_new_request((old @diners)[i], diner) { promises.has_clear_line(diner, self) }
   }
 
-  claim if not old @is_over() {
-    every i, diner in @diners { promises.tips_by_the_rules((old @diners)[i], diner, @now) }
+  claim every i, diner in @diners {
+    if is_open { promises.sees_by_the_rules((old @diners)[i], diner, self) }
+  }
+
+  claim every i, diner in @diners {
+    if is_open { promises.behaves((old @diners)[i], diner, @now) }
   }
 
   // Only serving empties the load, and whoever can be served is.
-  claim if not old @is_over() {
-    every item: Item { promises.load_adds_up(old self, self, item) }
+  claim every item: Item {
+    if is_open { promises.load_adds_up(old self, self, item) }
   }
 
-  claim if not old @is_over() {
-    every i, diner in @diners {
-      if promises.is_overlooked((old @diners)[i], @load, @waiter.position()) {
-        diner.served > (old @diners)[i].served
-      }
+  claim every i, diner in @diners {
+    if is_open and promises.is_overlooked((old @diners)[i], @load, @waiter.position()) {
+      diner.served > (old @diners)[i].served
     }
   }
 
   claim @supper.bites == old @supper.bites or promises.is_fair_bite(old self, self)
   claim @supper.chewed <= old @supper.chewed + tick
-  claim if not old @is_over() { promises.eats_by_the_rules(old self, self) }
+  claim if is_open { promises.eats_by_the_rules(old self, self) }
 
   if @is_over() { return }
   @now += tick
@@ -169,6 +167,13 @@ pub fn Shift.pass_tick(edit self) {
   @collect(has_arrived: was_walking and not @waiter.is_walking())
   covers = @covers()
   attend_all(edit @diners, edit @load, position, covers, @now)
+  prove every diner in @diners {
+    promises.has_clear_line(diner, self)
+      == (not diner.seat.is_reading(@now)
+        and is_clear(spot_at(diner.seat.eye()), spot_at(position), covers))
+  } by {
+    promises.covers_decide(covers, old @diners, diner, self)
+  }
 }
 
 // Passing a dish picks up as many as are wanted. Stopping at it picks one up even if none are.
@@ -210,7 +215,8 @@ fn attend_all(
     }
   }
 
-  claim every i, diner in diners { promises.tips_by_the_rules((old diners)[i], diner, now) }
+  claim every i, diner in diners { promises.behaves((old diners)[i], diner, now) }
+  claim every i, diner in diners { looks((old diners)[i], diner, position, covers, now) }
   claim every item: Item {
     carried(load, item) == carried(old load, item) - promises.servings(old diners, diners, item)
   }
@@ -255,11 +261,22 @@ fn attend(edit diner: Diner, edit load: Load, position: Point, covers: [Cover], 
   }
 
   claim promises.is_overlooked(old diner, old load, position) == (diner.served > old diner.served)
-  claim promises.tips_by_the_rules(old diner, diner, now)
+  claim promises.behaves(old diner, diner, now)
+  claim promises.keeps_request(old diner, diner, position, now)
+  claim looks(old diner, diner, position, covers, now)
 
   if diner.request is some(request) and room.is_at_table(position, diner.seat.table_number) {
     if load.put_down(request.item) { return diner.serve(now) }
   }
 
   diner.pass_tick(now, diner.gaze(now) is some(gaze) and gaze.sees(position, covers))
+}
+
+spec fn looks(before: Diner, after: Diner, waiter: Point, covers: [Cover], now: Int) -> Bool {
+  opaque
+
+  after.served > before.served
+    or after.sees_waiter
+      == (promises.is_in_gaze(before, waiter, now)
+        and is_clear(spot_at(after.seat.eye()), spot_at(waiter), covers))
 }

@@ -19,7 +19,7 @@ pub fn bite_time(now: Int) -> Int {
 
 // `chewed` is the time that's gone into the next bite.
 pub type Supper { pub readonly bites: Int = 0, pub readonly chewed: Int = 0 }
-  claim 0 <= @bites <= bite_count and @chewed >= 0
+  claim 0 <= @bites <= 12 and @chewed >= 0
 
 pub fn Supper.new() -> Supper { Supper {} }
 
