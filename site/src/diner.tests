@@ -96,6 +96,15 @@ test "a reader sees nothing for half of the time" {
   expect 95 <= blind_seconds <= 105
 }
 
+test "worry lets a diner see up to a quarter further, from the same chair" {
+  var evening = evening_of(:colonel)
+  for reach in [320.0, 360.0, 400.0, 400.0] {
+    gaze = evening.diner.gaze(evening.now) else panic("he never reads")
+    expect gaze.reach == reach and gaze.spread == 25.0 and gaze.eye == evening.diner.seat.eye()
+    evening.pass(15_000, false)
+  }
+}
+
 test "a gaze takes in what's near, in front and uncovered" {
   gaze = Gaze { eye: point(0.0, 0.0), facing: 350.0, spread: 25.0, reach: 200.0 }
   expect gaze.sees(point(199.0, 0.0), []) and not gaze.sees(point(201.0, 0.0), [])

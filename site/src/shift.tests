@@ -166,6 +166,13 @@ test "hiding all night clears the plate, and loses every tip" {
   expect shift.now == 90_000 and shift.supper.bites == 12 and shift.tips() == 0
 }
 
+test "the waiter walks a fifth of the room's length in a second" {
+  var shift = Shift(:tuesday)
+  head_for(edit shift, point(112.0, 86.0))
+  pass(edit shift, 1000)
+  expect shift.waiter.position().distance_to(point(112.0, 386.0)) < 0.001
+}
+
 test "a route that starts somewhere else is ignored" {
   var shift = Shift(:tuesday)
   shift.follow(Route(room.supper_seat))
