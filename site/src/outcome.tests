@@ -7,6 +7,17 @@ test "stars come at exactly their goals, and the third needs a clean plate" {
   expect stars_for(1299, 12) == 2 and stars_for(1300, 12) == 3 and stars_for(5000, 11) == 1
 }
 
+fn verdict_for(tips: Int, bites: Int) -> Text { Outcome { night: :tuesday, tips, bites }.verdict() }
+
+test verdict_for {
+  1300, 12 => "Fed, paid and barely noticed"
+  1299, 12 => "A full stomach and a fair pocket"
+  899, 12  => "You dined better than they did"
+  900, 0   => "A martyr to the mustard"
+  900, 1   => "Well tipped, and still peckish"
+  899, 11  => "Hungry, and out of pocket"
+}
+
 test "all three stars can be won on every night" {
   set_time_limit(2m)
   plans = [

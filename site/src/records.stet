@@ -15,7 +15,26 @@ pub fn Records.stars(self, night: Night) -> Int { @best(night)?.stars() else 0 }
 // Stars count first, then tips, and then bites.
 fn rank(outcome: Outcome) -> (Int, Int, Int) { (outcome.stars(), outcome.tips, outcome.bites) }
 
+spec fn better_of(record: Outcome?, fresh: Outcome) -> Outcome {
+  best = record else return fresh
+  if fresh.stars() != best.stars() {
+    return if fresh.stars() > best.stars() { fresh } else { best }
+  }
+
+  if fresh.tips > best.tips or (fresh.tips == best.tips and fresh.bites > best.bites) {
+    fresh
+  } else {
+    best
+  }
+}
+
 pub fn Records.add(edit self, outcome: Outcome) {
+  claim @best(outcome.night) == better_of(old @best(outcome.night), outcome)
+  claim every night: Night { night == outcome.night or @best(night) == old @best(night) }
+
+  // A star that's been won is never lost.
+  claim every night: Night { @stars(night) >= old @stars(night) }
+
   if @outcomes.find_where(other => other.night == outcome.night) is some(at) {
     if rank(outcome) > rank(@outcomes[at]) { @outcomes[at] = outcome }
   } else {
@@ -42,4 +61,14 @@ test "a star that's been won is never lost" (outcomes: List<Outcome>) {
   var records = Records {}
   for outcome in outcomes { records.add(outcome) }
   expect outcomes.all(outcome => records.stars(outcome.night) >= outcome.stars())
+}
+
+test "someone with two stars on every night is offered Saturday" {
+  var records = Records {}
+  for night in Night.all {
+    expect records.next_night() == night
+    records.add(Outcome { night, tips: night.fair_tips, bites: 12 })
+  }
+
+  expect records.next_night() == :saturday
 }

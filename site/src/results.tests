@@ -54,3 +54,16 @@ test "the receipt, the ledger and the plate agree with a night of mixed fortunes
   tab.press("escape")
   expect tab.texts(role(:timer)) == ["1:30"] and tab.texts(css(".tips")) == ["£13.50"]
 }
+
+test "two tabs that work different nights at once both keep their results, and an older one" {
+  set_time_limit(4m)
+  first = open_game()
+  first.store(:local, "records", `{"outcomes":[{"night":"friday","tips":2200,"bites":12}]}`)
+  second = open_game()
+  second.click("Wednesday, 0 stars")
+  for tab in [first, second] { tab.press("e") }
+  wait(106s)
+  expect first.is_visible("Closing time, Tuesday") and second.is_visible("Closing time, Wednesday")
+  first.reload()
+  expect first.texts(css(".week small")) == ["★☆☆", "★☆☆", "☆☆☆", "★★★", "☆☆☆"]
+}
