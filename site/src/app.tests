@@ -1,6 +1,10 @@
-import test_tabs { css, open_tab }
+import test_tabs { css, open_tab, wait }
 import ./geometry { point }
-import ./page_helpers { position_of }
+import ./helpers { head_for }
+import ./outline { outline }
+import ./page_helpers { corners_of, position_of }
+import ./room
+import ./shift { Shift }
 
 with test_tabs
 
@@ -39,11 +43,38 @@ test "the Colonel's view begins at his chair, and reaches as far as he sees" {
   view = ".view:not(.harmless)[data-guest=colonel]"
   expect position_of(tab, view) == point(335.0, 320.0)
   expect position_of(tab, ".diner[data-guest=colonel]") == point(335.0, 320.0)
-  corners = (tab.attribute(css(view), "points") else "").split(' ').list().map(pair => {
-    (x, y) = pair.cut(',')
-    point(x.to_float() else panic("no x"), y?.to_float() else panic("no y"))
-  })
-
+  corners = corners_of(tab, view)
   expect corners[0] == point(0.0, 0.0) and corners.all(corner => corner.length() < 320.2)
   expect corners.any(corner => corner.length() > 319.8)
+}
+
+// Nobody has a menu up when a night begins, so this plays a shift alongside the page for a while.
+test "menus are drawn for just those who read, and cut their neighbors' views short" {
+  set_time_limit(2m)
+  tab = open_tab("/")
+  tab.set_frame_rate(5)
+  tab.click("Wednesday, 0 stars")
+  tab.press("e")
+  wait(4s)
+
+  // The waiter is still walking, so where they've got to tells the page's time to the tick.
+  waiter = position_of(tab, ".waiter")
+  var alongside = Shift(:wednesday), shaded_by_menus = 0
+  head_for(edit alongside, room.supper_seat)
+  while alongside.waiter.position().distance_to(waiter) > 0.1 {
+    expect alongside.waiter.is_walking()
+    alongside.pass_tick()
+  }
+
+  for diner in alongside.diners {
+    guest = "[data-guest={diner.seat.guest.name}]"
+    expect tab.count(css(".diner{guest} .menu")) == Int(diner.seat.is_reading(alongside.now))
+    gaze = diner.gaze(alongside.now) else continue
+    (lit, drawn) = (outline(gaze, alongside.covers()), corners_of(tab, ".view{guest}"))
+    expect drawn.size == lit.size
+    for i, corner in drawn { expect (gaze.eye + corner).distance_to(lit[i]) < 0.1 }
+    if lit != outline(gaze, room.fixed_covers) { shaded_by_menus += 1 }
+  }
+
+  expect shaded_by_menus > 0
 }

@@ -41,3 +41,34 @@ test "a path behind the screen is never exposed" {
   found = forecast(shift, route_through(shift, [point(925.0, 270.0)]))
   expect found.exposed.is_empty() and found.omens.map(omen => omen.event) == [:lost_bite]
 }
+
+test "the view of someone who has already asked isn't marked as exposed" {
+  var shift = Shift(:tuesday), harmless_looks = 0
+  walk_to(edit shift, point(465.0, 320.0))
+  while not shift.is_over() {
+    shift.pass_tick()
+    watchers = shift.diners.filter(diner => diner.sees_waiter)
+    if not watchers.is_empty() and watchers.all(diner => diner.request is not none) {
+      harmless_looks += 1
+      expect not shift.is_exposed()
+    }
+  }
+
+  expect harmless_looks > 0
+}
+
+test "someone who's anxious is forecast to be calmed, and is" {
+  var shift = Shift(:tuesday)
+  walk_to(edit shift, room.supper_seat)
+  while diner_of(shift, :colonel).mood() != :anxious { shift.pass_tick() }
+  route = route_through(shift, [point(465.0, 400.0), point(465.0, 240.0), point(300.0, 240.0)])
+  omens = forecast(shift, route).omens
+  shift.follow(route)
+  while shift.waiter.is_walking() {
+    expect diner_of(shift, :colonel).mood() != :fretting
+    shift.pass_tick()
+  }
+
+  expect omens.count(omen => omen.event is :reassured(seat) and seat.guest == :colonel) == 1
+  expect diner_of(shift, :colonel).mood() == :calm
+}

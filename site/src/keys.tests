@@ -80,3 +80,36 @@ test "Escape drops a drawing, and letting go then starts nothing" {
   expect tab.count(css(".path")) == 0 and tab.count(css("dialog")) == 0
   expect tab.texts(role(:timer)) == ["1:30"]
 }
+
+test "setting things down leaves the requests and the clock alone" {
+  set_time_limit(2m)
+  tab = open_game()
+  for (key, time) in [("4", 12s), ("m", 3s), ("s", 3s)] {
+    tab.press(key)
+    wait(time)
+  }
+
+  pad: List<Text> = ["Colonel Pym, table 4", "The Vicar, table 1", "Miss Quill, table 6"]
+  expect tab.texts(css(".pad small")) == pad and tab.count(css(".slot .dish")) == 4
+  tab.press("x")
+  expect tab.count(css(".slot .dish")) == 3 and not tab.is_visible("Set down the soup")
+  tab.click("Set down the mustard")
+  expect tab.count(css(".slot .dish")) == 2 and tab.texts(role(:timer)) == ["1:12"]
+  expect tab.texts(css(".pad small")) == pad and tab.count(css(".pad .late")) == 0
+
+  // The Colonel had 15 seconds left, and the Vicar 19. The last ten are marked as late.
+  wait(6s)
+  expect tab.texts(css(".pad .late small")) == ["Colonel Pym, table 4"]
+}
+
+test "a key that's pressed during a drawing sends the waiter nowhere" {
+  tab = open_game()
+  point_to(tab, room.station(:cake))
+  tab.pointer_down()
+  tab.press("e")
+  wait(2s)
+  expect is_waiter_at(tab, room.kitchen_door)
+  tab.pointer_up()
+  wait(3s)
+  expect is_waiter_at(tab, room.station(:cake))
+}

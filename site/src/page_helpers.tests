@@ -23,6 +23,13 @@ pub fn position_of(tab: BrowserTab, selector: Str) -> Point {
   point(x.to_float() else panic("no x"), rest?.to_float() else panic("no y"))
 }
 
+pub fn corners_of(tab: BrowserTab, selector: Str) -> List<Point> {
+  (tab.attribute(css(selector), "points") else "").split(' ').list().map(pair => {
+    (x, y) = pair.cut(',')
+    point(x.to_float() else panic("no x"), y?.to_float() else panic("no y"))
+  })
+}
+
 pub fn is_waiter_at(tab: BrowserTab, at: Point) -> Bool {
   position_of(tab, ".waiter").distance_to(at) < 2.0
 }

@@ -20,6 +20,14 @@ test "the clock waits for the first path" {
   expect tab.texts(role(:timer)) == ["1:20"]
 }
 
+test "a stalled frame costs no more than a quarter of a second" {
+  tab = open_game()
+  tab.set_frame_rate(1)
+  click_at(tab, room.supper_table)
+  wait(10s)
+  expect tab.texts(role(:timer)) == ["1:28"]
+}
+
 test "with both hands full the plate stays full, until something is set down" {
   set_time_limit(2m)
   tab = open_game()
@@ -55,6 +63,12 @@ test "the Colonel's request shows by his chair and on the pad, until it's served
   // He's served with about 25.6 of his 30 seconds to spare, which is worth 10p and then 17p of 20p.
   expect tab.is_visible("+27p")
   expect tab.count(order) == 0 and tab.count(bubble) == 0
+
+  // He never sees the waiter again, and the ledger credits him with that one dish.
+  click_at(tab, room.supper_table)
+  wait(85s)
+  tab.click("Diner by diner")
+  expect tab.texts(css("tbody tr", showing: "Colonel"))[0].starts_with("Colonel Pym 4 1 1 0 ")
 }
 
 test "diners who are left alone turn anxious, and then fret" {
