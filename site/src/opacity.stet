@@ -79,6 +79,8 @@ proof fn side_is_nearest(
 
   // The distance splits into a part across the line and a part along it.
   along = run * dx + rise * dy
+
+  // This is Pythagoras for those two parts, with each side multiplied by the line's squared length.
   prove (dx * dx + dy * dy) * length == (aside * steps) * (aside * steps) + along * along
   prove along * along >= 0 and length >= 0
   prove (dx * dx + dy * dy) * length <= limit * steps * steps * length

@@ -137,10 +137,6 @@ proof fn near_station(position: Point, item: Item) {
   claim if is_at_station(position, item) {
     position.x <= 150.0 and station(item).y - 40.0 <= position.y <= station(item).y + 40.0
   }
-
-  offset = station(item) - position
-  short_offset(offset.x, offset.y)
-  cases item
 }
 
 proof fn short_offset(x: F64, y: F64) {

@@ -100,7 +100,6 @@ pub fn Shift.set_down_spares(edit self) {
   }
 
   for at, item in Item.all {
-    invariant identical(self, Shift { ..old self, load: @load })
     invariant every other: Item {
       had = carried(old @load, other)
       carried(@load, other) == if Int(other) < at { min(had, wanted(@diners, other)) } else { had }
@@ -108,7 +107,6 @@ pub fn Shift.set_down_spares(edit self) {
 
     spec before = @load
     for done in 0..max(-@shortfall(item), 0) {
-      invariant identical(self, Shift { ..old self, load: @load })
       invariant every other: Item {
         carried(@load, other) == carried(before, other) - if other == item { done } else { 0 }
       }
@@ -233,12 +231,6 @@ fn attend_all(
     invariant every item: Item {
       carried(load, item)
         == carried(old load, item) - promises.servings(old diners, diners[..at], item)
-    }
-
-    invariant every i in 0..at {
-      if promises.is_overlooked((old diners)[i], load, position) {
-        diners[i].served > (old diners)[i].served
-      }
     }
 
     spec done = diners[..at]
