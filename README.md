@@ -30,7 +30,8 @@ The brief, in SPEC.md, leaves the numbers open. These are the ones that were cho
 - **Requests.** A diner has one at a time, and withdraws it after 30 seconds. Once it's served or
   withdrawn, they ask for nothing for 12 seconds. One that's still waiting at closing costs nothing.
 - **Worry.** After 30 to 52 seconds without a sight of you, a diner frets. Some are partway there when
-  the night begins. A third of a second in view calms anyone, and so does being served.
+  the night begins. A third of a second in view calms anyone, and so does being served. A briefer
+  glimpse undoes only part of the worry.
 - **Tips.** Each starts at £1.50. Serving adds 10p to 30p, a withdrawal takes £1, and fretting takes
   10p a second. All of that is tripled for the Critic.
 - **Carrying.** The tray has three slots, for mustard, bread and cake. Each hand holds any one thing.
@@ -41,32 +42,58 @@ Nothing is random, so a night can be learned.
 
 ## What's proved
 
-These hold for every tick of every shift. promises.stet states the first, second and fourth.
+promises.stet states most of these. It spells out the amounts and doesn't borrow the game's constants,
+so changing a rule means changing it there too. A tick is a fiftieth of a second.
 
 - **A new request needs a clear line of sight.** Its diner isn't reading, and no pillar, leaf of the
   screen or raised menu is between their eye and the waiter. opacity.stet proves that a line with any
   point in a pillar, or on a leaf or a menu, counts as blocked. Positions are rounded to a thousandth of
   the room's length for this.
+- **Diners do see and ask.** Except in the tick when they're served, they see a waiter who's in their gaze
+  on a line that isn't counted as blocked. They ask just when they've stared for their own time, of 0.3
+  to 0.8 seconds, and never within 12 seconds of the end of their last request.
 - **A request stays with the person who made it,** unchanged, until it's served from beside their table
-  or has waited 30 seconds. Serving takes just that item from what's carried. Every request that was made
-  is counted as served, withdrawn or waiting.
+  or has waited 30 seconds, when it's withdrawn. Every request that was made is counted as served,
+  withdrawn or waiting.
+- **What's carried adds up.** In a tick it gains only what's picked up at a dish, and loses just one of
+  what each served diner had asked for. Nobody is left waiting for something that's still being carried
+  beside their table.
 - **The tray never holds more than its three slots,** and never wine or soup. The hands never hold more
   than two things.
-- **Each bite takes an uninterrupted stop** of at least two seconds, and is finished at the supper with a
-  hand free. No part of a stop counts toward two bites.
-- **No tip goes below nothing.**
+- **Each bite takes an uninterrupted stop** of 2 to 3.2 seconds, all of it at the supper with a hand
+  free. Any other tick loses the bite so far, and no part of a stop counts toward two bites. Such a stop
+  does get a bite eaten, until all twelve are gone.
+- **Tips start and change by just the amounts above,** each of them tripled for the Critic, and no tip
+  goes below nothing.
+- **Worry** grows with the clock while the waiter is out of sight. Each tick in view takes 3.2 seconds
+  off it, and being served ends it.
+- **Between ticks, no diner, bite or clock changes,** the waiter stays put, and nothing is picked up.
+  That's claimed of every other public method of a shift, including one that's added later. Setting
+  something down drops just that, and setting down the spares drops just what nobody wants. Once the
+  night has closed, a tick changes nothing.
+- **A night's record** is replaced only by a better result, and always is. No star is ever lost that way.
+
+## Where the proofs stop
+
+- They take as given where the eyes, menus and furniture are, when a menu is up, where a gaze points and
+  how far it reaches, and what counts as beside a table, at a dish or at the supper. They also take as
+  given how a bite's time grows as the plate cools, and which results earn a star. Those are tested by
+  example.
+- They're about the methods of `Shift` and `Records`. That the page runs the clock properly, starts a
+  new shift only when asked, and saves each result is only tested. A function in shift.stet that isn't
+  a method would be held to the claims on a shift's state, but not to those on how it changes.
+- They say nothing of a call that panics, and it isn't proved that none does. Sums are checked for
+  overflow at run time. That's also why `stet prove` lists three functions as assumed to return.
 
 ## What's only tested
 
-- The proofs take as given where the eyes, menus and furniture are, when a menu is up, and what counts
-  as beside a table or at the supper. Those are tested by example.
-- That diners do ask when they see you, that an open line isn't counted as blocked, and that bites do
-  get eaten. So are the reach and width of a gaze, the pace of worry, and the amounts of the tips.
-- That no path leads through furniture, and that the screen hides the supper from every table.
+- That an open line isn't counted as blocked, who's booked for each night, and what they ask for.
+- The waiter's pace, that no path leads through furniture, and that the screen hides the supper from
+  every table.
 - That the light on the floor matches what a diner sees, and that a drawing's forecast comes true.
 - That all three stars can be won on each night, which a simple robot does.
-- All that the page shows, its pointer, touch and keys, pausing, and the saved results. Nothing checks
-  how the sounds sound.
+- What the page shows, its pointer, touch and keys, pausing, and the saved results, from one tab or two.
+  Nothing checks how the sounds sound.
 
 ## The code
 
@@ -75,6 +102,7 @@ It's all in site/src.
 | Part | Files |
 |-|-|
 | The rules, which have no vars or views | shift, diner, gaze, sight, load, supper, waiter, route, room |
+| What's claimed of them | promises, opacity |
 | The cast and the goals | guests, items, nights, outcome, records |
 | Worked out from a shift, for the page | events, forecast, outline, coach |
 | The page's state | game, keys, orientation, sound |
