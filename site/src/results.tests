@@ -67,3 +67,17 @@ test "two tabs that work different nights at once both keep their results, and a
   first.reload()
   expect first.texts(css(".week small")) == ["★☆☆", "★☆☆", "☆☆☆", "★★★", "☆☆☆"]
 }
+
+test "a star for the tips and a star for the plate are both kept, though won on different tries" {
+  set_time_limit(2m)
+  tab = open_game()
+  tab.store(:local, "records", `{"outcomes":[{"night":"tuesday","tips":950,"bites":3}]}`)
+  tab.press("e")
+  wait(91s)
+  expect tab.texts(css("dialog .met")) == ["★ Clear your plate"]
+  tab.reload()
+  tab.click(css(".week button", showing: "Tue"))
+  expect tab.texts(css(".met")) == ["★ Clear your plate", "★ End with £9.00 in tips"]
+  expect tab.is_visible("Tuesday, 2 stars")
+  expect tab.texts(css(".best")) == ["Your best: £9.50, and 3 of 12 bites"]
+}
