@@ -2,6 +2,7 @@
 import ./game
 import ./goals { Goals }
 import ./nights { Night }
+import ./outcome { Goal }
 import ./plate { Cutlery, Plate, Steam }
 import ./supper { bite_count }
 import ./words { pounds }
@@ -17,6 +18,7 @@ table forewarning(night: Night) -> Str {
 pub view Briefing() {
   live night = game.shift.night
   live best = game.records.best(@night)
+  live won = Goal.all.filter(goal => game.records.has_won(@night, goal))
 
   <section class="story">
     <svg viewBox="-130 -112 260 216" aria-hidden="true">
@@ -45,7 +47,7 @@ pub view Briefing() {
       for night in Night.all { <NightButton night={night}/> }
     </div>
     <p>{forewarning(@night)}</p>
-    <Goals night={@night} outcome={@best}/>
+    <Goals night={@night} won={@won}/>
     if @best is some(best) {
       <p class="best">"Your best: {pounds(best.tips)}, and {best.bites} of {bite_count} bites"</p>
     }

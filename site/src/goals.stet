@@ -1,6 +1,6 @@
 // A night's three goals, and the stars for them.
 import ./nights { Night }
-import ./outcome { Goal, Outcome }
+import ./outcome { Goal }
 import ./words { pounds }
 
 fn describe(goal: Goal, night: Night) -> Text {
@@ -11,10 +11,10 @@ fn describe(goal: Goal, night: Night) -> Text {
   }
 }
 
-pub view Goals(night: Night, outcome: Outcome?) {
+pub view Goals(night: Night, won: List<Goal>) {
   <ul class="goals" aria-label="Goals">
     for goal in Goal.all {
-      is_met = outcome is some(known) and known.meets(goal)
+      is_met = won.has(goal)
       <li class.met={is_met}>
         <span role="img" aria-label={if is_met { "Won:" } else { "To win:" }}>
           if is_met { "★" } else { "☆" }

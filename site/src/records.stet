@@ -1,7 +1,7 @@
 // The player's best result for each night.
 import json { Json }
 import ./nights { Night }
-import ./outcome { Outcome }
+import ./outcome { Goal, Outcome }
 
 pub data Records { outcomes: List<Outcome> = [] }
 pub Records is Json
@@ -10,7 +10,11 @@ pub fn Records.best(self, night: Night) -> Outcome? {
   @outcomes.first_where(outcome => outcome.night == night)
 }
 
-pub fn Records.stars(self, night: Night) -> Int { @best(night)?.stars() else 0 }
+pub fn Records.has_won(self, night: Night, goal: Goal) -> Bool {
+  @best(night)?.meets(goal) else false
+}
+
+pub fn Records.stars(self, night: Night) -> Int { Goal.all.count(goal => @has_won(night, goal)) }
 
 // Stars count first, then tips, and then bites.
 fn rank(outcome: Outcome) -> (Int, Int, Int) { (outcome.stars(), outcome.tips, outcome.bites) }
@@ -32,7 +36,14 @@ pub fn Records.add(edit self, outcome: Outcome) {
   claim @best(outcome.night) == better_of(old @best(outcome.night), outcome)
   claim every night: Night { night == outcome.night or @best(night) == old @best(night) }
 
-  // A star that's been won is never lost.
+  // Each star is kept from the first time that it's earned, and none is given for anything else.
+  claim every night: Night {
+    every goal: Goal {
+      @has_won(night, goal)
+        == (old @has_won(night, goal) or (night == outcome.night and outcome.meets(goal)))
+    }
+  }
+
   claim every night: Night { @stars(night) >= old @stars(night) }
 
   if @outcomes.find_where(other => other.night == outcome.night) is some(at) {

@@ -5,7 +5,7 @@ import widgets/dialog
 import ./diner { Diner }
 import ./goals { Goals }
 import ./nights { Night }
-import ./outcome { Outcome }
+import ./outcome { Goal, Outcome }
 import ./plate { Cutlery, Plate, supper_name }
 import ./room
 import ./shift { Shift }
@@ -14,6 +14,7 @@ import ./words { pounds }
 
 pub view Results(shift: Shift, on.choose: Night) {
   live outcome = Outcome.of(shift)
+  live won = Goal.all.filter(goal => @outcome.meets(goal))
 
   <dialog.AlertDialog
     class="results"
@@ -28,7 +29,7 @@ pub view Results(shift: Shift, on.choose: Night) {
       <Receipt shift={shift}/>
       <Leftovers outcome={@outcome}/>
     </div>
-    <div class="stars"><Goals night={shift.night} outcome={@outcome}/></div>
+    <div class="stars"><Goals night={shift.night} won={@won}/></div>
     <details>
       <summary>"Diner by diner"</summary>
       <Ledger diners={shift.diners}/>
