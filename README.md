@@ -37,6 +37,9 @@ The brief, in SPEC.md, leaves the numbers open. These are the ones that were cho
 - **Carrying.** The tray has three slots, for mustard, bread and cake. Each hand holds any one thing.
 - **Eating.** There are twelve bites. Each needs a free hand, and takes from 2 seconds when the plate
   is hot to 3.2 when it's cold.
+- **Stars.** Each night has three: for a clean plate, for fair tips, and for a clean plate with handsome
+  tips. They can be won on different tries. Your best result is the try with the most stars, then the
+  most tips, and then the most bites.
 
 Nothing is random, so a night can be learned.
 
@@ -71,7 +74,8 @@ so changing a rule means changing it there too. A tick is a fiftieth of a second
   That's claimed of every other public method of a shift, including one that's added later. Setting
   something down drops just that, and setting down the spares drops just what nobody wants. Once the
   night has closed, a tick changes nothing.
-- **A night's record** is replaced only by a better result, and always is. No star is ever lost that way.
+- **A night's record** is replaced only by a better result, and always is. Each star is kept from the
+  first time that it's earned, and none is given for anything else.
 
 ## Where the proofs stop
 

@@ -1,8 +1,9 @@
-// The player's best result for each night.
+// The player's best result for each night, and the stars that they've won.
 import json { Json }
 import ./nights { Night }
 import ./outcome { Goal, Outcome }
 
+// A night's best result comes before its others, which are kept for their stars.
 pub data Records { outcomes: List<Outcome> = [] }
 pub Records is Json
 
@@ -11,7 +12,7 @@ pub fn Records.best(self, night: Night) -> Outcome? {
 }
 
 pub fn Records.has_won(self, night: Night, goal: Goal) -> Bool {
-  @best(night)?.meets(goal) else false
+  @outcomes.any(outcome => outcome.night == night and outcome.meets(goal))
 }
 
 pub fn Records.stars(self, night: Night) -> Int { Goal.all.count(goal => @has_won(night, goal)) }
@@ -46,9 +47,10 @@ pub fn Records.add(edit self, outcome: Outcome) {
 
   claim every night: Night { @stars(night) >= old @stars(night) }
 
-  if @outcomes.find_where(other => other.night == outcome.night) is some(at) {
-    if rank(outcome) > rank(@outcomes[at]) { @outcomes[at] = outcome }
-  } else {
+  is_beaten = @best(outcome.night) is some(best) and rank(best) >= rank(outcome)
+  if not is_beaten {
+    @outcomes.insert(0, outcome)
+  } else if Goal.all.any(goal => outcome.meets(goal) and not @has_won(outcome.night, goal)) {
     @outcomes.push(outcome)
   }
 }
@@ -82,4 +84,14 @@ test "someone with two stars on every night is offered Saturday" {
   }
 
   expect records.next_night() == :saturday
+}
+
+test "a result that's no better and wins nothing new isn't saved" {
+  var records = Records {}
+  for _ in 0..3 {
+    records.add(Outcome { night: :tuesday, tips: 950, bites: 3 })
+    records.add(Outcome { night: :tuesday, tips: 0, bites: 12 })
+  }
+
+  expect records.outcomes.size == 2 and records.stars(:tuesday) == 2
 }
