@@ -113,3 +113,36 @@ test "a key that's pressed during a drawing sends the waiter nowhere" {
   wait(3s)
   expect is_waiter_at(tab, room.station(:cake))
 }
+
+test "walking into the sideboard by the arrows takes a spare of the dish that's there" {
+  tab = open_game()
+  tab.set_frame_rate(50)
+  for (key, time) in [("right", 200ms), ("up", 900ms), ("left", 1s)] {
+    tab.key_down(key)
+    wait(time)
+    tab.key_up(key)
+  }
+
+  expect room.is_at_station(position_of(tab, ".waiter"), :wine)
+  expect tab.is_visible("Set down the wine")
+}
+
+test "a dish's letter fetches it even if it's pressed again on the way" {
+  tab = open_game()
+  tab.set_frame_rate(50)
+  tab.press("w")
+  wait(880ms)
+  tab.press("w")
+  wait(1s)
+  expect tab.is_visible("Set down the wine")
+}
+
+test "a dish's letter fetches another after the first is set down beside it" {
+  tab = open_game()
+  tab.press("w")
+  wait(2s)
+  tab.press("x")
+  tab.press("w")
+  wait(1s)
+  expect tab.is_visible("Set down the wine")
+}
