@@ -155,7 +155,8 @@ pub spec fn picks_up(before: Shift, waiter: Point, has_stopped: Bool, item: Item
 
 // The load gains what's picked up, and loses one of what each served diner had asked for.
 pub spec fn load_adds_up(before: Shift, after: Shift, item: Item) -> Bool {
-  has_stopped = before.waiter.is_walking() and not after.waiter.is_walking()
+  // A stop is new until the waiter has stood for a whole tick, however the walk came to an end.
+  has_stopped = not after.waiter.is_walking() and after.waiter.still_for <= 20
   gained = Int(picks_up(before, after.waiter.position(), has_stopped, item))
   carried(after.load, item)
     == carried(before.load, item) + gained - servings(before.diners, after.diners, item)

@@ -49,7 +49,8 @@ pub const kitchen_door = point(112.0, 586.0)
 pub const supper_table = point(960.0, 320.0)
 pub const supper_seat = point(918.0, 320.0)
 
-// Where the waiter stands to pick up an item.
+// Where an item is laid out, and where the waiter stands to pick it up.
+pub fn dish(item: Item) -> Point { point(46.0, station(item).y) }
 pub fn station(item: Item) -> Point { point(top_left.x, 110.0 + 95.0 * F64(Int(item))) }
 
 pub fn is_at_station(position: Point, item: Item) -> Bool {

@@ -1,7 +1,6 @@
 // The parts of the room that never move.
 import ./dishes { Dish }
 import ./drawing { Sign, points, translate }
-import ./geometry { point }
 import ./items { Item }
 import ./room
 
@@ -85,7 +84,7 @@ view Pass() {
   />
   <path d="M80 562 v23 M80 589 v23" stroke="#c9a35c" stroke-width="7"/>
   for item in Item.all {
-    <Sign at={point(46.0, room.station(item).y)}>
+    <Sign at={room.dish(item)}>
       <circle cy="-8" r="25" fill="#f6ecd6" stroke="#d0bd94" stroke-width="2"/>
       <g transform="translate(0 -8) scale(1.2)"><Dish item={item}/></g>
       <text class="caption" y="32">{item.label}</text>
