@@ -59,8 +59,9 @@ so changing a rule means changing it there too. A tick is a fiftieth of a second
   or has waited 30 seconds, when it's withdrawn. Every request that was made is counted as served,
   withdrawn or waiting.
 - **What's carried adds up.** In a tick it gains only what's picked up at a dish, and loses just one of
-  what each served diner had asked for. Nobody is left waiting for something that's still being carried
-  beside their table.
+  what each served diner had asked for. Given room, going by a dish picks up one that's needed, and any
+  stop there picks one up if none is carried. Nobody is left waiting for something that's still being
+  carried beside their table.
 - **The tray never holds more than its three slots,** and never wine or soup. The hands never hold more
   than two things.
 - **Each bite takes an uninterrupted stop** of 2 to 3.2 seconds, all of it at the supper with a hand

@@ -60,7 +60,7 @@ pub fn release(event: KeyEvent) {
 
 fn carry_out(order: Order) {
   match order {
-    :fetch(item) => game.head_for(room.station(item))
+    :fetch(item) => game.head_for(room.dish(item))
     :visit(number) => game.head_for(room.table_center(number))
     :eat => game.head_for(room.supper_seat)
     :set_down_spares => game.set_down_spares()

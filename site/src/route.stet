@@ -28,7 +28,10 @@ pub fn Route.is_full(self) -> Bool { @length() >= longest }
 // Goes on to whatever is being pointed at, by the shortest way round the furniture.
 pub fn Route.extend_to(edit self, pointer: Point) {
   goal = destination(pointer, @end())
-  if goal.distance_to(@end()) < 6.0 or @is_full() { return }
+
+  // Fetching a dish takes a new stop there, so that walk is made however short it is.
+  is_fetching = @ahead.is_empty() and Item.all.any(item => goal == room.station(item))
+  if (goal.distance_to(@end()) < 6.0 and not is_fetching) or @is_full() { return }
   @ahead.extend(find_way(@end(), goal))
 }
 

@@ -162,7 +162,7 @@ pub fn Shift.pass_tick(edit self) {
   position = @waiter.position()
   can_eat = not was_walking and room.is_at_supper(position) and @load.has_free_hand()
   @supper.pass_tick(@now, can_eat)
-  @collect(has_arrived: was_walking and not @waiter.is_walking())
+  @collect(has_stopped: @waiter.has_just_stopped())
   covers = @covers()
   attend_all(edit @diners, edit @load, position, covers, @now)
   prove every diner in @diners {
@@ -175,12 +175,12 @@ pub fn Shift.pass_tick(edit self) {
 }
 
 // Passing a dish picks up as many as are wanted. Stopping at it picks one up even if none are.
-fn Shift.collect(edit self, has_arrived: Bool) {
+fn Shift.collect(edit self, has_stopped: Bool) {
   claim identical(self, Shift { ..old self, load: @load })
   claim every item: Item {
     carried(@load, item)
       == carried(old @load, item)
-        + Int(promises.picks_up(old self, @waiter.position(), has_arrived, item))
+        + Int(promises.picks_up(old self, @waiter.position(), has_stopped, item))
   }
 
   item = Item.all.first_where(item => room.is_at_station(@waiter.position(), item)) else return
@@ -191,7 +191,7 @@ fn Shift.collect(edit self, has_arrived: Bool) {
   }
 
   proof room.supper_is_apart(@waiter.position())
-  if @shortfall(item) > 0 or (has_arrived and @load.count(item) == 0) { _ = @load.pick_up(item) }
+  if @shortfall(item) > 0 or (has_stopped and @load.count(item) == 0) { _ = @load.pick_up(item) }
 }
 
 fn attend_all(

@@ -20,6 +20,9 @@ pub fn Waiter.new() -> Waiter { Waiter { route: Route(room.kitchen_door), headin
 pub fn Waiter.position(self) -> Point { @route.position }
 pub fn Waiter.is_walking(self) -> Bool { not @route.ahead.is_empty() }
 
+// A walk can also be called off between ticks, so this lasts through the first tick of standing.
+pub fn Waiter.has_just_stopped(self) -> Bool { not @is_walking() and @still_for <= tick }
+
 // A route that starts anywhere but here is ignored, so the waiter can't jump.
 pub fn Waiter.follow(edit self, take route: Route) {
   claim identical(@position(), old @position())
