@@ -146,3 +146,24 @@ test "a dish's letter fetches another after the first is set down beside it" {
   wait(1s)
   expect tab.is_visible("Set down the wine")
 }
+
+test "a letter that's pressed just before an arrow is let go is still obeyed" {
+  tab = open_game()
+  tab.key_down("up")
+  wait(600ms)
+  tab.press("e")
+  wait(200ms)
+  tab.key_up("up")
+  wait(7s)
+  expect is_waiter_at(tab, room.supper_seat)
+}
+
+test "a tap on an arrow that falls between two frames still stops a walk" {
+  tab = open_game()
+  tab.press("m")
+  wait(600ms)
+  tapped_at = position_of(tab, ".waiter")
+  tab.press("right")
+  wait(2s)
+  expect position_of(tab, ".waiter").distance_to(tapped_at + point(8.0, 0.0)) < 5.0
+}

@@ -1,5 +1,5 @@
 import test_tabs { BrowserTab, css, wait }
-import ./page_helpers { is_waiter_at, open_game }
+import ./page_helpers { is_waiter_at, open_game, position_of }
 
 with test_tabs
 
@@ -39,4 +39,17 @@ test "beginning a night brings the whole room back into sight" {
   tab.press("e")
   wait(1s)
   expect tab.bounding_box(css(".room")).y > 0.0
+}
+
+test "an arrow that's let go after the room has turned stops the waiter" {
+  tab = open_game()
+  tab.key_down("up")
+  wait(500ms)
+  tab.resize(700, 900)
+  wait(200ms)
+  tab.key_up("up")
+  wait(400ms)
+  stopped_at = position_of(tab, ".waiter")
+  wait(1s)
+  expect is_waiter_at(tab, stopped_at)
 }
