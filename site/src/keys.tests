@@ -1,5 +1,5 @@
 import test_tabs { css, role, wait }
-import ./page_helpers { is_waiter_at, open_game, point_to, position_of }
+import ./page_helpers { is_waiter_at, open_game, open_muted_game, point_to, position_of }
 
 with test_tabs
 
@@ -166,4 +166,55 @@ test "a tap on an arrow that falls between two frames still stops a walk" {
   tab.press("right")
   wait(2s)
   expect position_of(tab, ".waiter").distance_to(tapped_at + point(8.0, 0.0)) < 5.0
+}
+
+type Arrow = up | down | left | right
+type Fumble = flip(Arrow) | turn_window | linger
+type Ending = let_go | letter | tap
+
+test "whatever the arrows did before, the waiter does what was asked last" (
+  fumbles: [Fumble; 4],
+  ending: Ending,
+) {
+  set_time_limit(3m)
+  tab = open_muted_game()
+  var down = List<Arrow>(), is_tall = false
+  for fumble in fumbles {
+    match fumble {
+      :flip(arrow) if down.has(arrow) => {
+        tab.key_up(arrow.name)
+        down.retain(other => other != arrow)
+      }
+      :flip(arrow) => {
+        tab.key_down(arrow.name)
+        down.push(arrow)
+      }
+      :turn_window => {
+        is_tall = not is_tall
+        tab.resize(if is_tall { 600 } else { 1200 }, 800)
+      }
+      :linger => wait(200ms)
+    }
+  }
+
+  if ending == :letter {
+    tab.press("s")
+    wait(200ms)
+  }
+
+  for arrow in down { tab.key_up(arrow.name) }
+  wait(400ms)
+  let_go_at = position_of(tab, ".waiter")
+
+  // This one leads away from the sideboard, where there's always room to walk.
+  if ending == :tap {
+    tab.press(if is_tall { "down" } else { "right" })
+  }
+
+  wait(1s)
+  expect is_waiter_at(tab, match ending {
+    :let_go => let_go_at
+    :letter => room.station(:soup)
+    :tap => let_go_at + point(8.0, 0.0)
+  })
 }

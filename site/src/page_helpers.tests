@@ -1,9 +1,18 @@
 // Ways to play the game through the page.
-import test_tabs { BrowserTab, css, open_tab }
+import test_tabs { BrowserTab, css, open_blank_tab, open_tab }
 import ./geometry { Point, point }
 
 pub fn open_game() -> BrowserTab {
   tab = open_tab("/")
+  tab.set_frame_rate(5)
+  tab
+}
+
+// Sound needs Chromium, so a test that opens many games is much quicker without it.
+pub fn open_muted_game() -> BrowserTab {
+  tab = open_blank_tab()
+  tab.store(:local, "muted", "true")
+  tab.visit("/")
   tab.set_frame_rate(5)
   tab
 }
