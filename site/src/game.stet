@@ -6,6 +6,7 @@ import ./forecast { Forecast, forecast }
 import ./geometry { Point }
 import ./items { Item }
 import ./nights { Night }
+import ./orientation { floor_direction }
 import ./outcome { Outcome }
 import ./records { Records }
 import ./route { Route }
@@ -30,7 +31,7 @@ pub var shift = Shift(@records.next_night())
 pub var phase = Phase.ready
 pub var is_paused = false
 
-// The directions of the arrow keys that are down.
+// The arrow keys that are down, as directions on the screen, since the room may turn meanwhile.
 var held: List<Point> = []
 
 // The path that's being drawn. Time stands still for as long as there is one.
@@ -81,6 +82,9 @@ pub fn finish_sketch() {
   route = @sketch.take() else return
   sound.wake()
   if @phase == :ready and not route.ahead.is_empty() { @phase = :playing }
+
+  // An arrow that's still down would otherwise steer the waiter straight off the path.
+  @held = []
   @shift.follow(route)
 }
 
@@ -94,8 +98,12 @@ pub fn head_for(place: Point) {
 
 pub fn hold(direction: Point) {
   sound.wake()
-  if @phase == :ready and @sketch is none { @phase = :playing }
   if not @held.has(direction) { @held.push(direction) }
+  if @sketch is not none { return }
+  if @phase == :ready { @phase = :playing }
+
+  // The key may be up again before the next tick.
+  steer()
 }
 
 pub fn let_go(direction: Point) { @held.retain(other => other != direction) }
@@ -138,7 +146,7 @@ fn steer() {
   var direction = Point {}
   for arrow in @held { direction = direction + arrow }
   if direction == Point {} { return }
-  @shift.follow(Route.step(@shift.waiter.position(), Point {}.angle_to(direction)))
+  @shift.follow(Route.step(@shift.waiter.position(), Point {}.angle_to(floor_direction(direction))))
 }
 
 fn pass_tick() {

@@ -3,7 +3,6 @@ import widgets/shortcuts { Command }
 import ./game
 import ./geometry { Point, point }
 import ./items { Item }
-import ./orientation { floor_direction }
 import ./room
 
 type Order = fetch(Item) | visit(room.TableNumber) | eat | set_down_spares | pause
@@ -45,7 +44,7 @@ table direction_of(key: Str) -> Point? {
 pub fn press(event: KeyEvent) {
   if direction_of(event.key) is some(direction) and not (event.alt or event.ctrl or event.meta) {
     event.prevent_default()
-    if not event.repeat { game.hold(floor_direction(direction)) }
+    if not event.repeat { game.hold(direction) }
   } else if event.key == "Escape" {
     event.prevent_default()
     if game.sketch is none { game.pause() } else { game.drop_sketch() }
@@ -55,7 +54,7 @@ pub fn press(event: KeyEvent) {
 }
 
 pub fn release(event: KeyEvent) {
-  if direction_of(event.key) is some(direction) { game.let_go(floor_direction(direction)) }
+  if direction_of(event.key) is some(direction) { game.let_go(direction) }
 }
 
 fn carry_out(order: Order) {
