@@ -218,3 +218,22 @@ test "whatever the arrows did before, the waiter does what was asked last" (
     :tap => let_go_at + point(8.0, 0.0)
   })
 }
+
+test "Escape that's held a little too long leaves the night paused" {
+  tab = open_game()
+  tab.press("e")
+  tab.key_down("escape")
+  tab.key_repeat("escape")
+  tab.key_up("escape")
+  wait(2s)
+  expect tab.is_visible("Carry on") and tab.texts(role(:timer)) == ["1:30"]
+}
+
+test "the browser's own Ctrl+P doesn't end a pause" {
+  tab = open_game()
+  tab.press("e")
+  tab.press("p")
+  tab.press("ctrl+p")
+  wait(2s)
+  expect tab.is_visible("Carry on") and tab.texts(role(:timer)) == ["1:30"]
+}
