@@ -237,3 +237,26 @@ test "the browser's own Ctrl+P doesn't end a pause" {
   wait(2s)
   expect tab.is_visible("Carry on") and tab.texts(role(:timer)) == ["1:30"]
 }
+
+// The focus is on a button that pauses or carries on, so Enter does that too.
+test "a key pauses or carries on just once, however long it's held" {
+  set_time_limit(3m)
+  (key, is_paused, repeats) = (each("p", "escape", "enter"), each(false, true), each(0..3))
+  tab = open_muted_game()
+  tab.press("e")
+  tab.focus("Pause")
+  if is_paused { tab.press("p") }
+  tab.key_down(key)
+  for _ in 0..repeats { tab.key_repeat(key) }
+  tab.key_up(key)
+  expect tab.is_visible("Carry on") != is_paused
+}
+
+test "P with a modifier neither pauses nor carries on" {
+  (key, is_paused) = (each("ctrl+p", "alt+p", "meta+p"), each(false, true))
+  tab = open_muted_game()
+  tab.press("e")
+  if is_paused { tab.press("p") }
+  tab.press(key)
+  expect tab.is_visible("Carry on") == is_paused
+}
