@@ -11,7 +11,7 @@ pub view Help() {
     class="help"
     aria-label={@title}
     on.close={game.resume()}
-    on.keydown={if event.key == "p" and not event.repeat { game.resume() }}
+    on.keydown={keys.press_while_paused(event)}
   >
     <header>
       <p class="title">{@title}</p>

@@ -15,10 +15,12 @@ table key_for(item: Item) -> shortcuts.Keys {
   :soup    => "s"
 }
 
+const pause_command = Command { id: Order.pause, label: "Pause", keys: "p" }
+
 const commands: List<Command<Order>> = [
   Command { id: Order.eat, label: "Go and eat", keys: "e" },
   Command { id: Order.set_down_spares, label: "Set down spares", keys: "x" },
-  Command { id: Order.pause, label: "Pause", keys: "p" },
+  pause_command,
 ]
   + Item.all.map(item => Command {
     id: Order.fetch(item),
@@ -45,12 +47,27 @@ pub fn press(event: KeyEvent) {
   if direction_of(event.key) is some(direction) and not (event.alt or event.ctrl or event.meta) {
     event.prevent_default()
     if not event.repeat { game.hold(direction) }
+  } else if event.repeat {
+    ignore_repeat(event)
   } else if event.key == "Escape" {
     event.prevent_default()
     if game.sketch is none { game.pause() } else { game.drop_sketch() }
   } else if @listener.press(event, commands) is some(order) {
     carry_out(order)
   }
+}
+
+pub fn press_while_paused(event: KeyEvent) {
+  if event.repeat {
+    ignore_repeat(event)
+  } else if @listener.press(event, [pause_command]) is not none {
+    game.resume()
+  }
+}
+
+// A held key acts once. The browser would go on closing dialogs and pressing buttons.
+fn ignore_repeat(event: KeyEvent) {
+  if event.key is "Escape" | "Enter" { event.prevent_default() }
 }
 
 pub fn release(event: KeyEvent) {

@@ -238,13 +238,14 @@ test "the browser's own Ctrl+P doesn't end a pause" {
   expect tab.is_visible("Carry on") and tab.texts(role(:timer)) == ["1:30"]
 }
 
-// The focus is on a button that pauses or carries on, so Enter does that too.
 test "a key pauses or carries on just once, however long it's held" {
   set_time_limit(3m)
   (key, is_paused, repeats) = (each("p", "escape", "enter"), each(false, true), each(0..3))
   tab = open_muted_game()
   tab.press("e")
-  tab.focus("Pause")
+
+  // Enter needs the focus on the button. That shows its tooltip, which an Escape would only close.
+  if key == "enter" { tab.focus("Pause") }
   if is_paused { tab.press("p") }
   tab.key_down(key)
   for _ in 0..repeats { tab.key_repeat(key) }
