@@ -261,3 +261,15 @@ test "P with a modifier neither pauses nor carries on" {
   tab.press(key)
   expect tab.is_visible("Carry on") == is_paused
 }
+
+test "a path can be drawn by the keys, and its marks read before it's walked" {
+  tab = open_game()
+  for key in ["d", "4", "5", "e"] { tab.press(key) }
+  wait(2s)
+  foretold = tab.count(css(".asks"))
+  expect foretold > 0 and tab.count(css(".exposed")) > 0
+  expect is_waiter_at(tab, room.kitchen_door) and tab.texts(role(:timer)) == ["1:30"]
+  tab.press("d")
+  wait(9s)
+  expect is_waiter_at(tab, room.supper_seat) and tab.count(css(".request")) == foretold
+}
