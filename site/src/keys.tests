@@ -1,4 +1,5 @@
-import test_tabs { css, role, wait }
+import test_tabs { BrowserTab, css, role, wait }
+import ./nights { Night }
 import ./page_helpers { is_waiter_at, open_game, open_muted_game, point_to, position_of }
 
 with test_tabs
@@ -272,4 +273,31 @@ test "a path can be drawn by the keys, and its marks read before it's walked" {
   tab.press("d")
   wait(9s)
   expect is_waiter_at(tab, room.supper_seat) and tab.count(css(".request")) == foretold
+}
+
+fn drawing_of(tab: BrowserTab) -> (Text?, List<Text>, Int) {
+  (tab.attribute(css(".path"), "points"), tab.texts(css(".omen")), tab.count(css(".exposed")))
+}
+
+test "the keys draw the same path as the pointer, with the same marks" {
+  set_time_limit(3m)
+  (night, first) = (each(Night.tuesday, Night.saturday), each(0..3))
+  stops = [
+    ("b", room.dish(:bread)),
+    ("7", room.table_center(7)),
+    ("e", room.supper_table),
+    ("w", room.dish(:wine)),
+    ("2", room.table_center(2)),
+  ][first..first + 3]
+  tab = open_game()
+  tab.click("{night.title}, 0 stars")
+  point_to(tab, room.kitchen_door)
+  tab.pointer_down()
+  for (_, place) in stops { point_to(tab, place) }
+  by_pointer = drawing_of(tab)
+  tab.press("escape")
+  tab.pointer_up()
+  tab.press("d")
+  for (key, _) in stops { tab.press(key) }
+  expect drawing_of(tab) == by_pointer
 }
