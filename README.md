@@ -17,9 +17,9 @@ Draw a path, or press where you want to go. Time stands still while you draw, an
 would ask for something, who would be calmed, and what you'd pick up and serve. Go by a dish on the
 sideboard to fetch it, go by a table to serve it, and stand still by your plate to eat.
 
-The arrow keys walk, 1 to 8 go to a table, E goes to eat, and a dish's first letter fetches it. X sets
-down what nobody wants, and P pauses and shows the rules. Your best result for each night is kept in
-the browser.
+The arrow keys walk, 1 to 8 go to a table, E goes to eat, and a dish's first letter fetches it. After D,
+those keys draw a path, until D walks it or Escape drops it. X sets down what nobody wants, and P pauses
+and shows the rules. Your stars and your best result for each night are kept in the browser.
 
 ## The rules
 

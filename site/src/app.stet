@@ -12,7 +12,9 @@ import ./stage { Stage }
 import ./words { clock, pounds }
 
 live advice: Text = if game.sketch is some(route) and route.is_full() {
-  "That’s as long as a path can be. Let go to walk it."
+  "That’s as long as a path can be. {if game.sketched_with == :keys { "Press D" } else { "Let go" }} to walk it."
+} else if game.sketch is not none and game.sketched_with == :keys {
+  "Time stands still. Draw with the keys, then press D to walk. Red is where they’d see you."
 } else if game.sketch is not none {
   "Time stands still while you draw. Red is where they’d see you, and ! is where one would ask."
 } else if game.phase == :ready {

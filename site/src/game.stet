@@ -37,6 +37,10 @@ var held: List<Point> = []
 // The path that's being drawn. Time stands still for as long as there is one.
 pub var sketch: Route? = none
 
+// Only the finger, the mouse or the keys that began a path may go on with it.
+pub type Pen = pointer(id: Int) | keys
+pub var sketched_with = Pen.keys
+
 pub live outlook = if @sketch is some(route) { forecast(@shift, route) } else { Forecast {} }
 
 pub data News { key id: Int, at: Int, event: Event }
@@ -64,21 +68,28 @@ pub fn set_up(night: Night) {
   @recent_news = []
 }
 
-pub fn begin_sketch(pointer: Point) {
-  if @phase == :over { return }
+// A pointer may take over from the keys, but nothing interrupts a pointer.
+pub fn begin_sketch(pen: Pen) {
+  if @phase == :over or (@sketch is not none and @sketched_with != :keys) { return }
   @sketch = Route(@shift.waiter.position())
-  extend_sketch(pointer)
+  @sketched_with = pen
 }
 
-pub fn extend_sketch(pointer: Point) {
-  if edit @sketch is some(route) {
-    if route.ahead.is_empty() and pointer.distance_to(route.position) < grip { return }
-    route.extend_to(pointer)
+pub fn extend_sketch(pen: Pen, place: Point) {
+  if pen == @sketched_with and edit @sketch is some(route) {
+    if route.ahead.is_empty() and place.distance_to(route.position) < grip { return }
+    route.extend_to(place)
   }
 }
 
+pub fn extend_sketch_by_arrows() {
+  angle = heading() else return
+  if @sketched_with == :keys and edit @sketch is some(route) { route.extend_toward(angle) }
+}
+
 // The first path that leads anywhere starts the night.
-pub fn finish_sketch() {
+pub fn finish_sketch(pen: Pen) {
+  if pen != @sketched_with { return }
   route = @sketch.take() else return
   sound.wake()
   if @phase == :ready and not route.ahead.is_empty() { @phase = :playing }
@@ -90,10 +101,12 @@ pub fn finish_sketch() {
 
 pub fn drop_sketch() { @sketch = none }
 
+// This adds to a path that the keys are drawing, and otherwise sets off at once.
 pub fn head_for(place: Point) {
-  if @sketch is not none { return }
-  begin_sketch(place)
-  finish_sketch()
+  if @sketch is not none { return extend_sketch(:keys, place) }
+  begin_sketch(:keys)
+  extend_sketch(:keys, place)
+  finish_sketch(:keys)
 }
 
 pub fn hold(direction: Point) {
@@ -142,11 +155,16 @@ task run_clock {
   }
 }
 
-fn steer() {
+// The angle on the floor that the held arrows add up to.
+fn heading() -> F64? {
   var direction = Point {}
   for arrow in @held { direction = direction + arrow }
-  if direction == Point {} { return }
-  @shift.follow(Route.step(@shift.waiter.position(), Point {}.angle_to(floor_direction(direction))))
+  if direction == Point {} { none } else { Point {}.angle_to(floor_direction(direction)) }
+}
+
+fn steer() {
+  angle = heading() else return
+  @shift.follow(Route.step(@shift.waiter.position(), angle))
 }
 
 fn pass_tick() {

@@ -25,7 +25,9 @@ pub view Help() {
     <Rules/>
     <details>
       <summary>"Keys"</summary>
-      <p>"The arrow keys walk. Escape drops the path that you’re drawing."</p>
+      <p>
+        "The arrow keys walk. After D, they and the keys below draw a path, until D walks it or Escape drops it."
+      </p>
       <KeyList/>
     </details>
   </dialog.Dialog>

@@ -5,7 +5,7 @@ import ./geometry { Point, point }
 import ./items { Item }
 import ./room
 
-type Order = fetch(Item) | visit(room.TableNumber) | eat | set_down_spares | pause
+type Order = fetch(Item) | visit(room.TableNumber) | eat | draw | set_down_spares | pause
 
 table key_for(item: Item) -> shortcuts.Keys {
   :mustard => "m"
@@ -19,6 +19,7 @@ const pause_command = Command { id: Order.pause, label: "Pause", keys: "p" }
 
 const commands: List<Command<Order>> = [
   Command { id: Order.eat, label: "Go and eat", keys: "e" },
+  Command { id: Order.draw, label: "Draw a path", keys: "d" },
   Command { id: Order.set_down_spares, label: "Set down spares", keys: "x" },
   pause_command,
 ]
@@ -47,6 +48,7 @@ pub fn press(event: KeyEvent) {
   if direction_of(event.key) is some(direction) and not (event.alt or event.ctrl or event.meta) {
     event.prevent_default()
     if not event.repeat { game.hold(direction) }
+    game.extend_sketch_by_arrows()
   } else if event.repeat {
     ignore_repeat(event)
   } else if event.key == "Escape" {
@@ -79,6 +81,8 @@ fn carry_out(order: Order) {
     :fetch(item) => game.head_for(room.dish(item))
     :visit(number) => game.head_for(room.table_center(number))
     :eat => game.head_for(room.supper_seat)
+    :draw if game.sketch is none => game.begin_sketch(:keys)
+    :draw => game.finish_sketch(:keys)
     :set_down_spares => game.set_down_spares()
     :pause => game.pause()
   }

@@ -1,6 +1,6 @@
 import test_tabs { BrowserTab, css, role, wait }
 import ./nights { Night }
-import ./page_helpers { is_waiter_at, open_game, open_muted_game, point_to, position_of }
+import ./page_helpers { click_at, is_waiter_at, open_game, open_muted_game, point_to, position_of }
 
 with test_tabs
 
@@ -300,4 +300,37 @@ test "the keys draw the same path as the pointer, with the same marks" {
   tab.press("d")
   for (key, _) in stops { tab.press(key) }
   expect drawing_of(tab) == by_pointer
+}
+
+test "the arrows draw a stretch for each press or repeat, and two draw a diagonal" {
+  tab = open_game()
+  tab.press("d")
+  tab.key_down("up")
+  for _ in 0..4 { tab.key_repeat("up") }
+  tab.key_down("right")
+  tab.key_up("up")
+  wait(1s)
+  expect is_waiter_at(tab, room.kitchen_door)
+  tab.press("d")
+  tab.key_repeat("right")
+  wait(2s)
+  expect is_waiter_at(tab, room.kitchen_door + point(11.3, -5.0 * 16.0 - 11.3))
+}
+
+test "a passing mouse leaves the keys' drawing alone, and a press takes over from it" {
+  tab = open_game()
+  click_at(tab, room.kitchen_door)
+  for key in ["d", "c"] { tab.press(key) }
+  path = tab.attribute(css(".path"), "points")
+  point_to(tab, point(450.0, 240.0))
+  expect tab.attribute(css(".path"), "points") == path
+  expect tab.has_text(css(".advice"), "press D to walk")
+  point_to(tab, room.dish(:soup))
+  tab.pointer_down()
+  for key in ["d", "up"] { tab.press(key) }
+  wait(1s)
+  expect is_waiter_at(tab, room.kitchen_door)
+  tab.pointer_up()
+  wait(2s)
+  expect is_waiter_at(tab, room.station(:soup))
 }

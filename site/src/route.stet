@@ -35,6 +35,12 @@ pub fn Route.extend_to(edit self, pointer: Point) {
   @ahead.extend(find_way(@end(), goal))
 }
 
+// Goes on by two short steps, which is as far as one press of an arrow draws.
+pub fn Route.extend_toward(edit self, angle: F64) {
+  if @is_full() { return }
+  for _ in 0..2 { @ahead.append(Route.step(@end(), angle).ahead) }
+}
+
 // Takes the other route from now on, if it starts from here.
 pub fn Route.switch_to(edit self, take other: Route) {
   if other.position == @position { @ahead = other.ahead }

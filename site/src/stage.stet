@@ -23,13 +23,10 @@ const suggestion = {
 }
 
 pub view Stage() {
-  // Only the finger that began a path may go on with it.
-  var pointer_id = 0
-
   fn press(event: PointerEvent) {
-    if event.button != 0 or game.sketch is not none { return }
-    @pointer_id = event.id
-    game.begin_sketch(floor_point(event))
+    if event.button != 0 { return }
+    game.begin_sketch(:pointer(event.id))
+    game.extend_sketch(:pointer(event.id), floor_point(event))
   }
 
   <svg
@@ -39,10 +36,10 @@ pub view Stage() {
     role="img"
     aria-label="The dining room"
     on.pointerdown={press(event)}
-    on.pointermove={if event.id == @pointer_id { game.extend_sketch(floor_point(event)) }}
-    on.pointerup={if event.id == @pointer_id { game.finish_sketch() }}
+    on.pointermove={game.extend_sketch(:pointer(event.id), floor_point(event))}
+    on.pointerup={game.finish_sketch(:pointer(event.id))}
     on.contextmenu={event.prevent_default()}
-    on.pointercancel={if event.id == @pointer_id { game.drop_sketch() }}
+    on.pointercancel={if game.sketched_with == :pointer(event.id) { game.drop_sketch() }}
   >
     <g transform={orientation.floor_transform}><Layers/></g>
   </svg>
