@@ -1,4 +1,5 @@
 import test_tabs { css, open_tab }
+import ./nights { Night }
 
 with test_tabs
 
@@ -7,4 +8,14 @@ test "what a diner is fond of can be found out without a mouse" {
   tab.press("p")
   tab.press_in("Who’s in tonight", "enter")
   expect tab.texts(css("tbody tr", showing: "Mabel")) == ["Aunt Mabel 3 mustard"]
+}
+
+test "the help tells all that hovering over the diners does, on every night" (night: Night) {
+  tab = open_tab("/")
+  tab.click("{night.title}, 0 stars")
+  titles = night.seats().map(seat => tab.name_of(css(".diner[data-guest={seat.guest.name}]")))
+  tab.press("p")
+  tab.click("Who’s in tonight")
+  (names, dishes) = (tab.texts(css("tbody td:first-child")), tab.texts(css("tbody td:last-child")))
+  expect List.filled_by(names.size, i => "{names[i]}, who is fond of {dishes[i]}") == titles
 }
