@@ -19,7 +19,8 @@ sideboard to fetch it, go by a table to serve it, and stand still by your plate 
 
 The arrow keys walk, 1 to 8 go to a table, E goes to eat, and a dish's first letter fetches it. After D,
 those keys draw a path, until D walks it or Escape drops it. X sets down what nobody wants, and P pauses
-and shows the rules. Your stars and your best result for each night are kept in the browser.
+and shows the rules and what each diner is fond of. Your stars and your best result for each night are
+kept in the browser.
 
 ## The rules
 

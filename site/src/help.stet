@@ -1,7 +1,10 @@
 // The rules of the game, which are also what's shown while it's paused.
+import fields
+import extra/data_table
 import widgets/dialog
 import ./game
 import ./keys { KeyList }
+import ./nights { Night }
 
 pub view Help() {
   live is_playing = game.phase == :playing
@@ -23,6 +26,10 @@ pub view Help() {
       </button>
     </header>
     <Rules/>
+    <details>
+      <summary>"Who’s in tonight"</summary>
+      <Bookings night={game.shift.night}/>
+    </details>
     <details>
       <summary>"Keys"</summary>
       <p>
@@ -58,4 +65,24 @@ view Rules() {
 
 view Rule(title: Str, children: view()) {
   <div><h2>{title}</h2><p>children()</p></div>
+}
+
+data Booking { name: Text, table_number: Int, favorite: Text }
+Booking is fields.Fields
+
+view Bookings(night: Night) {
+  live bookings = night.seats().map(seat => Booking {
+    name: seat.guest.title,
+    table_number: seat.table_number,
+    favorite: seat.guest.favorite.name,
+  })
+
+  live columns = [
+    data_table.column("name", "Diner", width: 116),
+    data_table.column("favorite", "Fond of", width: 100),
+    data_table.column("table_number", "Table", width: 76, numeric: true),
+  ]
+  live table = data_table.table(@bookings, booking => booking.name, @columns, is_paged: false)
+
+  <data_table.Table table={@table} label="Tonight’s diners" cards={false}/>
 }

@@ -7,15 +7,28 @@ test "what a diner is fond of can be found out without a mouse" {
   tab = open_tab("/")
   tab.press("p")
   tab.press_in("Who’s in tonight", "enter")
-  expect tab.texts(css("tbody tr", showing: "Mabel")) == ["Aunt Mabel 3 mustard"]
+  expect tab.texts(css("tbody tr", showing: "Mabel")) == ["Aunt Mabel mustard 3"]
 }
 
-test "the help tells all that hovering over the diners does, on every night" (night: Night) {
+test "the help tells all that hovering over the diners does, on every night" {
+  set_time_limit(2m)
+  night = Night.all[each(0..Night.all.size)]
   tab = open_tab("/")
   tab.click("{night.title}, 0 stars")
   titles = night.seats().map(seat => tab.name_of(css(".diner[data-guest={seat.guest.name}]")))
   tab.press("p")
   tab.click("Who’s in tonight")
-  (names, dishes) = (tab.texts(css("tbody td:first-child")), tab.texts(css("tbody td:last-child")))
+  (names, dishes) =
+    (tab.texts(css("tbody td:first-child")), tab.texts(css("tbody td:nth-child(2)")))
   expect List.filled_by(names.size, i => "{names[i]}, who is fond of {dishes[i]}") == titles
+}
+
+test "the list of diners fits a phone" {
+  tab = open_tab("/")
+  tab.resize(360, 780)
+  tab.click("Saturday, 0 stars")
+  tab.press("p")
+  tab.click("Who’s in tonight")
+  expect tab.bounding_box(css("table")).width <= tab.bounding_box(css(".rules")).width
+  expect not tab.overflows_horizontally(css("td"))
 }
