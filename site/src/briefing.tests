@@ -1,4 +1,7 @@
 import test_tabs { BrowserTab, css, open_blank_tab, open_tab, role }
+import ./geometry { point }
+import ./helpers { diner_of, walk_to }
+import ./shift { Shift }
 
 with test_tabs
 
@@ -33,4 +36,18 @@ test "someone who comes back starts where they left off, with their stars" {
 test "damaged records don't stop the game" {
   tab = open_with_records("\{nonsense")
   expect tab.texts(role(:timer)) == ["1:30"] and tab.is_visible("Tuesday, 0 stars")
+}
+
+test "Wednesday's warning doesn't call a reader's neighbor blind, since they can still ask" {
+  var shift = Shift(:wednesday)
+  walk_to(edit shift, point(300.0, 240.0))
+  while diner_of(shift, :professor).asked == 0 and not shift.is_over() { shift.pass_tick() }
+  expect diner_of(shift, :professor).asked == 1
+    and diner_of(shift, :poet).seat.is_reading(shift.now)
+  tab = open_tab("/")
+  tab.click("Wednesday, 0 stars")
+  expect tab.has_text(
+    css(".tonight"),
+    "A raised menu blinds its reader, and hides what’s behind it.",
+  )
 }

@@ -1,5 +1,5 @@
 import test_tabs { css, open_tab }
-import ./nights { Night }
+import ./diner { Diner, patience, tick }
 
 with test_tabs
 
@@ -31,4 +31,24 @@ test "the list of diners fits a phone" {
   tab.click("Who’s in tonight")
   expect tab.bounding_box(css("table")).width <= tab.bounding_box(css(".rules")).width
   expect not tab.overflows_horizontally(css("td"))
+}
+
+// Someone who has just asked, at time 0.
+fn asking() -> Diner {
+  var diner = Diner(Night.tuesday.seats()[0])
+  while diner.request is none { diner.pass_tick(0, true) }
+  diner
+}
+
+fn thanks_after(delay: Int) -> Int {
+  var diner = asking()
+  diner.serve(delay)
+  diner.tip - asking().tip
+}
+
+// The soonest that anyone is served is the tick after they ask.
+test "the help promises just what serving can earn" {
+  tab = open_tab("/")
+  tab.press("p")
+  expect tab.has_text(css(".rules"), "for {thanks_after(patience)}p to {thanks_after(tick)}p.")
 }
