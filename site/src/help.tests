@@ -1,5 +1,5 @@
 import test_tabs { css, open_tab }
-import ./diner { Diner, patience, tick }
+import ./diner { Diner, tick }
 
 with test_tabs
 
@@ -46,9 +46,32 @@ fn thanks_after(delay: Int) -> Int {
   diner.tip - asking().tip
 }
 
-// The soonest that anyone is served is the tick after they ask.
-test "the help promises just what serving can earn" {
+fn loss_in_a_second_of_fretting() -> Int {
+  var diner = Diner(Night.tuesday.seats()[0])
+  while diner.mood() != :fretting { diner.pass_tick(0, false) }
+  before = diner.tip
+  for _ in 0..1000 / tick { diner.pass_tick(0, false) }
+  before - diner.tip
+}
+
+test "every amount of money in the help is what a diner really gives or takes" {
+  var ignored = asking(), waited = 0
+  while ignored.request is not none {
+    waited += tick
+    ignored.pass_tick(waited, true)
+  }
+
   tab = open_tab("/")
   tab.press("p")
-  expect tab.has_text(css(".rules"), "for {thanks_after(patience)}p to {thanks_after(tick)}p.")
+  words = tab.texts(css(".rules"))[0].replace(".", "").split(' ').list()
+  amounts =
+    words.filter(word => word.starts_with("£") or word.strip_suffix("p")?.to_int() is not none)
+
+  // The soonest that anyone is served is the tick after they ask.
+  expect amounts == [
+    "{loss_in_a_second_of_fretting()}p",
+    "{thanks_after(waited)}p",
+    "{thanks_after(tick)}p",
+    "£{F64(asking().tip - ignored.tip) / 100.0}",
+  ]
 }
