@@ -33,7 +33,7 @@ The brief, in SPEC.md, leaves the numbers open. These are the ones that were cho
 - **Worry.** After 30 to 52 seconds without a sight of you, a diner frets. Some are partway there when
   the night begins. A third of a second in view calms anyone, and so does being served. A briefer
   glimpse undoes only part of the worry.
-- **Tips.** Each starts at £1.50. Serving adds 10p to 30p, a withdrawal takes £1, and fretting takes
+- **Tips.** Each starts at £1.50. Serving adds 10p to 29p, a withdrawal takes £1, and fretting takes
   10p a second. All of that is tripled for the Critic.
 - **Carrying.** The tray has three slots, for mustard, bread and cake. Each hand holds any one thing.
 - **Eating.** There are twelve bites. Each needs a free hand, and takes from 2 seconds when the plate

@@ -9,7 +9,7 @@ import ./words { pounds }
 
 table forewarning(night: Night) -> Str {
   :tuesday   => "A quiet one. Colonel Pym, at table 4, has been thinking about mustard since lunch."
-  :wednesday => "The reading circle is in. A raised menu blinds its reader, and anyone sitting opposite."
+  :wednesday => "The reading circle is in. A raised menu blinds its reader, and hides what’s behind it."
   :thursday  => "The Critic has table 5. That stare crosses the room, and that tip counts three times."
   :friday    => "There are children at table 4. They look everywhere, and want things at once."
   :saturday  => "A full house, with the Critic in the middle of it. Eat when you can."

@@ -52,7 +52,7 @@ view Rules() {
       "Diners who go without a sight of you grow anxious (?), and then fret (?!), which costs 10p a second. A glimpse calms them."
     </Rule>
     <Rule title="Serving">
-      "Go by a dish to pick up what’s wanted, and by the table to serve it, for 10p to 30p. After 30 seconds they give up, which costs £1. Stop at a dish to take a spare."
+      "Go by a dish to pick up what’s wanted, and by the table to serve it, for 10p to 29p. After 30 seconds they give up, which costs £1. Stop at a dish to take a spare."
     </Rule>
     <Rule title="Carrying">
       "The tray holds three small things. Wine and soup each need a hand. Press anything under Hands or Tray to set it down."
