@@ -76,6 +76,7 @@ so changing a rule means changing it there too. A tick is a fiftieth of a second
   That's claimed of every other public method of a shift, including one that's added later. Setting
   something down drops just that, and setting down the spares drops just what nobody wants. Once the
   night has closed, a tick changes nothing.
+- **A tick never panics,** so no sum in it overflows, however the night is played.
 - **A night's record** is replaced only by a better result, and always is. Each star is kept from the
   first time that it's earned, and none is given for anything else.
 
@@ -88,8 +89,9 @@ so changing a rule means changing it there too. A tick is a fiftieth of a second
 - They're about the methods of `Shift` and `Records`. That the page runs the clock properly, starts a
   new shift only when asked, and saves each result is only tested. A function in shift.stet that isn't
   a method would be held to the claims on a shift's state, but not to those on how it changes.
-- They say nothing of a call that panics, and it isn't proved that none does. Sums are checked for
-  overflow at run time. That's also why `stet prove` lists three functions as assumed to return.
+- They say nothing of a call that panics. Outside a tick, as in finding a way or drawing the page, it
+  isn't proved that none does. `stet prove` lists two functions as assumed to return, since they'd
+  overflow at a time far beyond any night's end.
 
 ## What's only tested
 

@@ -30,6 +30,14 @@ pub spec fn takes_no_time(before: Shift, after: Shift) -> Bool {
     and every item: Item { carried(after.load, item) <= carried(before.load, item) }
 }
 
+// Nobody has fretted, stared or asked more than there's been time for, or asked in the future.
+pub spec fn fits_clock(diner: Diner, now: Int) -> Bool {
+  diner.fretted <= now
+    and diner.stare <= now
+    and diner.asked <= now
+    and 0 <= (diner.request?.asked_at else 0) <= now
+}
+
 pub spec fn has_new_request(before: Diner, after: Diner) -> Bool {
   after.request is not none and after.request != before.request
 }

@@ -27,6 +27,9 @@ pub type Shift {
   }
   // No two bites share any time.
   claim @supper.bites * 2000 + @supper.chewed <= @now
+  // The clock is small, and nothing that's counted outruns it, so no sum in a tick can overflow.
+  claim 0 <= @now < @night.seconds * 1000 + 20 and @waiter.still_for <= @now
+  claim every diner in @diners { promises.fits_clock(diner, @now) }
   // Only a tick may touch a diner or the supper. This binds a method that's added later too.
   claim every pub method except [pass_tick] { promises.takes_no_time(old self, self) }
 
@@ -117,6 +120,8 @@ pub fn Shift.set_down_spares(edit self) {
 }
 
 pub fn Shift.pass_tick(edit self) {
+  claim never panics
+
   // The clock runs until closing time, and after that nothing changes.
   spec is_open = old @now < old @night.seconds * 1000
   claim if is_open { @now == old @now + 20 } else { identical(self, old self) }

@@ -59,7 +59,7 @@ test "what's wanted is picked up in passing, and goes to the one who asked" {
 
 test "one mustard serves one of two who want it, and two serve both" {
   var shift = table_for([:colonel, :aunt], point(385.0, 240.0))
-  shift = Shift { ..shift, diners: shift.diners.map(diner => asking(diner)) }
+  shift = Shift { ..shift, now: tick, diners: shift.diners.map(diner => asking(diner)) }
   var short = copy shift
   walk_to(edit shift, room.station(:mustard))
   expect shift.load.tray == [:mustard, :mustard]
