@@ -11,6 +11,16 @@ only been tried in Chromium.
     stet test           # the page tests need Chromium
     stet prove
 
+## Questions for the owner
+
+The brief doesn't settle these.
+
+- **Should a request that's still waiting at closing cost something?** It costs nothing, so in the last
+  30 seconds there's no harm in being seen. It could count as withdrawn, with the goals lowered to suit.
+- **Should stars from different tries add up?** They do, so a clean plate on one and fair tips on another
+  make the two that move you on to the next night. They could count only from a single try.
+- **Should a night survive a reload?** Only finished nights are saved, so up to 2¼ minutes of play is lost.
+
 ## How to play
 
 Draw a path, or press where you want to go. Time stands still while you draw, and the path shows who
@@ -99,6 +109,8 @@ so changing a rule means changing it there too. A tick is a fiftieth of a second
 - The waiter's pace, that no path leads through furniture, and that the screen hides the supper from
   every table.
 - That the light on the floor matches what a diner sees, and that a drawing's forecast comes true.
+- That pressing a dish fetches it, that the keys draw what a pointer does, and that the amounts in the
+  help are the real ones.
 - That all three stars can be won on each night, which a simple robot does.
 - What the page shows, its pointer, touch and keys, pausing, and the saved results, from one tab or two.
   Nothing checks how the sounds sound.
