@@ -12,7 +12,8 @@ import ./stage { Stage }
 import ./words { clock, pounds }
 
 live advice: Text = if game.sketch is some(route) and route.is_full() {
-  "That’s as long as a path can be. {if game.sketched_with == :keys { "Press D" } else { "Let go" }} to walk it."
+  finish = if game.sketched_with == :keys { "Press D" } else { "Let go" }
+  "That’s as long as a path can be. {finish} to walk it."
 } else if game.sketch is not none and game.sketched_with == :keys {
   "Time stands still. Draw with the keys, then press D to walk. Red is where they’d see you."
 } else if game.sketch is not none {

@@ -334,3 +334,12 @@ test "a passing mouse leaves the keys' drawing alone, and a press takes over fro
   wait(2s)
   expect is_waiter_at(tab, room.station(:soup))
 }
+
+test "the keys run out of ink too, and the advice says how to set off" {
+  tab = open_game()
+  for key in ["d", "e", "m", "e", "m"] { tab.press(key) }
+  path = tab.attribute(css(".path"), "points")
+  for key in ["e", "right"] { tab.press(key) }
+  expect tab.attribute(css(".path"), "points") == path
+  expect tab.texts(css(".advice")) == ["That’s as long as a path can be. Press D to walk it."]
+}

@@ -45,6 +45,7 @@ pub fn Records.add(edit self, outcome: Outcome) {
     }
   }
 
+  // So the count that's shown for a night never falls.
   claim every night: Night { @stars(night) >= old @stars(night) }
 
   is_beaten = @best(outcome.night) is some(best) and rank(best) >= rank(outcome)
