@@ -11,26 +11,20 @@ only been tried in Chromium.
     stet test           # the page tests need Chromium
     stet prove
 
-## Questions for the owner
-
-The brief doesn't settle these.
-
-- **Should a request that's still waiting at closing cost something?** It costs nothing, so in the last
-  30 seconds there's no harm in being seen. It could count as withdrawn, with the goals lowered to suit.
-- **Should stars from different tries add up?** They do, so a clean plate on one and fair tips on another
-  make the two that move you on to the next night. They could count only from a single try.
-- **Should a night survive a reload?** Only finished nights are saved, so up to 2¼ minutes of play is lost.
-
 ## How to play
 
 Draw a path, or press where you want to go. Time stands still while you draw, and the path shows who
 would ask for something, who would be calmed, and what you'd pick up and serve. Go by a dish on the
 sideboard to fetch it, go by a table to serve it, and stand still by your plate to eat.
 
-The arrow keys walk, 1 to 8 go to a table, E goes to eat, and a dish's first letter fetches it. After D,
-those keys draw a path, until D walks it or Escape drops it. X sets down what nobody wants, and P pauses
-and shows the rules and what each diner is fond of. Your stars and your best result for each night are
-kept in the browser.
+To get the timing right, press Plan. The clock stops, each press or drag adds to the plan, and Wait adds
+half a second of standing. The room shows the moment when the plan ends. Go walks it, Undo takes back
+the last thing that you added, and Cancel drops it.
+
+The arrow keys walk, 1 to 8 go to a table, E goes to eat, and a dish's first letter fetches it. D opens a
+plan, which those keys then add to. Z is Wait, Backspace is Undo, D again is Go, and Escape is Cancel.
+X sets down what nobody wants, and P pauses and shows the rules and what each diner is fond of. Your
+stars, ribbons and best result for each night are kept in the browser. A reload loses the night in progress.
 
 ## The rules
 
@@ -51,6 +45,19 @@ The brief, in SPEC.md, leaves the numbers open. These are the ones that were cho
 - **Stars.** Each night has three: for a clean plate, for fair tips, and for a clean plate with handsome
   tips. They can be won on different tries. Your best result is the try with the most stars, then the
   most tips, and then the most bites.
+- **The ribbon.** A night's "Unnoticed" ribbon is for a single try with a clean plate, fair tips and at
+  most 3 requests on Tuesday, 4 on Wednesday, 5 on Thursday, 6 on Friday and 8 on Saturday. Every request
+  counts, whether it was served, withdrawn or still waiting at closing. It isn't a star, and has no part
+  in the best result or the night that's offered. Only a ribbon's try is called "barely noticed".
+- **Plans.** A plan starts empty, from where the waiter is. Go replaces whatever they were doing, so an
+  empty plan stops them, though it doesn't start the night. Cancel leaves them to carry on. Pausing or
+  leaving the window keeps the plan. Undo takes back a whole drag, or all that a held arrow drew, and
+  skips what added nothing. Setting something down isn't part of a plan, and happens at once.
+- **Waits.** A plan holds at most 30 seconds of them, which don't count toward its path's length. A wait
+  is a stop like any other, and one where the waiter already stands carries on that stop and its bite.
+  A new order drops the wait and the rest of the plan.
+- **Looking ahead.** While a plan is open, the room shows the moment when it ends, or closing time if
+  that's sooner. The clock, the tips and the panels show the present.
 
 Nothing is random, so a night can be learned.
 
