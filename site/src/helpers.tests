@@ -2,6 +2,8 @@
 import ./diner { Diner, tick }
 import ./geometry { Point }
 import ./guests { Guest }
+import ./items { Item }
+import ./room
 import ./route { Route }
 import ./shift { Shift }
 
@@ -22,4 +24,34 @@ pub fn pass(edit shift: Shift, time: Int) {
 
 pub fn diner_of(shift: Shift, guest: Guest) -> Diner {
   shift.diners.first_where(diner => diner.seat.guest == guest) else panic("they aren't booked")
+}
+
+// Where one of the keys that draw would lead.
+pub fn place_for(key: Char) -> Point {
+  if key == 'e' { return room.supper_seat }
+  if "{key}".to_int() is some(number) { return room.table_center(number) }
+  room.dish(Item.all.first_where(item => item.name.starts_with("{key}")) else panic("no such key"))
+}
+
+// The route that these keys would plan, where z is a wait. Spaces are only for reading.
+pub fn route_by(shift: Shift, keys: Str) -> Route {
+  var route = Route(shift.waiter.position())
+  for key in keys.replace(" ", "").chars {
+    if key != 'z' {
+      route.extend_to(place_for(key))
+    } else if not route.add_wait() {
+      panic("that's too many waits")
+    }
+  }
+
+  route
+}
+
+pub fn finish_route(edit shift: Shift) {
+  while not shift.waiter.route.ahead.is_empty() and not shift.is_over() { shift.pass_tick() }
+}
+
+pub fn carry_out(edit shift: Shift, keys: Str) {
+  shift.follow(route_by(shift, keys))
+  finish_route(edit shift)
 }

@@ -8,8 +8,8 @@ import ./route { Route }
 
 // The line is drawn from its end, so that its dots stay put while the waiter walks along it.
 pub view Path(route: Route) {
-  if not route.ahead.is_empty() {
-    <polyline class="path" points={points(route.ahead.reversed() + [route.position])}/>
+  if route.has_walk() {
+    <polyline class="path" points={points(route.points().reversed())}/>
     <circle class="path-end" cx={route.end().x} cy={route.end().y} r="9"/>
   }
 }

@@ -6,22 +6,45 @@ import ./room
 // The ink runs out here, which is about three times the length of the room.
 const longest = 3000.0
 
-// The waiter's position, and then each point that's still to be walked to in a straight line.
-pub type Route { pub readonly position: Point, pub readonly ahead: List<Point> = [] }
+// These are in milliseconds: what one press of Wait adds, and the most that a route may hold.
+const wait_time = 500
+pub const most_waiting = 30_000
+
+// A walk goes in a straight line to its point. A wait holds the time that it still has to run.
+pub type Step = walk(Point) | wait(Int)
+
+fn Step.time_standing(self) -> Int {
+  match self {
+    :walk(_) => 0
+    :wait(time) => time
+  }
+}
+
+// The waiter's position, and then each step that's still to be taken.
+pub type Route { pub readonly position: Point, pub readonly ahead: List<Step> = [] }
 
 pub fn Route.new(position: Point) -> Route { Route { position } }
 
-pub fn Route.end(self) -> Point { @ahead.last() else @position }
+// The position, and then each point that's walked to.
+pub fn Route.points(self) -> List<Point> {
+  [@position] + @ahead.filter_map(step => if step is :walk(to) { to } else { none })
+}
+
+pub fn Route.end(self) -> Point { @points().last() else @position }
+
+pub fn Route.has_walk(self) -> Bool { @ahead.any(step => step is :walk(_)) }
 
 pub fn Route.length(self) -> F64 {
   var total = 0.0, from = @position
-  for next in @ahead {
+  for next in @points() {
     total += from.distance_to(next)
     from = next
   }
 
   total
 }
+
+pub fn Route.waiting_time(self) -> Int { @ahead.sum(step => step.time_standing()) }
 
 pub fn Route.is_full(self) -> Bool { @length() >= longest }
 
@@ -30,15 +53,27 @@ pub fn Route.extend_to(edit self, pointer: Point) {
   goal = destination(pointer, @end())
 
   // Fetching a dish takes a new stop there, so that walk is made however short it is.
-  is_fetching = @ahead.is_empty() and Item.all.any(item => goal == room.station(item))
+  is_fetching = not @has_walk() and Item.all.any(item => goal == room.station(item))
   if (goal.distance_to(@end()) < 6.0 and not is_fetching) or @is_full() { return }
-  @ahead.extend(find_way(@end(), goal))
+  @ahead.append(find_way(@end(), goal).map(to => Step.walk(to)))
 }
 
 // Goes on by two short steps, which is as far as one press of an arrow draws.
 pub fn Route.extend_toward(edit self, angle: F64) {
   if @is_full() { return }
   for _ in 0..2 { @ahead.append(Route.step(@end(), angle).ahead) }
+}
+
+// Waits in a row are one step. Returns false if the route can hold no more.
+pub fn Route.add_wait(edit self) -> Bool {
+  if @waiting_time() > most_waiting - wait_time { return false }
+  if @ahead.last() is some(:wait(time)) {
+    @ahead[@ahead.size - 1] = :wait(time + wait_time)
+  } else {
+    @ahead.push(:wait(wait_time))
+  }
+
+  true
 }
 
 // Takes the other route from now on, if it starts from here.
@@ -51,12 +86,13 @@ pub fn Route.step(position: Point, angle: F64) -> Route {
   tries =
     [0.0, 30.0, -30.0, 55.0, -55.0, 80.0, -80.0].map(veer => position.moved(angle + veer, 8.0))
   goal = tries.first_where(goal => room.can_walk(position, goal)) else return Route(position)
-  Route { position, ahead: [goal] }
+  Route { position, ahead: [:walk(goal)] }
 }
 
+// Goes no further than the next wait.
 pub fn Route.advance(edit self, distance: F64) {
   var left = distance
-  while @ahead.first() is some(next) {
+  while @ahead.first() is some(:walk(next)) {
     gap = @position.distance_to(next)
     if gap > left {
       @position = @position + (next - @position) * (left / gap)
@@ -64,8 +100,15 @@ pub fn Route.advance(edit self, distance: F64) {
     }
 
     left -= gap
-    @position = @ahead.remove(0)
+    @position = next
+    _ = @ahead.remove(0)
   }
+}
+
+// Counts down the wait that's under way, if there is one.
+pub fn Route.stand(edit self, time: Size) {
+  some(:wait(left)) = @ahead.first() else return
+  if left > time { @ahead[0] = :wait(left - time) } else { _ = @ahead.remove(0) }
 }
 
 // Pointing at the supper or the pass means standing there, and at furniture, beside its near side.

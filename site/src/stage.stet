@@ -19,7 +19,7 @@ const suggestion = {
     route.extend_to(at)
   }
 
-  [route.position] + route.ahead
+  route.points()
 }
 
 pub view Stage() {

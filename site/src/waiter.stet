@@ -18,7 +18,7 @@ pub type Waiter {
 pub fn Waiter.new() -> Waiter { Waiter { route: Route(room.kitchen_door), heading: -45.0 } }
 
 pub fn Waiter.position(self) -> Point { @route.position }
-pub fn Waiter.is_walking(self) -> Bool { not @route.ahead.is_empty() }
+pub fn Waiter.is_walking(self) -> Bool { @route.ahead.first() is some(:walk(_)) }
 
 // A walk can also be called off between ticks, so this lasts through the first tick of standing.
 pub fn Waiter.has_just_stopped(self) -> Bool { not @is_walking() and @still_for <= tick }
@@ -38,10 +38,13 @@ pub fn Waiter.pass_tick(edit self) {
   claim if old @is_walking() {
     @still_for == 0
   } else {
-    @still_for == old @still_for + tick and identical(@route, old @route)
+    @still_for == old @still_for + tick and identical(@position(), old @position())
   }
 
-  if @route.ahead.first() is some(next) {
+  // Only a wait counts down, so a waiter with nothing left to do stays that way.
+  claim if old @route.ahead.is_empty() { identical(@route, old @route) }
+
+  if @route.ahead.first() is some(:walk(next)) {
     @heading = turned(@heading, @position().angle_to(next))
     @route.advance(speed * F64(tick))
     @still_for = 0
@@ -50,6 +53,7 @@ pub fn Waiter.pass_tick(edit self) {
       @heading = turned(@heading, @position().angle_to(room.supper_table))
     }
 
+    @route.stand(tick)
     @still_for += tick
   }
 }
