@@ -1,29 +1,53 @@
-// What would happen along a path, found by playing it out on a copy of the shift.
+// What would happen along a route, found by playing it out on a copy of the shift.
 import ./events { Event }
 import ./geometry { Point }
 import ./route { Route }
 import ./shift { Shift }
+import ./words { pounds, seconds }
 
-// An event, and where the waiter would be when it happened.
-pub data Omen { at: Point, event: Event }
+// An event, with where the waiter would be when it happened, and how many milliseconds from now.
+pub data Omen { at: Point, after: Int, event: Event }
 
-// `exposed` has the stretches of the path that are in view of someone who might ask for something.
-pub data Forecast { omens: List<Omen> = [], exposed: List<List<Point>> = [] }
+pub data Forecast {
+  // The shift when the route ends, or at closing time if that's sooner.
+  ending: Shift,
+  omens: List<Omen> = [],
+  // The stretches of the path, and the places of waits, that are in view of someone who might ask.
+  exposed: List<List<Point>> = [],
+  exposed_waits: List<Point> = [],
+}
 
-pub fn forecast(take shift: Shift, route: Route) -> Forecast {
-  shift.follow(route)
-  var found = Forecast {}, stretch = List<Point>()
-  while shift.waiter.is_walking() and not shift.is_over() {
-    happened = events.step(edit shift)
-    at = shift.waiter.position()
-    found.omens.append(happened.map(event => Omen { at, event }))
-    if shift.is_exposed() {
+pub fn forecast(shift: Shift, route: Route) -> Forecast {
+  var found = Forecast { ending: shift }, stretch = List<Point>()
+  found.ending.follow(route)
+  while not found.ending.waiter.route.ahead.is_empty() and not found.ending.is_over() {
+    is_walking = found.ending.waiter.is_walking()
+    happened = events.step(edit found.ending)
+    (at, after) = (found.ending.waiter.position(), found.ending.now - shift.now)
+    found.omens.append(happened.map(event => Omen { at, after, event }))
+    if not found.ending.is_exposed() {
+      if not stretch.is_empty() { found.exposed.push(replace(edit stretch, [])) }
+    } else if is_walking {
       stretch.push(at)
-    } else if not stretch.is_empty() {
-      found.exposed.push(replace(edit stretch, []))
+    } else if not found.exposed_waits.has(at) {
+      found.exposed_waits.push(at)
     }
   }
 
   if not stretch.is_empty() { found.exposed.push(stretch) }
   found
+}
+
+// The one line that says what's different at the end.
+pub fn Forecast.summary(self, present: Shift) -> Text {
+  ahead = "{seconds(@ending.now - present.now)} ahead"
+  moment = if @ending.is_over() { "Closing time, {ahead}" } else { ahead }
+  requests = (@ending.requests() - present.requests()).with_noun("new request", "new requests")
+  bites = (@ending.supper.bites - present.supper.bites).with_noun("bite", "bites")
+  "{moment}: {requests}, {bites}, tips {change_in_tips(@ending.tips() - present.tips())}."
+}
+
+fn change_in_tips(pence: Int) -> Text {
+  if pence == 0 { return "unchanged" }
+  if pence > 0 { "up {pounds(pence)}" } else { "down {pounds(-pence)}" }
 }

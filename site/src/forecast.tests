@@ -1,5 +1,6 @@
 import ./geometry { point }
-import ./helpers { diner_of, pass, walk_to }
+import ./helpers { carry_out, diner_of, pass, route_by, walk_to }
+import ./nights { Night }
 import ./room
 
 fn route_through(shift: Shift, pointers: [Point]) -> Route {
@@ -71,4 +72,86 @@ test "someone who's anxious is forecast to be calmed, and is" {
 
   expect omens.count(omen => omen.event is :reassured(seat) and seat.guest == :colonel) == 1
   expect diner_of(shift, :colonel).mood() == :calm
+}
+
+fn tuesday_after(keys: Str) -> Forecast {
+  shift = Shift(:tuesday)
+  forecast(shift, route_by(shift, keys))
+}
+
+fn summary_of(keys: Str) -> Text { tuesday_after(keys).summary(Shift(:tuesday)) }
+
+test summary_of {
+  ""        => "0 seconds ahead: 0 new requests, 0 bites, tips unchanged."
+  "e"       => "4.96 seconds ahead: 1 new request, 0 bites, tips unchanged."
+  "z e"     => "5.46 seconds ahead: 0 new requests, 0 bites, tips unchanged."
+  "e zzzzz" => "7.46 seconds ahead: 1 new request, 1 bite, tips unchanged."
+}
+
+fn mouthfuls(found: Forecast) -> List<(Event, Int)> {
+  found.omens
+    .filter(omen => omen.event is :took_bite | :lost_bite)
+    .map(omen => (omen.event, omen.after))
+}
+
+test "a forecast tells a bite from one that's lost by leaving too soon" {
+  expect mouthfuls(tuesday_after("e zzzz 8")) == [(:lost_bite, 6980)]
+  expect mouthfuls(tuesday_after("e zzzzz 8")) == [(:took_bite, 7020), (:lost_bite, 7480)]
+}
+
+test "thirty seconds at the plate clear it, and cost a withdrawal and some fretting" {
+  found = tuesday_after("e" + "z".repeat(60))
+  expect found.summary(Shift(:tuesday))
+    == "34.96 seconds ahead: 1 new request, 12 bites, tips down £2.43."
+  expect found.omens.count(omen => omen.event is :withdrew(seat) and seat.guest == :captain) == 1
+}
+
+test "a wait in someone's view is marked, and so is the request that it brings" {
+  expect tuesday_after("4").omens.is_empty() and tuesday_after("4").exposed_waits.is_empty()
+  found = tuesday_after("4 zzzzzz")
+  [omen] = found.omens[..] else panic("there isn't just one omen")
+  expect omen.after == 2720 and omen.event is :asked(seat, :mustard) and seat.guest == :colonel
+  expect found.exposed_waits == [omen.at] and tuesday_after("e zzzz").exposed_waits.is_empty()
+}
+
+test "the summary counts only what's new, and a tip that goes up" {
+  var shift = Shift(:tuesday)
+  carry_out(edit shift, "e zzzzz")
+  expect shift.requests() == 1 and shift.supper.bites == 1
+  expect forecast(shift, route_by(shift, "zzzz")).summary(shift)
+    == "2 seconds ahead: 0 new requests, 1 bite, tips unchanged."
+  carry_out(edit shift, "b")
+  expect forecast(shift, route_by(shift, "8")).summary(shift).contains("tips up £0.")
+}
+
+test "a forecast stops at closing time" {
+  var shift = Shift(:tuesday)
+  carry_out(edit shift, "e")
+  pass(edit shift, 89_000 - shift.now)
+  found = forecast(shift, route_by(shift, "zzz m"))
+  expect found.ending.now == 90_000 and found.ending.waiter.position() == room.supper_seat
+  expect found.summary(shift).starts_with("Closing time, 1 second ahead: ")
+}
+
+type Delay = Int where 0 <= it <= 40_000
+
+fn keys_from(choices: [u8]) -> Text {
+  choices.map(choice => "{Char("12345678mbcwsezzzzzzzz"[choice % 22])}").join("")
+}
+
+test "a forecast's ending is what the clock brings, whatever the waiter was doing" (
+  night: Night,
+  earlier: [u8; 4],
+  delay: Delay,
+  plan: [u8; 8],
+) {
+  set_time_limit(2m)
+  var shift = Shift(night)
+  shift.follow(route_by(shift, keys_from(earlier)))
+  pass(edit shift, delay)
+  route = route_by(shift, keys_from(plan))
+  found = forecast(shift, route)
+  shift.follow(route)
+  pass(edit shift, found.ending.now - shift.now)
+  expect shift == found.ending and shift.waiter.position() == route.end()
 }

@@ -2,7 +2,7 @@
 import storage
 import ./diner { tick }
 import ./events { Event }
-import ./forecast { Forecast, forecast }
+import ./forecast { forecast }
 import ./geometry { Point }
 import ./items { Item }
 import ./nights { Night }
@@ -41,7 +41,7 @@ pub var sketch: Route? = none
 pub type Pen = pointer(id: Int) | keys
 pub var sketched_with = Pen.keys
 
-pub live outlook = if @sketch is some(route) { forecast(@shift, route) } else { Forecast {} }
+pub live outlook = @sketch.map(route => forecast(@shift, route))
 
 pub data News { key id: Int, at: Int, event: Event }
 

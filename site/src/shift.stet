@@ -47,6 +47,9 @@ pub fn Shift.time_left(self) -> Int { @night.seconds * 1000 - @now }
 pub fn Shift.is_over(self) -> Bool { @time_left() <= 0 }
 pub fn Shift.tips(self) -> Int { @diners.sum(diner => diner.tip) }
 
+// Every request so far, whether it was served, was withdrawn or is waiting.
+pub fn Shift.requests(self) -> Int { @diners.sum(diner => diner.asked) }
+
 pub fn Shift.tips_at(self, number: room.TableNumber) -> Int {
   @diners.filter(diner => diner.seat.table_number == number).sum(diner => diner.tip)
 }

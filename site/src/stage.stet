@@ -50,14 +50,14 @@ view Layers() {
   <crowd.Views shift={game.shift}/>
   <scenery.Furniture/>
   <crowd.Diners shift={game.shift}/>
-  <Exposure forecast={game.outlook}/>
+  if game.outlook is some(forecast) { <Exposure forecast={forecast}/> }
   <Path route={game.sketch else game.shown_route}/>
   <Waiter/>
   <SupperTable/>
   <crowd.Thoughts shift={game.shift}/>
   <Remarks/>
   if game.phase == :ready and game.sketch is none { <Invitation/> }
-  <Omens forecast={game.outlook}/>
+  if game.outlook is some(forecast) { <Omens forecast={forecast}/> }
 }
 
 // This shows a newcomer which figure they are, and where they'd like to be.

@@ -8,6 +8,13 @@ pub fn clock(milliseconds: Int) -> Text {
   "{seconds / 60}:{(seconds % 60).zero_pad(2)}"
 }
 
+// A number of seconds, with no zeros at its end.
+pub fn in_seconds(milliseconds: Int) -> Text { "{F64(milliseconds) / 1000.0}" }
+
+pub fn seconds(milliseconds: Int) -> Text {
+  if milliseconds == 1000 { "1 second" } else { "{in_seconds(milliseconds)} seconds" }
+}
+
 pub table heat(warmth: Int) -> Str {
   75..=100 => "piping hot"
   45..=74  => "warm"
@@ -17,3 +24,5 @@ pub table heat(warmth: Int) -> Str {
 
 expect pounds(0) == "£0.00" and pounds(1305) == "£13.05"
 expect clock(90_000) == "1:30" and clock(59_020) == "1:00" and clock(20) == "0:01"
+expect seconds(0) == "0 seconds" and seconds(1000) == "1 second"
+expect seconds(2400) == "2.4 seconds" and seconds(7020) == "7.02 seconds"
