@@ -16,9 +16,6 @@ import ./waiter
 
 pub type Phase = ready | playing | over
 
-// A press this close to the waiter takes hold of them, and doesn't send them anywhere.
-const grip = 28.0
-
 // A frame that comes later than this, in milliseconds, doesn't move the game on any further.
 const longest_frame = 250.0
 
@@ -77,7 +74,7 @@ pub fn begin_sketch(pen: Pen) {
 
 pub fn extend_sketch(pen: Pen, place: Point) {
   if pen == @sketched_with and edit @sketch is some(route) {
-    if route.ahead.is_empty() and place.distance_to(route.position) < grip { return }
+    if route.ahead.is_empty() and route.is_gripped_at(place) { return }
     route.extend_to(place)
   }
 }

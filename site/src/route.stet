@@ -48,6 +48,9 @@ pub fn Route.waiting_time(self) -> Int { @ahead.sum(step => step.time_standing()
 
 pub fn Route.is_full(self) -> Bool { @length() >= longest }
 
+// A press this close to the end takes hold of it, and doesn't lead anywhere.
+pub fn Route.is_gripped_at(self, pointer: Point) -> Bool { pointer.distance_to(@end()) < 28.0 }
+
 // Goes on to whatever is being pointed at, by the shortest way round the furniture.
 pub fn Route.extend_to(edit self, pointer: Point) {
   goal = destination(pointer, @end())

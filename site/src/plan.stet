@@ -1,0 +1,66 @@
+// A route that's put together a piece at a time. It knows nothing of the night but where it starts.
+import extra/undo
+import ./geometry { Point }
+import ./route { Route }
+
+// A drag adds many points, and so does an arrow that's held, but Undo takes each back as one.
+type Stroke = drag | arrow
+
+pub type Plan {
+  pub readonly route: Route,
+  // Whether the last thing asked of the plan was a wait that it had no room for.
+  pub readonly has_refused_wait: Bool = false,
+  history: undo.History<Route>,
+  // The stroke that made the last addition, if it may still add more.
+  stroke: Stroke? = none,
+}
+
+// The route's own limits keep the history short, so none of it needs to be forgotten.
+pub fn Plan.new(start: Point) -> Plan {
+  Plan { route: Route(start), history: undo.History<Route>.new(max_steps: Size.max_items()) }
+}
+
+pub fn Plan.begin_stroke(edit self) { @stroke = none }
+
+pub fn Plan.drag_to(edit self, place: Point) {
+  if @stroke != :drag and @route.is_gripped_at(place) { return }
+  var longer = @route
+  longer.extend_to(place)
+  @grow_to(longer, :drag)
+}
+
+pub fn Plan.take_back_drag(edit self) {
+  if @stroke == :drag { @undo() }
+}
+
+// A place's key does what a press on that place would.
+pub fn Plan.add_place(edit self, place: Point) {
+  @begin_stroke()
+  @drag_to(place)
+  @begin_stroke()
+}
+
+pub fn Plan.add_stretch(edit self, angle: F64) {
+  var longer = @route
+  longer.extend_toward(angle)
+  @grow_to(longer, :arrow)
+}
+
+pub fn Plan.add_wait(edit self) {
+  var longer = @route
+  if longer.add_wait() { @grow_to(longer, none) } else { @has_refused_wait = true }
+}
+
+pub fn Plan.undo(edit self) {
+  @history.undo(edit @route)
+  @stroke = none
+  @has_refused_wait = false
+}
+
+fn Plan.grow_to(edit self, take longer: Route, stroke: Stroke?) {
+  if longer == @route { return }
+  if stroke is none or stroke != @stroke { @history.record(@route) }
+  @route = longer
+  @stroke = stroke
+  @has_refused_wait = false
+}
