@@ -2,7 +2,7 @@
 main {
   --room-width: min(100vw - 21.5rem, (100dvh - 8rem) * 1000 / 640);
   display: grid;
-  grid-template: "header header" auto "floor side" auto "advice side" auto / max(var(--room-width), 20rem) 17.5rem;
+  grid-template: "header header" auto "floor side" auto "words planner" 2.6rem / max(var(--room-width), 20rem) 17.5rem;
   gap: 0.6rem 0.9rem;
   place-content: center;
   min-height: 100dvh;
@@ -22,7 +22,10 @@ dd { margin: 0; font-size: 1.6rem; font-weight: 700 }
 nav { display: flex }
 .tips { color: var(--brass) }
 
-.advice { grid-area: advice; margin: 0; display: grid; place-items: center; min-height: 2.4rem; font-size: 1.1rem; font-style: italic; line-height: 1.1; text-align: center }
+.words { grid-area: words; display: grid; align-content: safe center; font-size: 1.1rem; line-height: 1.1; text-align: center }
+.words p { margin: 0 }
+.summary { color: var(--chill); font-weight: 700 }
+.advice { font-style: italic }
 .floor { grid-area: floor }
 
 /* This takes its height from the room, however many requests there are. */
@@ -40,11 +43,12 @@ aside { grid-area: side; display: flex; flex-direction: column; gap: 0.6rem; con
   dl { gap: 0.9rem }
   dt { font-size: 0.85rem }
   dd { font-size: 1.3rem }
-  .advice { font-size: 0.95rem }
+  .words { font-size: 0.95rem }
 }
 
 @media (orientation: portrait) {
-  main { grid-template: "header" "floor" "advice" "side" / minmax(0, 44rem); gap: 0.3rem; align-content: start }
-  .floor { justify-self: center; width: min(100%, max((100dvh - 11rem) * 640 / 1000, 17rem)) }
+  main { grid-template: "header header" "floor floor" "words planner" "side side" / minmax(0, 40rem) 4rem; gap: 0.3rem; align-content: start }
+  main.planning { grid-template-areas: "header header" "floor floor" "planner planner" "words words" "side side" }
+  .floor { justify-self: center; width: min(100%, max((100dvh - 11.5rem) * 640 / 1000, 17rem)) }
   aside { flex-flow: row wrap; gap: 0.4rem; contain: none; overflow: visible }
 }

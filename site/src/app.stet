@@ -6,16 +6,16 @@ import ./game
 import ./help { Help }
 import ./keys
 import ./panels
+import ./planner { PlanButtons }
 import ./results { Results }
 import ./sound
 import ./stage { Stage }
 import ./words { clock, pounds }
 
-live advice: Text = if game.sketch is some(route) and route.is_full() {
-  finish = if game.sketched_with == :keys { "Press D" } else { "Let go" }
-  "That’s as long as a path can be. {finish} to walk it."
-} else if game.sketch is not none and game.sketched_with == :keys {
-  "Time stands still. Draw with the keys, then press D to walk. Red is where they’d see you."
+live advice: Text = if game.plan is some(plan) {
+  coach.planning_advice(plan)
+} else if game.sketch is some(route) and route.is_full() {
+  "That’s as long as a path can be. Let go to walk it."
 } else if game.sketch is not none {
   "Time stands still while you draw. Red is where they’d see you, and ! is where one would ask."
 } else if game.phase == :ready {
@@ -32,10 +32,23 @@ task show_room {
 }
 
 view Page() {
-  <main id="top" on.keydown={keys.press(event)} on.keyup={keys.release(event)}>
+  <main
+    id="top"
+    class.planning={game.plan is not none}
+    on.keydown={keys.press(event)}
+    on.keyup={keys.release(event)}
+  >
     <Header/>
     <div class="floor"><Stage/></div>
-    <p class="advice" role="status">{@advice}</p>
+    <PlanButtons/>
+    <div class="words">
+      <p class="summary" role="status">
+        if game.plan is not none and game.outlook is some(forecast) {
+          {forecast.summary(game.shift)}
+        }
+      </p>
+      <p class="advice" role="status">{@advice}</p>
+    </div>
     <aside>
       if game.phase == :ready {
         <Briefing/>

@@ -1,7 +1,22 @@
 // One line of advice on whatever matters most at the moment.
 import ./diner { Diner }
+import ./plan { Plan }
 import ./room
+import ./route { most_waiting }
 import ./shift { Shift }
+import ./words { seconds }
+
+pub fn planning_advice(plan: Plan) -> Text {
+  if plan.has_refused_wait {
+    return "A plan holds at most {seconds(most_waiting)} of waits."
+  }
+
+  if plan.route.is_full() {
+    return "That’s as long as a path can be. Press Go to walk it."
+  }
+
+  "Add places and waits, then press Go to walk it."
+}
 
 pub fn advice(shift: Shift) -> Text {
   is_at_supper = room.is_at_supper(shift.waiter.position()) and not shift.supper.is_finished()

@@ -8,6 +8,7 @@ import ./items { Item }
 import ./nights { Night }
 import ./orientation { floor_direction }
 import ./outcome { Outcome }
+import ./plan { Plan }
 import ./records { Records }
 import ./route { Route }
 import ./shift { Shift }
@@ -31,14 +32,18 @@ pub var is_paused = false
 // The arrow keys that are down, as directions on the screen, since the room may turn meanwhile.
 var held: List<Point> = []
 
-// The path that's being drawn. Time stands still for as long as there is one.
+// The ones that were down when the plan was opened, which may go on steering if it's canceled.
+var held_before_plan: List<Point> = []
+
+// A sketch is walked when it's let go, and a plan when Go is pressed. Time stands still for either.
 pub var sketch: Route? = none
+pub var plan: Plan? = none
+pub live drawn = @sketch else @plan?.route
 
-// Only the finger, the mouse or the keys that began a path may go on with it.
-pub type Pen = pointer(id: Int) | keys
-pub var sketched_with = Pen.keys
+// Only the finger or the mouse that began a stroke may go on with it.
+var pointer: Int? = none
 
-pub live outlook = @sketch.map(route => forecast(@shift, route))
+pub live outlook = @drawn.map(route => forecast(@shift, route))
 
 pub data News { key id: Int, at: Int, event: Event }
 
@@ -61,33 +66,54 @@ pub fn set_up(night: Night) {
   @is_paused = false
   @held = []
   @sketch = none
+  @plan = none
+  @pointer = none
   @leftover = 0.0
   @recent_news = []
 }
 
-// A pointer may take over from the keys, but nothing interrupts a pointer.
-pub fn begin_sketch(pen: Pen) {
-  if @phase == :over or (@sketch is not none and @sketched_with != :keys) { return }
-  @sketch = Route(@shift.waiter.position())
-  @sketched_with = pen
-}
-
-pub fn extend_sketch(pen: Pen, place: Point) {
-  if pen == @sketched_with and edit @sketch is some(route) {
-    if route.ahead.is_empty() and route.is_gripped_at(place) { return }
-    route.extend_to(place)
+pub fn begin_stroke(id: Int, place: Point) {
+  if @phase == :over or @pointer is not none { return }
+  @pointer = id
+  if edit @plan is some(plan) {
+    plan.begin_stroke()
+  } else {
+    @sketch = Route(@shift.waiter.position())
   }
+
+  extend_stroke(id, place)
 }
 
-pub fn extend_sketch_by_arrows() {
-  angle = heading() else return
-  if @sketched_with == :keys and edit @sketch is some(route) { route.extend_toward(angle) }
+pub fn extend_stroke(id: Int, place: Point) {
+  if @pointer != id { return }
+  if edit @plan is some(plan) { plan.drag_to(place) }
+  if edit @sketch is some(route) { extend_sketch(edit route, place) }
 }
 
-// The first path that leads anywhere starts the night.
-pub fn finish_sketch(pen: Pen) {
-  if pen != @sketched_with { return }
-  route = @sketch.take() else return
+fn extend_sketch(edit route: Route, place: Point) {
+  if route.has_walk() or not route.is_gripped_at(place) { route.extend_to(place) }
+}
+
+pub fn finish_stroke(id: Int) {
+  if @pointer != id { return }
+  @pointer = none
+  if @sketch.take() is some(route) { set_off(route) }
+}
+
+// The browser has taken the pointer away, so what it drew wasn't meant.
+pub fn cancel_stroke(id: Int) {
+  if @pointer != id { return }
+  if edit @plan is some(plan) { plan.take_back_drag() }
+  drop_sketch()
+}
+
+pub fn drop_sketch() {
+  @sketch = none
+  @pointer = none
+}
+
+// The first route with anything in it starts the night.
+fn set_off(take route: Route) {
   sound.wake()
   if @phase == :ready and not route.ahead.is_empty() { @phase = :playing }
 
@@ -96,24 +122,59 @@ pub fn finish_sketch(pen: Pen) {
   @shift.follow(route)
 }
 
-pub fn drop_sketch() { @sketch = none }
+pub fn open_plan() {
+  if @phase == :over or @drawn is not none { return }
+  @plan = Plan(@shift.waiter.position())
+  @held_before_plan = @held
+}
 
-// This adds to a path that the keys are drawing, and otherwise sets off at once.
+pub fn add_wait() {
+  if edit @plan is some(plan) { plan.add_wait() }
+}
+
+// This ends a drag that's under way, which would otherwise draw straight back to the pointer.
+pub fn undo() {
+  if edit @plan is some(plan) {
+    plan.undo()
+    @pointer = none
+  }
+}
+
+pub fn go() {
+  finished = @plan.take() else return
+  @pointer = none
+  set_off(finished.route)
+}
+
+pub fn cancel_plan() {
+  @plan = none
+  @pointer = none
+  @held.retain(arrow => @held_before_plan.has(arrow))
+}
+
+// This adds to a plan, and otherwise sets off at once.
 pub fn head_for(place: Point) {
-  if @sketch is not none { return extend_sketch(:keys, place) }
-  begin_sketch(:keys)
-  extend_sketch(:keys, place)
-  finish_sketch(:keys)
+  if edit @plan is some(plan) { return plan.add_place(place) }
+  if @phase == :over or @sketch is not none { return }
+  var route = Route(@shift.waiter.position())
+  extend_sketch(edit route, place)
+  set_off(route)
 }
 
 pub fn hold(direction: Point) {
   sound.wake()
   if not @held.has(direction) { @held.push(direction) }
-  if @sketch is not none { return }
+  if edit @plan is some(plan) { plan.begin_stroke() }
+  if @drawn is not none { return }
   if @phase == :ready { @phase = :playing }
 
   // The key may be up again before the next tick.
   steer()
+}
+
+pub fn extend_plan_by_arrows() {
+  angle = heading() else return
+  if edit @plan is some(plan) { plan.add_stretch(angle) }
 }
 
 pub fn let_go(direction: Point) { @held.retain(other => other != direction) }
@@ -123,7 +184,11 @@ pub fn set_down_spares() { @shift.set_down_spares() }
 
 pub fn pause() {
   @is_paused = true
-  @sketch = none
+  let_go_of_everything()
+}
+
+fn let_go_of_everything() {
+  drop_sketch()
   @held = []
 }
 
@@ -133,12 +198,12 @@ pub fn resume() { @is_paused = false }
 task pause_when_away {
   loop {
     await Window.wait_for(["blur"])
-    if @phase == :playing { pause() } else { drop_sketch() }
+    if @phase == :playing { pause() } else { let_go_of_everything() }
   }
 }
 
 task run_clock {
-  run while @phase == :playing and @sketch is none and not @is_paused
+  run while @phase == :playing and @drawn is none and not @is_paused
 
   var last_frame = await Window.next_frame()
   loop {

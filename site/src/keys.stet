@@ -5,7 +5,15 @@ import ./geometry { Point, point }
 import ./items { Item }
 import ./room
 
-type Order = fetch(Item) | visit(room.TableNumber) | eat | draw | set_down_spares | pause
+type Order =
+  | fetch(Item)
+  | visit(room.TableNumber)
+  | eat
+  | plan
+  | wait
+  | undo
+  | set_down_spares
+  | pause
 
 table key_for(item: Item) -> shortcuts.Keys {
   :mustard => "m"
@@ -19,7 +27,9 @@ const pause_command = Command { id: Order.pause, label: "Pause", keys: "p" }
 
 const commands: List<Command<Order>> = [
   Command { id: Order.eat, label: "Go and eat", keys: "e" },
-  Command { id: Order.draw, label: "Draw a path", keys: "d" },
+  Command { id: Order.plan, label: "Plan, or Go", keys: "d" },
+  Command { id: Order.wait, label: "Wait", keys: "z" },
+  Command { id: Order.undo, label: "Undo", keys: "backspace" },
   Command { id: Order.set_down_spares, label: "Set down spares", keys: "x" },
   pause_command,
 ]
@@ -48,15 +58,21 @@ pub fn press(event: KeyEvent) {
   if direction_of(event.key) is some(direction) and not (event.alt or event.ctrl or event.meta) {
     event.prevent_default()
     if not event.repeat { game.hold(direction) }
-    game.extend_sketch_by_arrows()
+    game.extend_plan_by_arrows()
   } else if event.repeat {
     ignore_repeat(event)
   } else if event.key == "Escape" {
     event.prevent_default()
-    if game.sketch is none { game.pause() } else { game.drop_sketch() }
+    escape()
   } else if @listener.press(event, commands) is some(order) {
     carry_out(order)
   }
+}
+
+fn escape() {
+  if game.plan is not none { return game.cancel_plan() }
+  if game.sketch is not none { return game.drop_sketch() }
+  game.pause()
 }
 
 pub fn press_while_paused(event: KeyEvent) {
@@ -81,8 +97,10 @@ fn carry_out(order: Order) {
     :fetch(item) => game.head_for(room.dish(item))
     :visit(number) => game.head_for(room.table_center(number))
     :eat => game.head_for(room.supper_seat)
-    :draw if game.sketch is none => game.begin_sketch(:keys)
-    :draw => game.finish_sketch(:keys)
+    :plan if game.plan is none => game.open_plan()
+    :plan => game.go()
+    :wait => game.add_wait()
+    :undo => game.undo()
     :set_down_spares => game.set_down_spares()
     :pause => game.pause()
   }

@@ -1,6 +1,8 @@
 import test_tabs { BrowserTab, css, role, wait }
 import ./nights { Night }
-import ./page_helpers { click_at, is_waiter_at, open_game, open_muted_game, point_to, position_of }
+import ./page_helpers {
+  click_at, corners_of, is_waiter_at, open_game, open_muted_game, point_to, position_of,
+}
 
 with test_tabs
 
@@ -317,19 +319,27 @@ test "the arrows draw a stretch for each press or repeat, and two draw a diagona
   expect is_waiter_at(tab, room.kitchen_door + point(11.3, -5.0 * 16.0 - 11.3))
 }
 
-test "a passing mouse leaves the keys' drawing alone, and a press takes over from it" {
+test "a passing mouse leaves the keys' plan alone, and a press adds to it" {
   tab = open_game()
   click_at(tab, room.kitchen_door)
   for key in ["d", "c"] { tab.press(key) }
   path = tab.attribute(css(".path"), "points")
   point_to(tab, point(450.0, 240.0))
   expect tab.attribute(css(".path"), "points") == path
-  expect tab.has_text(css(".advice"), "press D to walk")
-  point_to(tab, room.dish(:soup))
-  tab.pointer_down()
-  for key in ["d", "up"] { tab.press(key) }
+  expect tab.has_text(css(".advice"), "press Go to walk")
+  click_at(tab, room.dish(:soup))
   wait(1s)
   expect is_waiter_at(tab, room.kitchen_door)
+  expect corners_of(tab, ".path") == [room.station(:soup), room.station(:cake), room.kitchen_door]
+}
+
+test "neither D nor an arrow interrupts a drawing outside a plan" {
+  tab = open_game()
+  point_to(tab, room.dish(:soup))
+  tab.pointer_down()
+  for key in ["d", "up", "z", "backspace"] { tab.press(key) }
+  wait(1s)
+  expect is_waiter_at(tab, room.kitchen_door) and tab.is_visible("Plan")
   tab.pointer_up()
   wait(2s)
   expect is_waiter_at(tab, room.station(:soup))
@@ -341,5 +351,5 @@ test "the keys run out of ink too, and the advice says how to set off" {
   path = tab.attribute(css(".path"), "points")
   for key in ["e", "right"] { tab.press(key) }
   expect tab.attribute(css(".path"), "points") == path
-  expect tab.texts(css(".advice")) == ["That’s as long as a path can be. Press D to walk it."]
+  expect tab.texts(css(".advice")) == ["That’s as long as a path can be. Press Go to walk it."]
 }

@@ -42,3 +42,10 @@ pub fn corners_of(tab: BrowserTab, selector: Str) -> List<Point> {
 pub fn is_waiter_at(tab: BrowserTab, at: Point) -> Bool {
   position_of(tab, ".waiter").distance_to(at) < 2.0
 }
+
+// Each character is a key, and spaces are only for reading.
+pub fn press_keys(tab: BrowserTab, keys: Str) {
+  for key in keys.replace(" ", "").chars { tab.press("{key}") }
+}
+
+pub fn summary(tab: BrowserTab) -> Text { tab.texts(css(".summary")).join("") }

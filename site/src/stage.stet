@@ -23,23 +23,17 @@ const suggestion = {
 }
 
 pub view Stage() {
-  fn press(event: PointerEvent) {
-    if event.button != 0 { return }
-    game.begin_sketch(:pointer(event.id))
-    game.extend_sketch(:pointer(event.id), floor_point(event))
-  }
-
   <svg
     class="room"
     class.drawing={game.sketch is not none}
     viewBox="0 0 {orientation.picture_size.x} {orientation.picture_size.y}"
     role="img"
     aria-label="The dining room"
-    on.pointerdown={press(event)}
-    on.pointermove={game.extend_sketch(:pointer(event.id), floor_point(event))}
-    on.pointerup={game.finish_sketch(:pointer(event.id))}
+    on.pointerdown={if event.button == 0 { game.begin_stroke(event.id, floor_point(event)) }}
+    on.pointermove={game.extend_stroke(event.id, floor_point(event))}
+    on.pointerup={game.finish_stroke(event.id)}
     on.contextmenu={event.prevent_default()}
-    on.pointercancel={if game.sketched_with == :pointer(event.id) { game.drop_sketch() }}
+    on.pointercancel={game.cancel_stroke(event.id)}
   >
     <g transform={orientation.floor_transform}><Layers/></g>
   </svg>
@@ -51,12 +45,12 @@ view Layers() {
   <scenery.Furniture/>
   <crowd.Diners shift={game.shift}/>
   if game.outlook is some(forecast) { <Exposure forecast={forecast}/> }
-  <Path route={game.sketch else game.shown_route}/>
+  <Path route={game.drawn else game.shown_route}/>
   <Waiter/>
   <SupperTable/>
   <crowd.Thoughts shift={game.shift}/>
   <Remarks/>
-  if game.phase == :ready and game.sketch is none { <Invitation/> }
+  if game.phase == :ready and game.drawn is none { <Invitation/> }
   if game.outlook is some(forecast) { <Omens forecast={forecast}/> }
 }
 

@@ -1,0 +1,174 @@
+import test_tabs { BrowserTab, css, role, wait }
+import ./geometry { Point, point }
+import ./items { Item }
+import ./page_helpers {
+  click_at, corners_of, is_waiter_at, open_game, open_muted_game, point_to, position_of, press_keys,
+  summary,
+}
+import ./room
+
+with test_tabs
+
+test "half a second's wait gets the waiter to the plate with nothing asked for" {
+  tab = open_muted_game()
+  press_keys(tab, "d e")
+  expect summary(tab) == "4.96 seconds ahead: 1 new request, 0 bites, tips unchanged."
+  tab.press("backspace")
+  press_keys(tab, "z e")
+  expect summary(tab) == "5.46 seconds ahead: 0 new requests, 0 bites, tips unchanged."
+  expect tab.attribute(css(".summary"), "role") == "status"
+  wait(2s)
+  expect tab.texts(role(:timer)) == ["1:30"]
+  tab.press("d")
+  wait(6s)
+  expect is_waiter_at(tab, room.supper_seat) and tab.count(css(".request")) == 0
+  expect summary(tab) == "" and tab.is_visible("Plan")
+}
+
+fn tap_at(tab: BrowserTab, at: Point) {
+  tab.finger_down(css(".room"), at.x, at.y)
+  tab.finger_up()
+}
+
+test "a wait at each dish takes all five, by the keys or by a finger" {
+  set_time_limit(2m)
+  (by_finger, has_waits) = (each(false, true), each(false, true))
+  tab = open_muted_game()
+  if by_finger { tab.tap("Plan") } else { tab.press("d") }
+  for item in Item.all.reversed() {
+    if by_finger { tap_at(tab, room.dish(item)) } else { tab.press(item.name.first_bytes(1)) }
+    if not has_waits { continue }
+    if by_finger { tab.tap("Wait") } else { tab.press("z") }
+  }
+
+  expect summary(tab).starts_with(if has_waits { "4.92 seconds" } else { "2.4 seconds" })
+  if by_finger { tab.tap("Go") } else { tab.press("d") }
+  wait(5400ms)
+  expect tab.count(css(".hands .dish")) == if has_waits { 2 } else { 0 }
+  expect tab.count(css(".tray .dish")) == if has_waits { 3 } else { 1 }
+  expect tab.count(css(".tray [data-item=mustard]")) == 1
+}
+
+test "a plan that's only a wait starts the night, and an empty one doesn't" {
+  tab = open_muted_game()
+  press_keys(tab, "d d")
+  wait(2s)
+  expect tab.texts(role(:timer)) == ["1:30"]
+  press_keys(tab, "d z d")
+  wait(2600ms)
+  expect tab.texts(role(:timer)) == ["1:28"] and is_waiter_at(tab, room.kitchen_door)
+}
+
+test "a plan outlasts a pause and a look at another window, and Escape leaves no trace of it" {
+  tab = open_muted_game()
+  press_keys(tab, "d 4 zzzzzz")
+  planned = summary(tab)
+  expect planned.contains("1 new request")
+  press_keys(tab, "p p")
+  tab.hide()
+  tab.show()
+  expect summary(tab) == planned
+  tab.press("escape")
+  wait(5s)
+  expect tab.texts(role(:timer)) == ["1:30"] and tab.count(css(".request")) == 0
+  expect tab.is_visible("Tuesday, 0 stars") and tab.count(css(".path")) == 0
+}
+
+test "leaving the window during the night keeps the plan, and the clock stays stopped" {
+  tab = open_muted_game()
+  tab.press("e")
+  wait(1600ms)
+  press_keys(tab, "d z m")
+  planned = summary(tab)
+  tab.hide()
+  tab.show()
+  tab.click("Carry on")
+  wait(3s)
+  expect summary(tab) == planned and tab.texts(role(:timer)) == ["1:29"]
+}
+
+test "choosing another night drops the plan" {
+  tab = open_muted_game()
+  press_keys(tab, "d e")
+  tab.click("Friday, 0 stars")
+  expect summary(tab) == "" and tab.count(css(".path")) == 0
+}
+
+test "Cancel leaves the waiter walking, though an arrow that drew is still down" {
+  tab = open_muted_game()
+  tab.press("e")
+  wait(1s)
+  press_keys(tab, "d m")
+  tab.key_down("up")
+  tab.click("Cancel")
+  wait(5s)
+  expect is_waiter_at(tab, room.supper_seat)
+}
+
+test "Cancel leaves the waiter steered by an arrow that's been down all along" {
+  tab = open_muted_game()
+  tab.key_down("up")
+  wait(600ms)
+  tab.press("d")
+  tab.press("escape")
+  wait(3s)
+  expect position_of(tab, ".waiter").y < 45.0
+}
+
+test "a new order drops a wait and the rest of its plan" {
+  tab = open_muted_game()
+  press_keys(tab, "d zzzzzzzz e d")
+  wait(1s)
+  tab.press("s")
+  wait(1s)
+  expect is_waiter_at(tab, room.station(:soup))
+  wait(4s)
+  expect is_waiter_at(tab, room.station(:soup))
+}
+
+test "Undo takes back a held arrow, a drag and a press, and skips a touch that was canceled" {
+  tab = open_game()
+  tab.click("Plan")
+  click_at(tab, point(112.0, 500.0))
+  pressed = corners_of(tab, ".path")
+  tab.finger_down(css(".room"), 112.0, 400.0)
+  for y in [380.0, 360.0] { tab.finger_move(css(".room"), 120.0, y) }
+  tab.finger_up()
+  dragged = corners_of(tab, ".path")
+  tab.key_down("up")
+  for _ in 0..3 { tab.key_repeat("up") }
+  tab.key_up("up")
+  tab.finger_down(css(".room"), 450.0, 240.0)
+  tab.cancel_touch()
+  expect pressed.size == 2 and dragged.size >= 5
+  expect corners_of(tab, ".path")[8..] == dragged
+  for earlier in [dragged, pressed] {
+    tab.click("Undo")
+    expect corners_of(tab, ".path") == earlier
+  }
+
+  for _ in 0..2 { tab.press("backspace") }
+  expect summary(tab).starts_with("0 seconds ahead") and tab.is_visible("Go")
+}
+
+test "a drag that's still down after Go sends the waiter nowhere else" {
+  tab = open_game()
+  tab.press("d")
+  point_to(tab, room.dish(:soup))
+  tab.pointer_down()
+  tab.press("d")
+  point_to(tab, room.dish(:mustard))
+  tab.pointer_up()
+  wait(3s)
+  expect is_waiter_at(tab, room.station(:soup))
+}
+
+test "the sixty-first wait adds nothing, and says why" {
+  set_time_limit(2m)
+  tab = open_muted_game()
+  press_keys(tab, "d e" + "z".repeat(61))
+  expect summary(tab) == "34.96 seconds ahead: 1 new request, 12 bites, tips down £2.43."
+  expect tab.texts(css(".advice")) == ["A plan holds at most 30 seconds of waits."]
+  tab.press("backspace")
+  expect summary(tab).starts_with("34.46 seconds") and not tab.has_text(css(".advice"), "at most")
+}
