@@ -45,6 +45,9 @@ var pointer: Int? = none
 
 pub live outlook = @drawn.map(route => forecast(@shift, route))
 
+// While a plan is open, the room shows the moment when it ends.
+pub live future = if @plan is none { none } else { @outlook?.ending }
+
 pub data News { key id: Int, at: Int, event: Event }
 
 pub var recent_news: List<News> = []

@@ -4,7 +4,8 @@ import ./drawing { Sign, points, translate }
 import ./items { Item }
 import ./room
 
-pub view Floor() {
+// The future is drawn on a blueprint in place of the carpet, so that it isn't taken for the present.
+pub view Floor(is_blueprint: Bool) {
   <defs>
     <pattern id="carpet" width="56" height="56" patternUnits="userSpaceOnUse">
       <rect width="56" height="56" fill="#221c38"/>
@@ -15,6 +16,10 @@ pub view Floor() {
       <rect width="32" height="32" fill="#302a45"/>
       <path d="M0 0 H16 V32 H32 V16 H0Z" fill="#3b3454"/>
     </pattern>
+    <pattern id="blueprint" width="40" height="40" patternUnits="userSpaceOnUse">
+      <rect width="40" height="40" fill="#0f3f6e"/>
+      <path d="M0 20 H40 M20 0 V40" stroke="#3874a8" stroke-width="1.5"/>
+    </pattern>
     <radialGradient id="lamplight">
       <stop offset="0" stop-color="#ffd98a" stop-opacity="0.55"/>
       <stop offset="1" stop-color="#ffd98a" stop-opacity="0"/>
@@ -22,6 +27,9 @@ pub view Floor() {
   </defs>
   <rect width={room.width} height={room.height} fill="url(#carpet)"/>
   <rect width="128" height={room.height} fill="url(#tiles)"/>
+  if is_blueprint {
+    <rect class="blueprint" width={room.width} height={room.height} fill="url(#blueprint)"/>
+  }
   <path d="M129 0 V640" stroke="#a9853f" stroke-width="2" opacity="0.6"/>
   <polygon points="{points(room.screen)} 1000,414 1000,226" fill="#4a2f26"/>
   <circle transform={translate(room.supper_table)} r="95" fill="url(#lamplight)"/>

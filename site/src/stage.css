@@ -10,6 +10,12 @@
 
 .room.drawing { outline: 2px solid var(--brass) }
 
+.room.ahead { outline: 3px dashed var(--chill) }
+.aura { fill: #8fd0ff66; stroke: var(--chill); stroke-width: 4; stroke-dasharray: 8 5 }
+.time-stamp rect { fill: var(--chill) }
+.time-stamp text { fill: var(--night); font-size: 21px }
+.time-stamp .amount { font-size: 27px; font-weight: 700 }
+
 .bite { color: var(--mint) }
 .supper-label { fill: var(--cream); font-size: 15px }
 

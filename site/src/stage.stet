@@ -11,7 +11,12 @@ import ./remarks { Remarks }
 import ./room
 import ./route { Route }
 import ./scenery
+import ./shift { Shift }
 import ./supper { warmth }
+import ./words { in_seconds }
+
+// This corner of the floor has nothing in it, whichever way the room is turned.
+const time_stamp_at = point(915.0, 115.0)
 
 const suggestion = {
   var route = Route(room.kitchen_door)
@@ -26,9 +31,12 @@ pub view Stage() {
   <svg
     class="room"
     class.drawing={game.sketch is not none}
+    class.ahead={game.future is not none}
     viewBox="0 0 {orientation.picture_size.x} {orientation.picture_size.y}"
     role="img"
-    aria-label="The dining room"
+    aria-label={
+      if game.future is none { "The dining room" } else { "The dining room, when the plan ends" }
+    }
     on.pointerdown={if event.button == 0 { game.begin_stroke(event.id, floor_point(event)) }}
     on.pointermove={game.extend_stroke(event.id, floor_point(event))}
     on.pointerup={game.finish_stroke(event.id)}
@@ -40,18 +48,33 @@ pub view Stage() {
 }
 
 view Layers() {
-  <scenery.Floor/>
-  <crowd.Views shift={game.shift}/>
+  live shown = game.future else game.shift
+
+  <scenery.Floor is_blueprint={game.future is not none}/>
+  <crowd.Views shift={@shown}/>
   <scenery.Furniture/>
-  <crowd.Diners shift={game.shift}/>
+  <crowd.Diners shift={@shown}/>
   if game.outlook is some(forecast) { <Exposure forecast={forecast}/> }
   <Path route={game.drawn else game.shown_route}/>
   <Waiter/>
-  <SupperTable/>
-  <crowd.Thoughts shift={game.shift}/>
-  <Remarks/>
+  if game.future is some(future) { <Ghost future={future}/> }
+  <SupperTable shift={@shown}/>
+  <crowd.Thoughts shift={@shown}/>
+  if game.future is some(future) { <TimeStamp future={future}/> } else { <Remarks/> }
   if game.phase == :ready and game.drawn is none { <Invitation/> }
   if game.outlook is some(forecast) { <Omens forecast={forecast}/> }
+}
+
+view TimeStamp(future: Shift) {
+  <Sign at={time_stamp_at}>
+    <g class="time-stamp">
+      <rect x="-56" y="-31" width="112" height="62" rx="8"/>
+      <text y="-8">
+        if future.is_over() { "At closing" } else { "Ahead" }
+      </text>
+      <text class="amount" y="20">"+{in_seconds(future.now - game.shift.now)}s"</text>
+    </g>
+  </Sign>
 }
 
 // This shows a newcomer which figure they are, and where they'd like to be.
@@ -61,16 +84,14 @@ view Invitation() {
   <Sign at={room.kitchen_door + point(66.0, 6.0)}><text class="you" y="7">"You"</text></Sign>
 }
 
-view SupperTable() {
-  live shift = game.shift
-
+view SupperTable(shift: Shift) {
   <Sign at={room.supper_table}>
     <circle r="25" fill="#8a5433"/>
     <g transform="scale(0.23)">
-      <Plate night={@shift.night} bites={@shift.supper.bites}/>
-      if not @shift.supper.is_finished() { <Steam warmth={warmth(@shift.now)}/> }
+      <Plate night={shift.night} bites={shift.supper.bites}/>
+      if not shift.supper.is_finished() { <Steam warmth={warmth(shift.now)}/> }
     </g>
-    <g class="bite"><Dial radius={26.0} share={@shift.supper.progress(@shift.now)}/></g>
+    <g class="bite"><Dial radius={26.0} share={shift.supper.progress(shift.now)}/></g>
   </Sign>
   <Sign at={room.supper_table + point(-4.0, 56.0)}><text class="supper-label">"Supper"</text></Sign>
 }
@@ -81,5 +102,15 @@ view Waiter() {
 
   <g class="waiter" transform="{translate(game.shown_route.position)} {rotate(@waiter.heading)}">
     <WaiterFigure load={game.shift.load} stride={@stride}/>
+  </g>
+}
+
+view Ghost(future: Shift) {
+  <g
+    class="ghost-waiter"
+    transform="{translate(future.waiter.position())} {rotate(future.waiter.heading)}"
+  >
+    <circle class="aura" r="29"/>
+    <g opacity="0.7"><WaiterFigure load={future.load} stride={0.0}/></g>
   </g>
 }

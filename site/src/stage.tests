@@ -1,5 +1,8 @@
-import test_tabs { css, wait }
-import ./page_helpers { click_at, is_waiter_at, open_game, point_to, position_of }
+import test_tabs { BrowserTab, css, wait }
+import ./nights { Night }
+import ./page_helpers {
+  click_at, is_waiter_at, open_game, open_muted_game, point_to, position_of, press_keys, summary,
+}
 
 with test_tabs
 
@@ -101,4 +104,102 @@ test "a drawing that runs out of ink says so" {
   }
 
   expect tab.has_text(css(".advice"), "as long as a path can be")
+}
+
+fn is_reading(tab: BrowserTab, guest: Str) -> Bool {
+  tab.count(css(".diner[data-guest={guest}] .menu")) == 1
+}
+
+test "a plan's room has the requests and menus of its last moment, and the panels don't" {
+  tab = open_muted_game()
+  press_keys(tab, "d e")
+  expect tab.count(css(".request")) == 1
+  expect tab.count(css("[data-guest=captain] .request [data-item=bread]")) == 1
+  tab.press("backspace")
+  press_keys(tab, "z e")
+  expect tab.count(css(".request")) == 0 and tab.count(css(".menu")) == 3
+  expect ["professor", "aunt", "poet"].all(guest => is_reading(tab, guest))
+  expect position_of(tab, ".ghost-waiter") == room.supper_seat
+  expect is_waiter_at(tab, room.kitchen_door)
+    and tab.texts(css(".time-stamp .amount")) == ["+5.46s"]
+  expect tab.count(css(".blueprint")) == 1
+    and tab.name_of(css(".room")).ends_with("when the plan ends")
+  tab.press("escape")
+  expect tab.count(css(".menu, .ghost-waiter, .blueprint, .time-stamp")) == 0
+}
+
+test "during the night, the clock, the tips and the panels stay in the present" {
+  set_time_limit(2m)
+  tab = open_muted_game()
+  tab.press("e")
+  wait(5600ms)
+  present = tab.texts(css("header, aside"))
+  press_keys(tab, "d" + "z".repeat(60))
+  expect summary(tab).contains("12 bites, tips down") and tab.texts(css("header, aside")) == present
+  expect tab.count(css(".room .morsel")) == 0 and tab.count(css(".supper .morsel")) == 12
+  expect tab.count(css(".request")) == 0 and tab.count(css(".pad li")) == 1
+  expect tab.count(css(".worry.fretting")) > 0
+}
+
+// Every head, gaze, mood and request, what's carried and eaten, and where the waiter is.
+fn picture(tab: BrowserTab, waiter: Str) -> List<Text> {
+  var parts = tab.texts(css(".room .worry"))
+  for seat in Night.tuesday.seats() {
+    guest = "[data-guest={seat.guest.name}]"
+    for (part, name) in [
+      (".view{guest}", "points"),
+      (".diner{guest} g > g", "transform"),
+      ("{guest} .request .dish", "data-item"),
+    ] {
+      if tab.count(css(part)) == 1 {
+        parts.push("{part} {tab.attribute(css(part), name) else ""}")
+      }
+    }
+  }
+
+  counts = [".menu", ".room .morsel", "{waiter} .dish"].map(part => "{tab.count(css(part))}")
+  parts + counts + [tab.attribute(css(waiter), "transform") else ""]
+}
+
+test "what a plan shows is what the room looks like when Go has run its course" {
+  set_time_limit(4m)
+  (earlier, plan) = [
+    ("", "e zzzz 8"),
+    ("", "e zzzzz 8"),
+    ("4", "zzzzzz m z 4 z"),
+    ("e", "w z 6 zz"),
+  ][each(0..4)]
+  tab = open_muted_game()
+  tab.set_frame_rate(50)
+  press_keys(tab, earlier)
+  wait(1s)
+  press_keys(tab, "d" + plan)
+  shown = picture(tab, ".ghost-waiter")
+  ahead = summary(tab).cut(' ').0.to_float() else panic("it doesn't begin with the seconds")
+  tab.press("d")
+  wait(Duration.from_ms((ahead * 1000.0).round().to_int_clamped()))
+  expect picture(tab, ".waiter") == shown
+}
+
+test "a night goes on just the same after a plan is made, undone and canceled" {
+  set_time_limit(2m)
+  pictures = ["p p", "d m zz 5"].map(keys => {
+    tab = open_muted_game()
+    tab.set_frame_rate(50)
+    press_keys(tab, "d z 4 zzzz e d")
+    wait(2s)
+    press_keys(tab, keys)
+    if keys.starts_with("d") {
+      tab.press("backspace")
+      wait(1s)
+      tab.press("escape")
+    }
+
+    wait(4s)
+    seen = picture(tab, ".waiter") + tab.texts(css("header, aside"))
+    tab.close()
+    seen
+  })
+
+  expect pictures[0] == pictures[1]
 }
