@@ -49,7 +49,7 @@ pub view Thoughts(shift: Shift) {
   for diner in shift.diners key diner.seat.guest {
     <g data-guest={diner.seat.guest.name}>
       if diner.mood() != :calm { <Worry diner={diner}/> }
-      <Sign at={diner.seat.eye().moved(diner.seat.angle, 36.0)}>
+      <Sign at={diner.seat.behind_chair()}>
         <Bubble diner={diner} now={shift.now}/>
       </Sign>
     </g>

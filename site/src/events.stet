@@ -14,12 +14,15 @@ pub type Event =
   | took_bite
   | lost_bite
 
-pub fn Event.table_number(self) -> Int? {
+// The diner whom it's about.
+pub fn Event.seat(self) -> Seat? {
   match self {
-    :asked(seat, _) | :served(seat, _) | :withdrew(seat) | :reassured(seat) => seat.table_number
+    :asked(seat, _) | :served(seat, _) | :withdrew(seat) | :reassured(seat) => seat
     :picked_up(_) | :took_bite | :lost_bite => none
   }
 }
+
+pub fn Event.table_number(self) -> Int? { (try @seat()).table_number }
 
 pub fn step(edit shift: Shift) -> List<Event> {
   before = copy shift

@@ -16,6 +16,9 @@ pub fn Seat.eye(self) -> Point {
   room.table_center(@table_number).moved(@angle, chair_distance)
 }
 
+// Where a request is shown.
+pub fn Seat.behind_chair(self) -> Point { @eye().moved(@angle, 36.0) }
+
 pub fn Seat.toward_table(self) -> F64 { @angle + 180.0 }
 
 // How far through one of their habits a guest is, from 0 to 1. Each has a pace of their own.

@@ -278,7 +278,7 @@ test "a path can be drawn by the keys, and its marks read before it's walked" {
 }
 
 fn drawing_of(tab: BrowserTab) -> (Text?, List<Text>, Int) {
-  (tab.attribute(css(".path"), "points"), tab.texts(css(".omen")), tab.count(css(".exposed")))
+  (tab.attribute(css(".path"), "points"), tab.texts(css(".mark")), tab.count(css(".exposed")))
 }
 
 test "the keys draw the same path as the pointer, with the same marks" {

@@ -2,11 +2,23 @@ polyline { fill: none; stroke-linecap: round; stroke-linejoin: round }
 .path { stroke: #fff; stroke-width: 5; stroke-dasharray: 0 11 }
 .path-end { fill: none; stroke: #fff; stroke-width: 3 }
 .exposed { stroke: #f0452c; stroke-width: 13 }
+.exposed-wait { fill: #f0452c55; stroke: #f0452c; stroke-width: 7 }
 
-.omen line { stroke: currentColor; stroke-width: 2.5; stroke-dasharray: 7 5 }
-.omen circle { fill: currentColor; stroke: var(--night); stroke-width: 2 }
-.omen text { fill: var(--night); font: 700 17px sans-serif }
-.asks { color: var(--alarm) }
-.serves { color: var(--mint) }
-.calms { color: var(--rose) }
-.fetches { color: var(--cream) }
+.threads polyline { stroke: currentColor; stroke-width: 2.5 }
+.threads .to-diner { stroke-dasharray: 5 7 }
+.threads circle { fill: currentColor }
+
+.mark > circle { fill: currentColor; stroke: var(--night); stroke-width: 2 }
+.mark > path { fill: none; stroke: var(--night); stroke-width: 3; stroke-linecap: round }
+.mark text { fill: var(--night); font: 700 26px sans-serif }
+.mark .length { font-size: 21px; letter-spacing: -1px }
+
+/* What's lost is drawn hollow. */
+.withdraws > circle, .loses > circle { fill: var(--night); stroke: currentColor; stroke-width: 3 }
+.withdraws > path, .loses > path { stroke: currentColor }
+
+.waits, .waits-threads { color: #fff }
+.asks, .asks-threads, .withdraws, .withdraws-threads, .loses, .loses-threads { color: var(--alarm) }
+.serves, .serves-threads, .eats, .eats-threads { color: var(--mint) }
+.calms, .calms-threads { color: var(--rose) }
+.fetches, .fetches-threads { color: var(--cream) }

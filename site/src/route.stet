@@ -44,6 +44,19 @@ pub fn Route.length(self) -> F64 {
   total
 }
 
+// Where each wait is, and how long.
+pub fn Route.waits(self) -> List<(Point, Int)> {
+  var found = List<(Point, Int)>(), at = @position
+  for step in @ahead {
+    match step {
+      :walk(to) => at = to
+      :wait(time) => found.push((at, time))
+    }
+  }
+
+  found
+}
+
 pub fn Route.waiting_time(self) -> Int { @ahead.sum(step => step.time_standing()) }
 
 pub fn Route.is_full(self) -> Bool { @length() >= longest }

@@ -4,8 +4,9 @@ import ./drawing { Dial, Sign, points, rotate, translate }
 import ./figures { WaiterFigure }
 import ./game
 import ./geometry { point }
+import ./marks { marks_for }
 import ./orientation { floor_point }
-import ./path { Exposure, Omens, Path }
+import ./path { Exposure, Marks, Path }
 import ./plate { Plate, Steam }
 import ./remarks { Remarks }
 import ./room
@@ -49,20 +50,21 @@ pub view Stage() {
 
 view Layers() {
   live shown = game.future else game.shift
+  live route = game.drawn else game.shown_route
 
   <scenery.Floor is_blueprint={game.future is not none}/>
   <crowd.Views shift={@shown}/>
   <scenery.Furniture/>
   <crowd.Diners shift={@shown}/>
   if game.outlook is some(forecast) { <Exposure forecast={forecast}/> }
-  <Path route={game.drawn else game.shown_route}/>
+  <Path route={@route}/>
   <Waiter/>
   if game.future is some(future) { <Ghost future={future}/> }
   <SupperTable shift={@shown}/>
   <crowd.Thoughts shift={@shown}/>
   if game.future is some(future) { <TimeStamp future={future}/> } else { <Remarks/> }
   if game.phase == :ready and game.drawn is none { <Invitation/> }
-  if game.outlook is some(forecast) { <Omens forecast={forecast}/> }
+  <Marks marks={marks_for(@route, game.outlook?.omens else [], @shown)}/>
 }
 
 view TimeStamp(future: Shift) {

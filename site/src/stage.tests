@@ -73,7 +73,7 @@ test "the marks on a drawing foretell how many requests it brings" {
   foretold = tab.count(css(".asks"))
   expect foretold > 0 and tab.count(css(".exposed")) > 0
   tab.pointer_up()
-  expect tab.count(css(".omen")) == 0 and tab.count(css(".exposed")) == 0
+  expect tab.count(css(".mark")) == 0 and tab.count(css(".exposed")) == 0
   wait(8s)
   expect tab.count(css(".request")) == foretold
 }

@@ -1,0 +1,63 @@
+import test_tabs { BrowserTab, css, wait }
+import ./page_helpers { open_muted_game, press_keys }
+
+with test_tabs
+
+fn waits(tab: BrowserTab) -> List<Text> { tab.texts(css(".waits text")) }
+
+test "waits in a row are one mark, beside the mark of a request that's made during them" {
+  tab = open_muted_game()
+  press_keys(tab, "d 4")
+  expect tab.count(css(".mark, .exposed-wait")) == 0
+  press_keys(tab, "zzzzzz")
+  expect waits(tab) == ["3s"] and tab.count(css(".exposed-wait")) == 1
+  expect tab.name_of(css(".asks")) == "Colonel Pym asks for mustard, 2.72 seconds ahead"
+  expect not tab.bounding_box(css(".asks")).overlaps(tab.bounding_box(css(".waits text")))
+}
+
+test "a bite and a lost bite each have a mark" {
+  tab = open_muted_game()
+  press_keys(tab, "d e zzzz 8")
+  expect tab.count(css(".loses")) == 1 and tab.count(css(".eats")) == 0
+  tab.press("backspace")
+  press_keys(tab, "z 8")
+  expect tab.name_of(css(".eats")) == "You’ve eaten 1 bite, 7.02 seconds ahead"
+  expect tab.name_of(css(".loses")) == "You lose a bite, 7.48 seconds ahead"
+}
+
+test "a whole supper is one mark with its count, and a withdrawal has another" {
+  set_time_limit(2m)
+  tab = open_muted_game()
+  press_keys(tab, "d e" + "z".repeat(61))
+  expect waits(tab) == ["30s"] and tab.texts(css(".eats text")) == ["12"]
+  expect tab.name_of(css(".withdraws")).starts_with("Captain Roe gives up")
+  tab.press("backspace")
+  expect waits(tab) == ["29.5s"]
+}
+
+test "after Go the wait that's under way counts down, and a new order drops every wait" {
+  tab = open_muted_game()
+  tab.set_frame_rate(50)
+  press_keys(tab, "d zzzz s zzz m z d")
+  wait(700ms)
+  expect waits(tab) == ["1.3s", "1.5s", "0.5s"]
+  wait(2200ms)
+  expect waits(tab) == ["1.1s", "0.5s"]
+  tab.press("e")
+  expect waits(tab).is_empty()
+}
+
+test "a plan that's made partway through a bite carries it on" {
+  set_time_limit(2m)
+  tab = open_muted_game()
+  tab.set_frame_rate(50)
+  tab.press("e")
+  wait(6s)
+  press_keys(tab, "d zzz 8")
+  expect tab.name_of(css(".eats")) == "You’ve eaten 1 bite, 1.02 seconds ahead"
+  tab.press("d")
+  wait(1s)
+  expect tab.is_visible("0 of 12 bites") and waits(tab) == ["0.5s"]
+  wait(20ms)
+  expect tab.is_visible("1 of 12 bites")
+}
