@@ -78,3 +78,13 @@ test "menus are drawn for just those who read, and cut their neighbors' views sh
 
   expect shaded_by_menus > 0
 }
+
+test "a pillar stands upright and a menu is no thin strip, whichever way the room is turned" {
+  tab = open_tab("/")
+  tab.resize(each(1280, 390), 800)
+  for key in ["d", "z", "e"] { tab.press(key) }
+  wait(200ms)
+  (pillars, menus) = (tab.bounding_boxes(css(".pillar")), tab.bounding_boxes(css(".menu")))
+  expect pillars.size == 7 and pillars.all(box => box.height > 1.8 * box.width)
+  expect menus.size == 3 and menus.all(box => min(box.width, box.height) > 0.6 * pillars[0].width)
+}

@@ -64,23 +64,33 @@ pub view SeatedGuest(guest: Guest, turn: F64, is_reading: Bool) {
     <ellipse cx="-2" rx="11" ry="20" fill={@style.coat}/>
     <g transform="rotate({turn.to_fixed(0)})"><Head style={@style}/></g>
   </g>
-  if is_reading {
+  if is_reading { <Menu/> }
+}
+
+// An open menu. It's just as wide as the view that it blocks, and leans out over the table.
+view Menu() {
+  live edge = menu_half_width
+
+  <g class="menu" stroke-linejoin="round">
     <path
-      class="menu"
-      d="M17 {-menu_half_width} L22 0 L17 {menu_half_width}"
+      d="M11 {-@edge} L15 0 L11 {@edge} H35 L39 0 L35 {-@edge}Z"
+      fill="#b81f2d"
+      stroke="#2b1712"
+      stroke-width="2.5"
+    />
+    <path d="M11 {-@edge} L15 0 H39 L35 {-@edge}Z" fill="#e03a42"/>
+    <path
+      d="M15.5 -17 L18 -4 H34 L31.5 -17Z M15.5 17 L18 4 H34 L31.5 17Z M15 0 H39"
       fill="none"
-      stroke="#f0cf85"
-      stroke-width="9"
-      stroke-linejoin="round"
+      stroke="#ffe08a"
+      stroke-width="2"
     />
     <path
-      d="M17.3 -19.5 L22 0 L17.3 19.5"
-      fill="none"
-      stroke="#8a1f28"
-      stroke-width="6"
-      stroke-linejoin="round"
+      d="M22.5 -13 l1 5 M27 -13 l1 5 M22.5 13 l1 -5 M27 13 l1 -5"
+      stroke="#ffe08a"
+      stroke-width="1.5"
     />
-  }
+  </g>
 }
 
 view Head(style: Look) {

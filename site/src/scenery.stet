@@ -4,7 +4,8 @@ import ./drawing { Sign, points, translate }
 import ./items { Item }
 import ./room
 
-// The future is drawn on a blueprint in place of the carpet, so that it isn't taken for the present.
+// The future is drawn on a blueprint in place of the carpet, so that it isn't taken for the
+// present.
 pub view Floor(is_blueprint: Bool) {
   <defs>
     <pattern id="carpet" width="56" height="56" patternUnits="userSpaceOnUse">
@@ -43,15 +44,21 @@ pub view Furniture() {
   for number in 1..=room.table_count {
     <Sign at={room.table_center(number)}><text class="table-number" y="6">"{number}"</text></Sign>
   }
-  for i, center in room.pillars key i {
-    <g class="pillar" transform={translate(center)}>
-      <circle cx="3" cy="5" r={room.pillar_radius + 2} fill="#0007"/>
-      <circle r={room.pillar_radius} fill="#b9b2a2"/>
-      <circle r="17" fill="none" stroke="#847d6f" stroke-width="5" stroke-dasharray="2.2 3.14"/>
-      <circle r="12.5" fill="#d8d2c2" stroke="#b08d45" stroke-width="2"/>
-    </g>
-  }
+  for i, center in room.pillars key i { <Sign at={center}><Pillar/></Sign> }
   <Screen/>
+}
+
+// From straight above a pillar is only a disc, so it's drawn standing up from its foot.
+view Pillar() {
+  <g class="pillar" stroke="#4a4439" stroke-width="1.5" stroke-linejoin="round">
+    <circle r={room.pillar_radius} fill="#8d8676"/>
+    <path d="M-17 2 v5 a17 9 0 0 0 34 0 v-5 a17 9 0 0 0 -34 0Z" fill="#cfc8b6"/>
+    <path d="M-12 -46 L-13.5 2 a13.5 7 0 0 0 27 0 L12 -46Z" fill="#efe9da"/>
+    <path d="M5 -46 L6 8 a13.5 7 0 0 0 7.5 -6 L12 -46Z" fill="#bdb5a1" stroke="none"/>
+    <path d="M-7 -44 L-8 6 M-1 -44 V8 M5 -44 L6 7" stroke="#9b937f"/>
+    <path d="M-17 -52 H17 L13 -43 H-13Z" fill="#d9ae58"/>
+    <rect x="-20" y="-59" width="40" height="8" rx="1" fill="#efe9da"/>
+  </g>
 }
 
 view Walls() {
