@@ -55,6 +55,10 @@ fn in_the_way(shown: Shift) -> List<Disc> {
     discs.push(Disc { center: shown.waiter.position(), radius: 29.0 })
   }
 
+  for number in 1..=room.table_count {
+    discs.push(Disc { center: room.table_center(number), radius: 12.0 })
+  }
+
   for diner in shown.diners {
     discs.push(Disc { center: diner.seat.eye(), radius: 20.0 })
     if diner.request is not none {

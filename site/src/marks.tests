@@ -11,13 +11,20 @@ fn expect_readable(night: Night, route: Route) {
   for i, mark in marks {
     expect room.within_walls(mark.center) == mark.center
     expect mark.center.distance_to(route.end()) >= mark.radius() + 25.0
+    for number in 1..=room.table_count {
+      expect mark.center.distance_to(room.table_center(number)) >= mark.radius() + 10.0
+    }
+
     for other in marks[..i] {
       expect mark.center.distance_to(other.center) >= mark.radius() + other.radius()
     }
   }
 }
 
-test "every omen has a mark, and none hides another or the ghost" (night: Night, stops: [u8; 4]) {
+test "every omen has a mark, and none hides another, the ghost or a table's number" (
+  night: Night,
+  stops: [u8; 4],
+) {
   set_time_limit(2m)
   keys = stops.map(stop => "{Char("12345678mbcwse"[stop % 14])}{"z".repeat(stop % 16)}").join("")
   expect_readable(night, route_by(Shift(night), keys))
