@@ -19,6 +19,10 @@ pub fn planning_advice(plan: Plan) -> Text {
 }
 
 pub fn advice(shift: Shift) -> Text {
+  if shift.is_over() {
+    return "That’s closing time. There’s nothing more to do tonight."
+  }
+
   is_at_supper = room.is_at_supper(shift.waiter.position()) and not shift.supper.is_finished()
   if is_at_supper and not shift.load.has_free_hand() {
     return "You need a free hand to eat. Press something under Hands to set it down."

@@ -23,3 +23,12 @@ test "at the supper it's about full hands, then keeping still, and then who's fr
   pass(edit shift, 30_000)
   expect advice(shift).contains("is fretting")
 }
+
+test "after closing there are no errands, wherever the waiter was left" {
+  var shift = Shift(:tuesday)
+  walk_to(edit shift, each(point(465.0, 320.0), room.supper_seat, room.kitchen_door))
+  pass(edit shift, shift.time_left() - 20)
+  expect not advice(shift).contains("closing")
+  shift.pass_tick()
+  expect advice(shift) == "That’s closing time. There’s nothing more to do tonight."
+}
