@@ -100,7 +100,7 @@ test "a forecast tells a bite from one that's lost by leaving too soon" {
 }
 
 test "thirty seconds at the plate clear it, and cost a withdrawal and some fretting" {
-  found = tuesday_after("e" + "z".repeat(60))
+  found = tuesday_after("e z*60")
   expect found.summary(Shift(:tuesday))
     == "34.96 seconds ahead: 1 new request, 12 bites, tips down £2.43."
   expect found.omens.count(omen => omen.event is :withdrew(seat) and seat.guest == :captain) == 1

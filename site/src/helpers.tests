@@ -3,6 +3,7 @@ import ./diner { Diner, tick }
 import ./geometry { Point }
 import ./guests { Guest }
 import ./items { Item }
+import ./plan { Plan }
 import ./room
 import ./route { Route }
 import ./shift { Shift }
@@ -33,18 +34,25 @@ pub fn place_for(key: Char) -> Point {
   room.dish(Item.all.first_where(item => item.name.starts_with("{key}")) else panic("no such key"))
 }
 
-// The route that these keys would plan, where z is a wait. Spaces are only for reading.
-pub fn route_by(shift: Shift, keys: Str) -> Route {
-  var route = Route(shift.waiter.position())
-  for key in keys.replace(" ", "").chars {
-    if key != 'z' {
-      route.extend_to(place_for(key))
-    } else if not route.add_wait() {
-      panic("that's too many waits")
-    }
+// Each character is a key, and "z*20" is z twenty times. Spaces are only for reading.
+pub fn spelled_out(keys: Str) -> Text {
+  var all = ""
+  for word in keys.split(' ') {
+    (key, times) = word.cut('*')
+    all.add(key.repeat(times?.to_int() else 1))
   }
 
-  route
+  all
+}
+
+// The route that these keys would plan, where z is a wait.
+pub fn route_by(shift: Shift, keys: Str) -> Route {
+  var plan = Plan(shift.waiter.position())
+  for key in spelled_out(keys).chars {
+    if key == 'z' { plan.add_wait() } else { plan.add_place(place_for(key)) }
+  }
+
+  plan.route
 }
 
 pub fn finish_route(edit shift: Shift) {

@@ -1,6 +1,7 @@
 // Ways to play the game through the page.
 import test_tabs { BrowserTab, css, open_blank_tab, open_tab }
 import ./geometry { Point, point }
+import ./helpers { spelled_out }
 
 pub fn open_game() -> BrowserTab {
   tab = open_tab("/")
@@ -43,9 +44,8 @@ pub fn is_waiter_at(tab: BrowserTab, at: Point) -> Bool {
   position_of(tab, ".waiter").distance_to(at) < 2.0
 }
 
-// Each character is a key, and spaces are only for reading.
 pub fn press_keys(tab: BrowserTab, keys: Str) {
-  for key in keys.replace(" ", "").chars { tab.press("{key}") }
+  for key in spelled_out(keys).chars { tab.press("{key}") }
 }
 
 pub fn summary(tab: BrowserTab) -> Text { tab.texts(css(".summary")).join("") }

@@ -28,7 +28,7 @@ test "a bite and a lost bite each have a mark" {
 test "a whole supper is one mark with its count, and a withdrawal has another" {
   set_time_limit(2m)
   tab = open_muted_game()
-  press_keys(tab, "d e" + "z".repeat(61))
+  press_keys(tab, "d e z*61")
   expect waits(tab) == ["30s"] and tab.texts(css(".eats text")) == ["12"]
   expect tab.name_of(css(".withdraws")).starts_with("Captain Roe gives up")
   tab.press("backspace")

@@ -166,7 +166,7 @@ test "a drag that's still down after Go sends the waiter nowhere else" {
 test "the sixty-first wait adds nothing, and says why" {
   set_time_limit(2m)
   tab = open_muted_game()
-  press_keys(tab, "d e" + "z".repeat(61))
+  press_keys(tab, "d e z*61")
   expect summary(tab) == "34.96 seconds ahead: 1 new request, 12 bites, tips down £2.43."
   expect tab.texts(css(".advice")) == ["A plan holds at most 30 seconds of waits."]
   tab.press("backspace")

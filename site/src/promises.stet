@@ -224,3 +224,20 @@ pub spec fn tips_by_the_rules(before: Diner, after: Diner, now: Int) -> Bool {
   after.fretted == before.fretted + (if is_fretting { 20 } else { 0 })
     and after.tip == max(before.tip - times * pence, 0)
 }
+
+// The night has closed with a clean plate, fair tips and few enough requests, whatever came of them.
+pub spec fn went_unnoticed(shift: Shift) -> Bool {
+  (least_tips, most_requests) = match shift.night {
+    :tuesday => (900, 3)
+    :wednesday => (1100, 4)
+    :thursday => (1400, 5)
+    :friday => (1500, 6)
+    :saturday => (1800, 8)
+  }
+
+  shift.now >= shift.night.seconds * 1000
+    and shift.supper.bites == 12
+    and shift.diners.sum(diner => diner.tip) >= least_tips
+    and shift.diners.sum(diner => diner.served + diner.withdrawn + Int(diner.request is not none))
+      <= most_requests
+}

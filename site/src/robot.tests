@@ -1,6 +1,6 @@
-// A plain player, who only ever clicks, and never plans round anyone's view.
+// Two players. The plain one only ever clicks, and never plans round anyone's view.
 import ./geometry { Point }
-import ./helpers { head_for, pass }
+import ./helpers { carry_out, head_for, pass }
 import ./items { Item }
 import ./nights { Night }
 import ./room
@@ -67,4 +67,42 @@ fn eat(edit shift: Shift, bites: Int) {
   while shift.supper.bites < goal and shift.load.has_free_hand() and not shift.is_over() {
     shift.pass_tick()
   }
+}
+
+// Plans that win each night's ribbon, by the keys alone. Each is begun as the one before it ends, and
+// after the last the waiter stands until closing. They were found by a search.
+pub table sneaking_plans(night: Night) -> List<Text> {
+  :tuesday => ["z e z*45 4 5 w zz", "7 z*5 e z*14 m z*4 8"]
+  :wednesday => ["c 4 e z*31 2 w zz", "5 c z e z*26", "w b 5 z 4 z*6 c z*3 e z*3 2"]
+  :thursday => [
+    "6 e z*31 w z",
+    "4 5 m 7 e z*21",
+    "7 z w z 5 2 z*6",
+    "m z*3 e w z 8 zz",
+    "4 e z*16 7 z 2 z w",
+    "z*44 3",
+  ]
+  :friday => [
+    "z*3 w z e z*26 w zz s 6 3 z*3",
+    "e z*20 5 4 1 z",
+    "b zz e z*12 4 w 6 zz",
+    "b z*4 e m z*6",
+    "5 m z*5 e",
+  ]
+  :saturday => [
+    "6 e z*17 8 z*3 m zz",
+    "3 z e z*19 w b z",
+    "5 z s 4 zz e z*7",
+    "5 e z*19 8 1 b 7 zz",
+    "3 e zz w zz s 2 7 z",
+    "c z e zz 3 zz 8 z",
+    "w z*4 e",
+  ]
+}
+
+pub fn sneak(night: Night) -> Shift {
+  var shift = Shift(night)
+  for keys in sneaking_plans(night) { carry_out(edit shift, keys) }
+  pass(edit shift, shift.time_left())
+  shift
 }

@@ -134,7 +134,7 @@ test "during the night, the clock, the tips and the panels stay in the present" 
   tab.press("e")
   wait(5600ms)
   present = tab.texts(css("header, aside"))
-  press_keys(tab, "d" + "z".repeat(60))
+  press_keys(tab, "d z*60")
   expect summary(tab).contains("12 bites, tips down") and tab.texts(css("header, aside")) == present
   expect tab.count(css(".room .morsel")) == 0 and tab.count(css(".supper .morsel")) == 12
   expect tab.count(css(".request")) == 0 and tab.count(css(".pad li")) == 1
