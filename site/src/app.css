@@ -18,7 +18,9 @@ dl { display: flex; align-items: baseline; gap: 1.5rem; margin: 0 }
 dl div { display: flex; align-items: baseline; gap: 0.5rem }
 dt { color: var(--faded); font-size: 1rem }
 dd { margin: 0; font-size: 1.6rem; font-weight: 700 }
-.aims dd { color: var(--faded); font-size: 1.1rem }
+.targets dd { color: var(--faded); font-size: 1.1rem }
+.tally dd { color: var(--mint) }
+.tally.over dd { color: var(--alarm) }
 nav { display: flex }
 .tips { color: var(--brass) }
 

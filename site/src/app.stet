@@ -68,18 +68,24 @@ view Page() {
 
 view Header() {
   live night = game.shift.night
+  live requests = game.shift.requests()
   live sound_label = if sound.is_muted { "Turn sound on" } else { "Turn sound off" }
   live pause_label = if game.phase == :playing { "Pause" } else { "How to play" }
 
   <header class.ready={game.phase == :ready}>
     <h1>"Don’t Catch Their " <em>"Eye"</em></h1>
-    <dl>
+    <dl class="figures">
       <div>
         <dt>{@night.title}</dt><dd role="timer">{clock(game.shift.time_left())}</dd>
       </div>
       <div><dt>"Tips"</dt><dd class="tips">{pounds(game.shift.tips())}</dd></div>
+    </dl>
+    <dl class="targets">
       <div class="aims">
         <dt>"Goals"</dt><dd>"£{@night.fair_tips / 100} and £{@night.handsome_tips / 100}"</dd>
+      </div>
+      <div class="tally" class.over={@requests > @night.request_limit}>
+        <dt>"Requests"</dt><dd>"{@requests} of {@night.request_limit}"</dd>
       </div>
     </dl>
     <nav aria-label="Game">

@@ -17,7 +17,10 @@ p { margin: 0 }
 .week { display: grid; grid-template-columns: repeat(5, 1fr); gap: 0.2rem }
 .week button { display: grid; justify-items: center; gap: 0; padding: 0.35rem 0; border-radius: 6px; background: #38261f; line-height: 1.15 }
 .week button:hover { background: #523829 }
-.week small { color: var(--brass); font-size: 0.7rem }
+.week small { display: flex; align-items: center; color: var(--brass); font-size: 0.7rem }
+.week small :global(.rosette) { font-size: 0.8rem; opacity: 0.5 }
+.week small :global(.rosette.filled) { opacity: 1 }
+.week button[aria-pressed="false"] :global(.filled) { color: var(--mint) }
 .week button[aria-pressed="true"] { background: var(--brass); color: var(--night); font-weight: 700 }
 .week button[aria-pressed="true"] small { color: inherit }
 .best { color: var(--brass); font-size: 0.9rem }

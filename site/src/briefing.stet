@@ -1,6 +1,6 @@
 // What's beside the room before a night begins: which night it is, and what to aim for.
 import ./game
-import ./goals { Goals }
+import ./goals { Goals, Ribbon, Rosette }
 import ./nights { Night }
 import ./outcome { Goal }
 import ./plate { Cutlery, Plate, Steam }
@@ -48,6 +48,7 @@ pub view Briefing() {
     </div>
     <p>{forewarning(@night)}</p>
     <Goals night={@night} won={@won}/>
+    <Ribbon night={@night} is_won={game.ribbons.has(@night)}/>
     if @best is some(best) {
       <p class="best">"Your best: {pounds(best.tips)}, and {best.bites} of {bite_count} bites"</p>
     }
@@ -56,14 +57,15 @@ pub view Briefing() {
 
 view NightButton(night: Night) {
   live stars = game.records.stars(night)
+  live has_ribbon = game.ribbons.has(night)
 
   <button
     class="plain"
-    aria-label="{night.title}, {@stars.with_noun("star", "stars")}"
+    aria-label="{night.title}, {@stars.with_noun("star", "stars")}{if @has_ribbon { " and the ribbon" } else { "" }}"
     aria-pressed={night == game.shift.night}
     on.click={game.set_up(night)}
   >
     {night.title.first_bytes(3)}
-    <small>"{"★".repeat(@stars)}{"☆".repeat(3 - @stars)}"</small>
+    <small>"{"★".repeat(@stars)}{"☆".repeat(3 - @stars)}" <Rosette is_won={@has_ribbon}/></small>
   </button>
 }

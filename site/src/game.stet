@@ -10,6 +10,7 @@ import ./orientation { floor_direction }
 import ./outcome { Outcome }
 import ./plan { Plan }
 import ./records { Records }
+import ./ribbons { Ribbons, earns_ribbon }
 import ./route { Route }
 import ./shift { Shift }
 import ./sound
@@ -24,6 +25,9 @@ const news_lifetime = 1800
 
 live saved = storage.slot("records", Records {})
 pub live records = @saved.value
+
+live saved_ribbons = storage.slot("ribbons", Ribbons())
+pub live ribbons = @saved_ribbons.value
 
 pub var shift = Shift(@records.next_night())
 pub var phase = Phase.ready
@@ -251,6 +255,7 @@ fn report(event: Event) {
 fn close() {
   @phase = :over
   sound.ring_closing_bell()
-  outcome = Outcome.of(@shift)
-  @saved.change(it => it.add(outcome))
+  finished = copy @shift
+  @saved.change(it => it.add(Outcome.of(finished)))
+  if earns_ribbon(finished) { @saved_ribbons.change(it => it.award(finished)) }
 }

@@ -1,4 +1,5 @@
-// A night's three goals, and the stars for them.
+// A night's three goals with the stars for them, and its ribbon.
+import icons { Icon }
 import ./nights { Night }
 import ./outcome { Goal }
 import ./words { pounds }
@@ -23,4 +24,20 @@ pub view Goals(night: Night, won: List<Goal>) {
       </li>
     }
   </ul>
+}
+
+pub view Ribbon(night: Night, is_won: Bool) {
+  <p class="ribbon" class.won={is_won}>
+    <span role="img" aria-label={if is_won { "Ribbon won:" } else { "Ribbon to win:" }}>
+      <Rosette is_won={is_won}/>
+    </span>
+    <span>
+      <b>"Unnoticed:"</b>
+      " a clean plate, {pounds(night.fair_tips)} and at most {night.request_limit} requests"
+    </span>
+  </p>
+}
+
+pub view Rosette(is_won: Bool) {
+  <i class="rosette" class.filled={is_won}><Icon name={icons.award}/></i>
 }

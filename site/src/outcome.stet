@@ -24,8 +24,9 @@ pub fn Outcome.meets(self, goal: Goal) -> Bool {
 
 pub fn Outcome.stars(self) -> Int { Goal.all.count(goal => @meets(goal)) }
 
-pub fn Outcome.verdict(self) -> Str {
-  if @meets(:best_of_both) { return "Fed, paid and barely noticed" }
+pub fn Outcome.verdict(self, has_ribbon: Bool) -> Str {
+  if has_ribbon { return "Fed, paid and barely noticed" }
+  if @meets(:best_of_both) { return "Well fed, and handsomely paid" }
   match (@meets(:clean_plate), @meets(:fair_tips)) {
     (true, true) => "A full stomach and a fair pocket"
     (true, false) => "You dined better than they did"

@@ -7,15 +7,19 @@ test "stars come at exactly their goals, and the third needs a clean plate" {
   expect stars_for(1299, 12) == 2 and stars_for(1300, 12) == 3 and stars_for(5000, 11) == 1
 }
 
-fn verdict_for(tips: Int, bites: Int) -> Text { Outcome { night: :tuesday, tips, bites }.verdict() }
+fn verdict_for(tips: Int, bites: Int, has_ribbon: Bool) -> Text {
+  Outcome { night: :tuesday, tips, bites }.verdict(has_ribbon)
+}
 
 test verdict_for {
-  1300, 12 => "Fed, paid and barely noticed"
-  1299, 12 => "A full stomach and a fair pocket"
-  899, 12  => "You dined better than they did"
-  900, 0   => "A martyr to the mustard"
-  900, 1   => "Well tipped, and still peckish"
-  899, 11  => "Hungry, and out of pocket"
+  1300, 12, true  => "Fed, paid and barely noticed"
+  900, 12, true   => "Fed, paid and barely noticed"
+  1300, 12, false => "Well fed, and handsomely paid"
+  1299, 12, false => "A full stomach and a fair pocket"
+  899, 12, false  => "You dined better than they did"
+  900, 0, false   => "A martyr to the mustard"
+  900, 1, false   => "Well tipped, and still peckish"
+  899, 11, false  => "Hungry, and out of pocket"
 }
 
 test "all three stars can be won on every night" {

@@ -49,3 +49,8 @@ pub fn press_keys(tab: BrowserTab, keys: Str) {
 }
 
 pub fn summary(tab: BrowserTab) -> Text { tab.texts(css(".summary")).join("") }
+
+pub fn time_ahead(tab: BrowserTab) -> Duration {
+  seconds = summary(tab).cut(' ').0.to_float() else panic("it doesn't begin with the seconds")
+  Duration.from_ms((seconds * 1000.0).round().to_int_clamped())
+}

@@ -64,6 +64,9 @@ test "the Colonel's request shows by his chair and on the pad, until it's served
   expect tab.is_visible("+27p")
   expect tab.count(order) == 0 and tab.count(bubble) == 0
 
+  // A request that's been served still counts toward the ribbon's limit.
+  expect tab.texts(css(".tally dd")) == ["{tab.count(css(".pad li")) + 1} of 3"]
+
   // He never sees the waiter again, and the ledger credits him with that one dish.
   click_at(tab, room.supper_table)
   wait(85s)

@@ -3,10 +3,11 @@ import fields
 import extra/data_table
 import widgets/dialog
 import ./diner { Diner }
-import ./goals { Goals }
+import ./goals { Goals, Ribbon }
 import ./nights { Night }
 import ./outcome { Goal, Outcome }
 import ./plate { Cutlery, Plate, supper_name }
+import ./ribbons { earns_ribbon }
 import ./room
 import ./shift { Shift }
 import ./supper { bite_count }
@@ -15,6 +16,7 @@ import ./words { pounds }
 pub view Results(shift: Shift, on.choose: Night) {
   live outcome = Outcome.of(shift)
   live won = Goal.all.filter(goal => @outcome.meets(goal))
+  live has_ribbon = earns_ribbon(shift)
 
   <dialog.AlertDialog
     class="results"
@@ -23,13 +25,17 @@ pub view Results(shift: Shift, on.choose: Night) {
   >
     <header>
       <h2>"Closing time, {shift.night.title}"</h2>
-      <p class="verdict" tabindex="-1" autofocus>{@outcome.verdict()}</p>
+      <p class="verdict" tabindex="-1" autofocus>{@outcome.verdict(@has_ribbon)}</p>
     </header>
     <div class="takings">
       <Receipt shift={shift}/>
       <Leftovers outcome={@outcome}/>
     </div>
-    <div class="stars"><Goals night={shift.night} won={@won}/></div>
+    <div class="stars">
+      <Goals night={shift.night} won={@won}/>
+      <Ribbon night={shift.night} is_won={@has_ribbon}/>
+      <p class="asked">"They made {shift.requests().with_noun("request", "requests")} tonight."</p>
+    </div>
     <details>
       <summary>"Diner by diner"</summary>
       <Ledger diners={shift.diners}/>

@@ -1,6 +1,7 @@
 import test_tabs { BrowserTab, becomes_true, css, role, wait }
 import ./geometry { point }
-import ./page_helpers { click_at, open_game }
+import ./page_helpers { click_at, open_game, open_muted_game, press_keys, time_ahead }
+import ./robot
 
 with test_tabs
 
@@ -80,4 +81,31 @@ test "a star for the tips and a star for the plate are both kept, though won on 
   expect tab.texts(css(".met")) == ["★ Clear your plate", "★ End with £9.00 in tips"]
   expect tab.is_visible("Tuesday, 2 stars")
   expect tab.texts(css(".best")) == ["Your best: £9.50, and 3 of 12 bites"]
+}
+
+test "a quiet try wins the ribbon though it isn't the best, and a later one doesn't lose it" {
+  set_time_limit(4m)
+  tab = open_muted_game()
+  tab.store(:local, "records", `{"outcomes":[{"night":"tuesday","tips":1420,"bites":12}]}`)
+  for keys in robot.sneaking_plans(:tuesday) {
+    press_keys(tab, "d {keys}")
+    time = time_ahead(tab)
+    tab.press("d")
+    wait(time)
+  }
+
+  wait(40s)
+  expect tab.is_visible("Fed, paid and barely noticed") and tab.count(css("dialog .met")) == 2
+  expect tab.is_visible(role(:img, "Ribbon won:"))
+    and tab.is_visible("They made 2 requests tonight.")
+  tab.click("Work Tuesday again")
+  tab.press("4")
+  wait(91s)
+  expect tab.is_visible(role(:img, "Ribbon to win:"))
+    and not tab.has_text(css("dialog"), "barely noticed")
+  expect tab.count(css(".tally.over")) == 1 and tab.has_text(css(".advice"), "closing time")
+  tab.reload()
+  tab.click("Tuesday, 3 stars and the ribbon")
+  expect tab.is_visible(role(:img, "Ribbon won:"))
+  expect tab.texts(css(".best")) == ["Your best: £14.20, and 12 of 12 bites"]
 }

@@ -1,7 +1,7 @@
 import test_tabs { BrowserTab, css, wait }
 import ./nights { Night }
 import ./page_helpers {
-  click_at, is_waiter_at, open_game, open_muted_game, point_to, position_of, press_keys, summary,
+  click_at, is_waiter_at, open_game, open_muted_game, point_to, position_of, press_keys, summary, time_ahead,
 }
 
 with test_tabs
@@ -175,9 +175,9 @@ test "what a plan shows is what the room looks like when Go has run its course" 
   wait(1s)
   press_keys(tab, "d" + plan)
   shown = picture(tab, ".ghost-waiter")
-  ahead = summary(tab).cut(' ').0.to_float() else panic("it doesn't begin with the seconds")
+  time = time_ahead(tab)
   tab.press("d")
-  wait(Duration.from_ms((ahead * 1000.0).round().to_int_clamped()))
+  wait(time)
   expect picture(tab, ".waiter") == shown
 }
 
