@@ -2,7 +2,7 @@
 main {
   --room-width: min(100vw - 21.5rem, (100dvh - 8rem) * 1000 / 640);
   display: grid;
-  grid-template: "header header" auto "floor side" auto "words planner" 2.6rem / max(var(--room-width), 20rem) 17.5rem;
+  grid-template: "header header" auto "floor side" auto "words planner" 2.75rem / max(var(--room-width), 20rem) 17.5rem;
   gap: 0.6rem 0.9rem;
   place-content: center;
   min-height: 100dvh;
@@ -10,7 +10,7 @@ main {
   font-variant-numeric: lining-nums tabular-nums;
 }
 
-header { grid-area: header; display: flex; align-items: center; gap: 1.5rem }
+header { grid-area: header; display: flex; align-items: center; gap: 1.5rem; height: 2.4rem }
 h1 { flex: 1; margin: 0; font-size: 1.9rem; letter-spacing: 0; white-space: nowrap }
 h1 em { color: var(--brass) }
 
@@ -18,7 +18,9 @@ dl { display: flex; align-items: baseline; gap: 1.5rem; margin: 0 }
 dl div { display: flex; align-items: baseline; gap: 0.5rem }
 dt { color: var(--faded); font-size: 1rem }
 dd { margin: 0; font-size: 1.6rem; font-weight: 700 }
-.targets dd { color: var(--faded); font-size: 1.1rem }
+.targets { flex-direction: column; gap: 0; line-height: 1.1; white-space: nowrap }
+.targets div { gap: 0.3rem }
+.targets dt, .targets dd { color: var(--faded); font-size: 0.95rem }
 .tally dd { color: var(--mint) }
 .tally.over dd { color: var(--alarm) }
 nav { display: flex }
@@ -33,24 +35,29 @@ nav { display: flex }
 /* This takes its height from the room, however many requests there are. */
 aside { grid-area: side; display: flex; flex-direction: column; gap: 0.6rem; contain: size; overflow-y: auto }
 
-@media (max-width: 64rem), (max-height: 34rem), (orientation: portrait) {
-  dl .aims { display: none }
+/* A small header has room for the title or for the figures, but not for both. */
+@media (max-width: 56rem), (max-height: 34rem), (orientation: portrait) {
+  header { gap: 0.4rem; justify-content: space-between }
+  h1 { font-size: 1.5rem }
+  header:not(.ready) h1, header.ready .figures { display: none }
+  .figures { gap: 0.9rem }
+  .figures dt { font-size: 0.85rem }
+  .figures dd { font-size: 1.3rem }
+  .words { font-size: 0.9rem }
 }
 
-/* A narrow header has room for the title or for the figures, but not for both. */
-@media (max-width: 50rem) {
-  header { gap: 0.5rem; justify-content: space-between }
-  h1 { font-size: 1.5rem }
-  header:not(.ready) h1, header.ready dl { display: none }
-  dl { gap: 0.9rem }
-  dt { font-size: 0.85rem }
-  dd { font-size: 1.3rem }
-  .words { font-size: 0.95rem }
+@media (max-width: 34rem) {
+  h1 { flex: 0 1 6.5rem; font-size: 1.15rem; line-height: 1; white-space: normal }
+  .figures { gap: 0.6rem }
+  .figures div { flex-direction: column; gap: 0; line-height: 1 }
+  .figures dt { font-size: 0.75rem }
+  .figures dd { font-size: 1.2rem }
+  .targets dt, .targets dd { font-size: 0.82rem }
 }
 
 @media (orientation: portrait) {
   main { grid-template: "header header" "floor floor" "words planner" "side side" / minmax(0, 40rem) 4rem; gap: 0.3rem; align-content: start }
   main.planning { grid-template-areas: "header header" "floor floor" "planner planner" "words words" "side side" }
-  .floor { justify-self: center; width: min(100%, max((100dvh - 11.5rem) * 640 / 1000, 17rem)) }
+  .floor { justify-self: center; width: min(100%, max((100dvh - 11.6rem) * 640 / 1000, 17rem)) }
   aside { flex-flow: row wrap; gap: 0.4rem; contain: none; overflow: visible }
 }

@@ -12,6 +12,8 @@ import ./sound
 import ./stage { Stage }
 import ./words { clock, pounds }
 
+live is_planning = game.plan is not none
+
 live advice: Text = if game.plan is some(plan) {
   coach.planning_advice(plan)
 } else if game.sketch is some(route) and route.is_full() {
@@ -26,7 +28,8 @@ live advice: Text = if game.plan is some(plan) {
 
 // On a phone the nights are chosen below the room, which may have been scrolled out of sight.
 task show_room {
-  run while game.phase == :playing
+  run while game.phase == :playing or @is_planning
+  restart on @is_planning
 
   Window.scroll_to("top")
 }
@@ -34,7 +37,7 @@ task show_room {
 view Page() {
   <main
     id="top"
-    class.planning={game.plan is not none}
+    class.planning={@is_planning}
     on.keydown={keys.press(event)}
     on.keyup={keys.release(event)}
   >
@@ -43,7 +46,7 @@ view Page() {
     <PlanButtons/>
     <div class="words">
       <p class="summary" role="status">
-        if game.plan is not none and game.outlook is some(forecast) {
+        if @is_planning and game.outlook is some(forecast) {
           {forecast.summary(game.shift)}
         }
       </p>
@@ -72,7 +75,7 @@ view Header() {
   live sound_label = if sound.is_muted { "Turn sound on" } else { "Turn sound off" }
   live pause_label = if game.phase == :playing { "Pause" } else { "How to play" }
 
-  <header class.ready={game.phase == :ready}>
+  <header class.ready={game.phase == :ready and not @is_planning}>
     <h1>"Don’t Catch Their " <em>"Eye"</em></h1>
     <dl class="figures">
       <div>

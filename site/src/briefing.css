@@ -13,7 +13,7 @@ i { display: grid; place-items: center; flex: none; width: 1.8rem; height: 1.8re
 .glimpsed { background: var(--rose) }
 
 p { margin: 0 }
-.tonight { background: var(--panel) }
+.tonight { gap: 0.4rem; background: var(--panel); font-size: 0.95rem }
 .week { display: grid; grid-template-columns: repeat(5, 1fr); gap: 0.2rem }
 .week button { display: grid; justify-items: center; gap: 0; padding: 0.35rem 0; border-radius: 6px; background: #38261f; line-height: 1.15 }
 .week button:hover { background: #523829 }

@@ -1,5 +1,5 @@
 import test_tabs { BrowserTab, css, wait }
-import ./page_helpers { is_waiter_at, open_game, position_of }
+import ./page_helpers { is_waiter_at, open_game, open_muted_game, position_of, press_keys }
 
 with test_tabs
 
@@ -52,4 +52,50 @@ test "an arrow that's let go after the room has turned stops the waiter" {
   stopped_at = position_of(tab, ".waiter")
   wait(1s)
   expect is_waiter_at(tab, stopped_at)
+}
+
+fn expect_in_sight(tab: BrowserTab, width: Int, height: Int, parts: [Text]) {
+  boxes = parts.map(part => tab.bounding_box(css(part)))
+  for i, box in boxes {
+    expect box.width > 0.0 and box.x >= 0.0 and box.x + box.width <= F64(width)
+    expect box.height > 0.0 and box.y >= 0.0 and box.y + box.height <= F64(height)
+    expect not boxes[..i].any(other => other.overlaps(box))
+  }
+
+  expect not tab.overflows_horizontally(css("html"))
+}
+
+test "the room, the plan's buttons and line, the goals and the requests fit without scrolling" {
+  set_time_limit(3m)
+  (width, height) = each((390, 800), (360, 640), (800, 390), (1024, 700))
+  always_there: List<Text> = [".room", ".planner", ".advice", ".aims", ".tally", "nav"]
+  tab = open_muted_game()
+  tab.resize(width, height)
+  wait(200ms)
+  expect_in_sight(tab, width, height, always_there)
+  room_box = tab.bounding_box(css(".room"))
+
+  // Choosing the night may have scrolled the page, and this plan has the longest things to say.
+  tab.click("Wednesday, 0 stars")
+  press_keys(tab, "d 4 5 e z*61")
+  wait(1s)
+  expect_in_sight(tab, width, height, always_there + [".summary", ".figures"])
+  expect tab.bounding_boxes(css(".planner button")).all(box => min(box.width, box.height) >= 44.0)
+
+  // A room that moved when a plan opened would move under the player's finger.
+  expect tab.bounding_box(css(".room")) == room_box
+  tab.press("d")
+  wait(4s)
+  expect_in_sight(tab, width, height, always_there + [".figures"])
+  expect tab.bounding_box(css(".room")) == room_box
+}
+
+test "on a small phone, the result's buttons are in sight" {
+  set_time_limit(2m)
+  tab = open_muted_game()
+  tab.resize(360, 640)
+  tab.press("e")
+  wait(91s)
+  (dialog, buttons) = (tab.bounding_box(css("dialog")), tab.bounding_boxes(css("footer button")))
+  expect buttons.size == 2 and buttons.all(box => box.y + box.height <= dialog.y + dialog.height)
 }

@@ -1,6 +1,6 @@
 .planner { grid-area: planner; align-self: start; display: flex; gap: 0.25rem; outline: none }
 
-button { flex: 1 1 0; display: grid; place-content: center; gap: 0; min-width: 4rem; height: 2.6rem; padding: 0; font-weight: 700; line-height: 1.1; touch-action: manipulation }
+button { flex: 1 1 0; display: grid; place-content: center; gap: 0; min-width: 4rem; height: 2.75rem; padding: 0; font-weight: 700; line-height: 1.1; touch-action: manipulation }
 small { color: inherit; font-size: 0.68rem; font-weight: 400; opacity: 0.8 }
 
 @media (pointer: coarse) {

@@ -26,6 +26,8 @@ figcaption { display: grid; color: var(--cream) }
 figcaption strong { font-size: clamp(1rem, 4vw, 1.3rem) }
 figcaption small { color: var(--faded); font-style: italic; font-size: 0.95rem }
 
-.stars { display: grid; justify-items: center; gap: 0.1rem; margin-bottom: 0.8rem }
+.stars { display: grid; justify-items: center; gap: 0.1rem; margin-bottom: 0.8rem; font-size: clamp(0.85rem, 3.8vw, 1rem) }
 .asked { margin: 0; color: var(--faded); font-style: italic }
-footer { display: flex; flex-wrap: wrap; justify-content: center; gap: 0.6rem; margin-top: 1rem }
+
+/* On a small phone the rest scrolls, and the way on stays in sight. */
+footer { position: sticky; bottom: 0; display: flex; flex-wrap: wrap; justify-content: center; gap: 0.6rem; margin-top: 1rem }
