@@ -25,7 +25,7 @@ pub view Help() {
         if @is_playing { "Carry on" } else { "Got it" }
       </button>
     </header>
-    <Rules/>
+    <Rules night={game.shift.night}/>
     <details>
       <summary>"Who’s in tonight"</summary>
       <Bookings night={game.shift.night}/>
@@ -33,17 +33,26 @@ pub view Help() {
     <details>
       <summary>"Keys"</summary>
       <p>
-        "The arrow keys walk. After D, they and the keys below draw a path, until D walks it or Escape drops it."
+        "The arrow keys walk. After D, they and the keys below add to a plan, until D walks it or Escape cancels it."
       </p>
       <KeyList/>
     </details>
   </dialog.Dialog>
 }
 
-view Rules() {
+view Rules(night: Night) {
   <div class="rules">
     <Rule title="Walking">
       "Draw a path, or press where you want to go. Press yourself to stop. Time stands still while you draw, and marks on the path show what would happen along it."
+    </Rule>
+    <Rule title="Planning">
+      "Plan stops the clock. Each press or drag adds to the plan, and the room turns blue to show the moment when it ends. Go walks it, Undo takes back the last piece, and Cancel drops it."
+    </Rule>
+    <Rule title="Waiting">
+      "In a plan, Wait adds half a second of standing, up to 30 seconds in all. Wait for a head to turn or a menu to rise, or to take a spare or a bite. A new order drops the rest of the plan."
+    </Rule>
+    <Rule title="Marks">
+      "Red is where they’d see you. ! is a request, ✓ a serving, ♥ someone calmed and ✕ someone giving up. A fork counts bites, and is struck out where one is lost. White is a wait."
     </Rule>
     <Rule title="Being seen">
       "Stay in a golden gaze for about half a second, and its owner asks for something. Pillars, the screen and raised menus block the view. A pale, dashed gaze is harmless for now."
@@ -59,6 +68,9 @@ view Rules() {
     </Rule>
     <Rule title="Eating">
       "Stand by your plate with a hand free. A bite takes two seconds, or over three once it’s cold, and starts over if you move."
+    </Rule>
+    <Rule title="The ribbon">
+      "For the Unnoticed ribbon, clear your plate and reach the first goal for tips in one try, with at most {night.request_limit} requests tonight. Every request counts, whether it’s served, given up or still waiting."
     </Rule>
   </div>
 }

@@ -75,3 +75,15 @@ test "every amount of money in the help is what a diner really gives or takes" {
     "£{F64(asking().tip - ignored.tip) / 100.0}",
   ]
 }
+
+test "the help explains plans and tonight's ribbon, and lists the keys for a plan" {
+  tab = open_tab("/")
+  tab.click("Saturday, 0 stars")
+  tab.press("p")
+  for words in ["Plan stops the clock", "up to 30 seconds", "at most 8 requests"] {
+    expect tab.has_text(css(".rules"), words)
+  }
+
+  tab.click("Keys")
+  for label in ["Plan, or Go", "Wait", "Undo"] { expect tab.has_text(css(".shortcuts"), label) }
+}
