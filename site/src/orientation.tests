@@ -98,4 +98,5 @@ test "on a small phone, the result's buttons are in sight" {
   wait(91s)
   (dialog, buttons) = (tab.bounding_box(css("dialog")), tab.bounding_boxes(css("footer button")))
   expect buttons.size == 2 and buttons.all(box => box.y + box.height <= dialog.y + dialog.height)
+  expect not buttons.any(box => box.overlaps(tab.bounding_box(css("dialog summary"))))
 }

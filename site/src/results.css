@@ -30,4 +30,5 @@ figcaption small { color: var(--faded); font-style: italic; font-size: 0.95rem }
 .asked { margin: 0; color: var(--faded); font-style: italic }
 
 /* On a small phone the rest scrolls, and the way on stays in sight. */
-footer { position: sticky; bottom: 0; display: flex; flex-wrap: wrap; justify-content: center; gap: 0.6rem; margin-top: 1rem }
+footer { position: sticky; bottom: 0; display: flex; flex-wrap: nowrap; justify-content: center; gap: 0.6rem; margin-top: 0.6rem; padding-top: 0.4rem; background: var(--panel) }
+footer button { flex: 0 1 auto; height: auto; padding-block: 0.3rem; line-height: 1.1; white-space: normal }
