@@ -96,6 +96,17 @@ so changing a rule means changing it there too. A tick is a fiftieth of a second
 - **A tick never panics,** so no sum in it overflows, however the night is played.
 - **A night's record** is replaced only by a better result, and always is. Each star is kept from the
   first time that it's earned, and none is given for anything else.
+- **A ribbon is awarded just when it's earned,** by a night that has closed with twelve bites, fair tips and
+  no more requests than its limit, counting those served, withdrawn and waiting. No method of `Ribbons`
+  loses one, including one that's added later. A verdict says "barely noticed" just when it's told that
+  the try earned the ribbon.
+- **The moment that a plan looks ahead to** is exactly the shift that the clock would bring by then, to a
+  waiter who's given that route and left alone. By then the route has ended or the night has closed.
+- **Making, undoing or canceling a plan** changes nothing in the shift, and doesn't start the night. That's
+  claimed of each function in game.stet that does one of those, and rests on Stet's experimental model of
+  a page.
+- **A route never holds more than 30 seconds of waits.** Adding one adds half a second whenever that fits,
+  and otherwise changes nothing. The rules above hold during a wait, as in any other tick.
 
 ## Where the proofs stop
 
@@ -103,8 +114,9 @@ so changing a rule means changing it there too. A tick is a fiftieth of a second
   how far it reaches, and what counts as beside a table, at a dish or at the supper. They also take as
   given how a bite's time grows as the plate cools, and which results earn a star. Those are tested by
   example.
-- They're about the methods of `Shift` and `Records`. That the page runs the clock properly, starts a
-  new shift only when asked, and saves each result is only tested. A function in shift.stet that isn't
+- Most are about the methods of `Shift`, `Records` and `Ribbons`. That the page runs the clock properly,
+  stops it for a plan, hands the plan's route to the waiter at Go, starts a new shift only when asked,
+  and saves each result and ribbon is only tested. A function in shift.stet that isn't
   a method would be held to the claims on a shift's state, but not to those on how it changes.
 - They say nothing of a call that panics. Outside a tick, as in finding a way or drawing the page, it
   isn't proved that none does. `stet prove` lists two functions as assumed to return, since they'd
@@ -115,10 +127,14 @@ so changing a rule means changing it there too. A tick is a fiftieth of a second
 - That an open line isn't counted as blocked, who's booked for each night, and what they ask for.
 - The waiter's pace, that no path leads through furniture, and that the screen hides the supper from
   every table.
-- That the light on the floor matches what a diner sees, and that a drawing's forecast comes true.
+- That the light on the floor matches what a diner sees, and that a drawing's marks come true.
+- That a wait lasts its time and leaves the waiter standing, what Undo takes back, the plan's line, and that
+  the room draws the moment that was worked out. That marks don't hide each other, even with sixty waits.
 - That pressing a dish fetches it, that the keys draw what a pointer does, and that the amounts in the
   help are the real ones.
-- That all three stars can be won on each night, which a simple robot does.
+- That all three stars can be won on each night, which a simple robot does. So can each ribbon, by the
+  plans in robot.tests, which use only the keys. Tuesday's are also played through the page.
+- That the room, the plan's buttons and line, the goals and the count of requests fit at 390×800 and 360×640.
 - What the page shows, its pointer, touch and keys, pausing, and the saved results, from one tab or two.
   Nothing checks how the sounds sound.
 
@@ -128,13 +144,14 @@ It's all in site/src.
 
 | Part | Files |
 |-|-|
-| The rules, which have no vars or views | shift, diner, gaze, sight, load, supper, waiter, route, room |
+| The rules, which have no vars or views | shift, diner, gaze, sight, load, supper, waiter, route, plan, room |
 | What's claimed of them | promises, opacity |
-| The cast and the goals | guests, items, nights, outcome, records |
-| Worked out from a shift, for the page | events, forecast, outline, coach |
+| The cast and the goals | guests, items, nights, outcome, records, ribbons |
+| Worked out from a shift, for the page | events, forecast, marks, outline, coach |
 | The page's state | game, keys, orientation, sound |
-| The views | app, stage, scenery, crowd, figures, path, remarks, panels, plate, briefing, results, help |
+| The views | app, stage, scenery, crowd, figures, path, remarks, planner, panels, plate, briefing, results, help |
 
-The page uses Stet's look, icons, dialogs, tooltips, shortcuts and data table. The receipt is a plain
+The page uses Stet's look, icons, dialogs, tooltips, shortcuts, undo and data table. The plan's buttons
+show their keys and have no tooltips, since Escape would close a tooltip in place of the plan. The receipt is a plain
 list and not a data table, since it's drawn as a slip of paper and has nothing to sort. Toasts were left
 out because a diner's remark has to appear at their table.

@@ -46,9 +46,7 @@ view Page() {
     <PlanButtons/>
     <div class="words">
       <p class="summary" role="status">
-        if @is_planning and game.outlook is some(forecast) {
-          {forecast.summary(game.shift)}
-        }
+        if @is_planning and game.outlook is some(forecast) { {forecast.summary(game.shift)} }
       </p>
       <p class="advice" role="status">{@advice}</p>
     </div>

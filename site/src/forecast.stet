@@ -1,4 +1,5 @@
 // What would happen along a route, found by playing it out on a copy of the shift.
+import ./diner { tick }
 import ./events { Event }
 import ./geometry { Point }
 import ./route { Route }
@@ -18,12 +19,21 @@ pub data Forecast {
 }
 
 pub fn forecast(shift: Shift, route: Route) -> Forecast {
-  var found = Forecast { ending: shift }, stretch = List<Point>()
+  // The ending is just what the clock brings to a waiter who's given the route and left alone.
+  spec ticks = (result.ending.now - shift.now) / 20
+  claim identical(result.ending, after_ticks(sent_along(shift, route), ticks))
+  claim result.ending.waiter.route.ahead.is_empty() or result.ending.is_over()
+
+  var found = Forecast { ending: shift }, stretch = List<Point>(), passed = 0
   found.ending.follow(route)
   while not found.ending.waiter.route.ahead.is_empty() and not found.ending.is_over() {
+    invariant passed >= 0 and found.ending.now == shift.now + 20 * passed
+    invariant identical(found.ending, after_ticks(sent_along(shift, route), passed))
+
+    passed += 1
     is_walking = found.ending.waiter.is_walking()
     happened = events.step(edit found.ending)
-    (at, after) = (found.ending.waiter.position(), found.ending.now - shift.now)
+    (at, after) = (found.ending.waiter.position(), passed * tick)
     found.omens.append(happened.map(event => Omen { at, after, event }))
     if not found.ending.is_exposed() {
       if not stretch.is_empty() { found.exposed.push(replace(edit stretch, [])) }
@@ -36,6 +46,23 @@ pub fn forecast(shift: Shift, route: Route) -> Forecast {
 
   if not stretch.is_empty() { found.exposed.push(stretch) }
   found
+}
+
+// These two are what Go and the clock do. Only the claims above use them.
+fn sent_along(shift: Shift, route: Route) -> Shift {
+  var sent = shift
+  sent.follow(route)
+  sent
+}
+
+fn after_tick(shift: Shift) -> Shift {
+  var later = shift
+  later.pass_tick()
+  later
+}
+
+spec fn after_ticks(shift: Shift, count: Int) -> Shift {
+  if count <= 0 { shift } else { after_tick(after_ticks(shift, count - 1)) }
 }
 
 // The one line that says what's different at the end.

@@ -79,7 +79,11 @@ pub fn set_up(night: Night) {
   @recent_news = []
 }
 
+// The claims from here on say that nothing which is done to a plan, short of Go, touches the night.
+
 pub fn begin_stroke(id: Int, place: Point) {
+  claim identical(@shift, old @shift) and @phase == old @phase
+
   if @phase == :over or @pointer is not none { return }
   @pointer = id
   if edit @plan is some(plan) {
@@ -92,6 +96,8 @@ pub fn begin_stroke(id: Int, place: Point) {
 }
 
 pub fn extend_stroke(id: Int, place: Point) {
+  claim identical(@shift, old @shift) and @phase == old @phase
+
   if @pointer != id { return }
   if edit @plan is some(plan) { plan.drag_to(place) }
   if edit @sketch is some(route) { extend_sketch(edit route, place) }
@@ -102,6 +108,8 @@ fn extend_sketch(edit route: Route, place: Point) {
 }
 
 pub fn finish_stroke(id: Int) {
+  claim if old @sketch is none { identical(@shift, old @shift) and @phase == old @phase }
+
   if @pointer != id { return }
   @pointer = none
   if @sketch.take() is some(route) { set_off(route) }
@@ -109,6 +117,8 @@ pub fn finish_stroke(id: Int) {
 
 // The browser has taken the pointer away, so what it drew wasn't meant.
 pub fn cancel_stroke(id: Int) {
+  claim identical(@shift, old @shift) and @phase == old @phase
+
   if @pointer != id { return }
   if edit @plan is some(plan) { plan.take_back_drag() }
   drop_sketch()
@@ -130,17 +140,23 @@ fn set_off(take route: Route) {
 }
 
 pub fn open_plan() {
+  claim identical(@shift, old @shift) and @phase == old @phase
+
   if @phase == :over or @drawn is not none { return }
   @plan = Plan(@shift.waiter.position())
   @held_before_plan = @held
 }
 
 pub fn add_wait() {
+  claim identical(@shift, old @shift) and @phase == old @phase
+
   if edit @plan is some(plan) { plan.add_wait() }
 }
 
 // This ends a drag that's under way, which would otherwise draw straight back to the pointer.
 pub fn undo() {
+  claim identical(@shift, old @shift) and @phase == old @phase
+
   if edit @plan is some(plan) {
     plan.undo()
     @pointer = none
@@ -154,6 +170,8 @@ pub fn go() {
 }
 
 pub fn cancel_plan() {
+  claim identical(@shift, old @shift) and @phase == old @phase
+
   @plan = none
   @pointer = none
   @held.retain(arrow => @held_before_plan.has(arrow))
@@ -161,6 +179,8 @@ pub fn cancel_plan() {
 
 // This adds to a plan, and otherwise sets off at once.
 pub fn head_for(place: Point) {
+  claim if old @plan is not none { identical(@shift, old @shift) and @phase == old @phase }
+
   if edit @plan is some(plan) { return plan.add_place(place) }
   if @phase == :over or @sketch is not none { return }
   var route = Route(@shift.waiter.position())
@@ -169,10 +189,12 @@ pub fn head_for(place: Point) {
 }
 
 pub fn hold(direction: Point) {
-  sound.wake()
+  claim if old @plan is not none { identical(@shift, old @shift) and @phase == old @phase }
+
   if not @held.has(direction) { @held.push(direction) }
-  if edit @plan is some(plan) { plan.begin_stroke() }
-  if @drawn is not none { return }
+  if edit @plan is some(plan) { return plan.begin_stroke() }
+  sound.wake()
+  if @sketch is not none { return }
   if @phase == :ready { @phase = :playing }
 
   // The key may be up again before the next tick.
@@ -180,6 +202,8 @@ pub fn hold(direction: Point) {
 }
 
 pub fn extend_plan_by_arrows() {
+  claim identical(@shift, old @shift) and @phase == old @phase
+
   angle = heading() else return
   if edit @plan is some(plan) { plan.add_stretch(angle) }
 }

@@ -6,12 +6,13 @@ import ./room
 
 // `seconds` is the length of the night, and the two goals for tips are in pence. `request_limit` is
 // the most requests that its ribbon allows.
-pub table Night | title: Str | seconds: Size | fair_tips: Size | handsome_tips: Size | request_limit: Size {
-  tuesday       | "Tuesday"   | 90            | 900             | 1300 | 3
-  wednesday     | "Wednesday" | 105           | 1100            | 1600 | 4
-  thursday      | "Thursday"  | 120           | 1400            | 2000 | 5
-  friday        | "Friday"    | 120           | 1500            | 2100 | 6
-  saturday      | "Saturday"  | 135           | 1800            | 2600 | 8
+pub table Night | title: Str | seconds: Size | fair_tips: Size | handsome_tips: Size
+    | request_limit: Size {
+  tuesday   | "Tuesday"   | 90  | 900  | 1300 | 3
+  wednesday | "Wednesday" | 105 | 1100 | 1600 | 4
+  thursday  | "Thursday"  | 120 | 1400 | 2000 | 5
+  friday    | "Friday"    | 120 | 1500 | 2100 | 6
+  saturday  | "Saturday"  | 135 | 1800 | 2600 | 8
 }
 
 pub Night is Json

@@ -25,6 +25,8 @@ pub fn Outcome.meets(self, goal: Goal) -> Bool {
 pub fn Outcome.stars(self) -> Int { Goal.all.count(goal => @meets(goal)) }
 
 pub fn Outcome.verdict(self, has_ribbon: Bool) -> Str {
+  claim result.contains("barely noticed") == has_ribbon
+
   if has_ribbon { return "Fed, paid and barely noticed" }
   if @meets(:best_of_both) { return "Well fed, and handsomely paid" }
   match (@meets(:clean_plate), @meets(:fair_tips)) {

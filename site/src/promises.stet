@@ -225,7 +225,8 @@ pub spec fn tips_by_the_rules(before: Diner, after: Diner, now: Int) -> Bool {
     and after.tip == max(before.tip - times * pence, 0)
 }
 
-// The night has closed with a clean plate, fair tips and few enough requests, whatever came of them.
+// The night has closed with a clean plate, fair tips and few enough requests, whatever came of
+// them.
 pub spec fn went_unnoticed(shift: Shift) -> Bool {
   (least_tips, most_requests) = match shift.night {
     :tuesday => (900, 3)

@@ -94,6 +94,8 @@ test "a quiet try wins the ribbon though it isn't the best, and a later one does
     wait(time)
   }
 
+  // Meanwhile another tab wins Friday's.
+  tab.store(:local, "ribbons", `{"nights":["friday"]}`, is_heard: false)
   wait(40s)
   expect tab.is_visible("Fed, paid and barely noticed") and tab.count(css("dialog .met")) == 2
   expect tab.is_visible(role(:img, "Ribbon won:"))
@@ -107,5 +109,6 @@ test "a quiet try wins the ribbon though it isn't the best, and a later one does
   tab.reload()
   tab.click("Tuesday, 3 stars and the ribbon")
   expect tab.is_visible(role(:img, "Ribbon won:"))
+    and tab.is_visible("Friday, 0 stars and the ribbon")
   expect tab.texts(css(".best")) == ["Your best: £14.20, and 12 of 12 bites"]
 }

@@ -69,12 +69,12 @@ fn eat(edit shift: Shift, bites: Int) {
   }
 }
 
-// Plans that win each night's ribbon, by the keys alone. Each is begun as the one before it ends, and
-// after the last the waiter stands until closing. They were found by a search.
+// Plans that win each night's ribbon, by the keys alone. Each is begun as the one before it ends,
+// and after the last the waiter stands until closing. They were found by a search.
 pub table sneaking_plans(night: Night) -> List<Text> {
-  :tuesday => ["z e z*45 4 5 w zz", "7 z*5 e z*14 m z*4 8"]
+  :tuesday   => ["z e z*45 4 5 w zz", "7 z*5 e z*14 m z*4 8"]
   :wednesday => ["c 4 e z*31 2 w zz", "5 c z e z*26", "w b 5 z 4 z*6 c z*3 e z*3 2"]
-  :thursday => [
+  :thursday  => [
     "6 e z*31 w z",
     "4 5 m 7 e z*21",
     "7 z w z 5 2 z*6",
@@ -82,14 +82,14 @@ pub table sneaking_plans(night: Night) -> List<Text> {
     "4 e z*16 7 z 2 z w",
     "z*44 3",
   ]
-  :friday => [
+  :friday    => [
     "z*3 w z e z*26 w zz s 6 3 z*3",
     "e z*20 5 4 1 z",
     "b zz e z*12 4 w 6 zz",
     "b z*4 e m z*6",
     "5 m z*5 e",
   ]
-  :saturday => [
+  :saturday  => [
     "6 e z*17 8 z*3 m zz",
     "3 z e z*19 w b z",
     "5 z s 4 zz e z*7",

@@ -22,6 +22,8 @@ fn Step.time_standing(self) -> Int {
 
 // The waiter's position, and then each step that's still to be taken.
 pub type Route { pub readonly position: Point, pub readonly ahead: List<Step> = [] }
+  claim every step in @ahead { step.time_standing() >= 0 }
+  claim @ahead.sum(step => step.time_standing()) <= 30_000
 
 pub fn Route.new(position: Point) -> Route { Route { position } }
 
@@ -82,6 +84,14 @@ pub fn Route.extend_toward(edit self, angle: F64) {
 
 // Waits in a row are one step. Returns false if the route can hold no more.
 pub fn Route.add_wait(edit self) -> Bool {
+  spec before = (old @ahead).sum(step => step.time_standing())
+  claim result == (before + 500 <= 30_000)
+  claim if result {
+    @ahead.sum(step => step.time_standing()) == before + 500
+  } else {
+    identical(self, old self)
+  }
+
   if @waiting_time() > most_waiting - wait_time { return false }
   if @ahead.last() is some(:wait(time)) {
     @ahead[@ahead.size - 1] = :wait(time + wait_time)

@@ -1,7 +1,8 @@
 import test_tabs { BrowserTab, css, wait }
 import ./nights { Night }
 import ./page_helpers {
-  click_at, is_waiter_at, open_game, open_muted_game, point_to, position_of, press_keys, summary, time_ahead,
+  click_at, is_waiter_at, open_game, open_muted_game, point_to, position_of, press_keys, summary,
+  time_ahead,
 }
 
 with test_tabs
