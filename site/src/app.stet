@@ -73,6 +73,9 @@ view Header() {
   live sound_label = if sound.is_muted { "Turn sound on" } else { "Turn sound off" }
   live pause_label = if game.phase == :playing { "Pause" } else { "How to play" }
 
+  // A tooltip would take the Escape that's meant to cancel a plan.
+  fn tip(label: Str) -> Text? { if @is_planning { none } else { label } }
+
   <header class.ready={game.phase == :ready and not @is_planning}>
     <h1>"Don’t Catch Their " <em>"Eye"</em></h1>
     <dl class="figures">
@@ -93,7 +96,7 @@ view Header() {
       <button
         class="icon ghost"
         aria-label={@sound_label}
-        data-tip={@sound_label}
+        data-tip={tip(@sound_label)}
         on.click={sound.toggle()}
       >
         <Icon name={if sound.is_muted { icons.volume_x } else { icons.volume_2 }}/>
@@ -101,7 +104,7 @@ view Header() {
       <button
         class="icon ghost"
         aria-label={@pause_label}
-        data-tip={@pause_label}
+        data-tip={tip(@pause_label)}
         on.click={game.pause()}
       >
         <Icon name={if game.phase == :playing { icons.pause } else { icons.circle_question_mark }}/>

@@ -172,3 +172,15 @@ test "the sixty-first wait adds nothing, and says why" {
   tab.press("backspace")
   expect summary(tab).starts_with("34.46 seconds") and not tab.has_text(css(".advice"), "at most")
 }
+
+test "Escape cancels a plan just after it has closed the help" {
+  tab = open_game()
+  click_at(tab, room.kitchen_door)
+  press_keys(tab, "d 4")
+  tab.click("How to play")
+  tab.press("escape")
+  wait(1s)
+  expect tab.is_visible("Go")
+  tab.press("escape")
+  expect tab.is_visible("Plan")
+}
