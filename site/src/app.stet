@@ -74,7 +74,9 @@ view Header() {
   live pause_label = if game.phase == :playing { "Pause" } else { "How to play" }
 
   // A tooltip would take the Escape that's meant to cancel a plan.
-  fn tip(label: Str) -> Text? { if @is_planning { none } else { label } }
+  fn tip(label: Str) -> Text? {
+    if @is_planning { none } else { label }
+  }
 
   <header class.ready={game.phase == :ready and not @is_planning}>
     <h1>"Don’t Catch Their " <em>"Eye"</em></h1>
