@@ -18,13 +18,22 @@ would ask for something, who would be calmed, and what you'd pick up and serve. 
 sideboard to fetch it, go by a table to serve it, and stand still by your plate to eat.
 
 To get the timing right, press Plan. The clock stops, each press or drag adds to the plan, and Wait adds
-half a second of standing. The room shows the moment when the plan ends. Go walks it, Undo takes back
-the last thing that you added, and Cancel drops it.
+half a second of standing, or more if it's held. The room shows the moment when the plan ends. Go walks
+it, Undo takes back the last thing that you added, and Cancel drops it.
+
+Beside a table, "Anything else?" has its diners ask now, so you needn't wait for their heads to come round.
 
 The arrow keys walk, 1 to 8 go to a table, E goes to eat, and a dish's first letter fetches it. D opens a
 plan, which those keys then add to. Z is Wait, Backspace is Undo, D again is Go, and Escape is Cancel.
-X sets down what nobody wants, and P pauses and shows the rules and what each diner is fond of. Your
-stars, ribbons and best result for each night are kept in the browser. A reload loses the night in progress.
+A is "Anything else?", in a plan or out of one. X sets down what nobody wants, and P pauses and shows the
+rules and what each diner is fond of. Your stars, ribbons and best result for each night are kept in the
+browser. A reload loses the night in progress.
+
+## A question for the owner
+
+Should a diner behind a raised menu answer "Anything else?" The ticket for offers waives the turn of the head
+and the stare, but SPEC.md says that a new request needs a clear line of sight. That rule was kept, so someone
+who's reading, or is hidden by a neighbor's menu, asks for nothing.
 
 ## The rules
 
@@ -51,11 +60,21 @@ The brief, in SPEC.md, leaves the numbers open. These are the ones that were cho
   in the best result or the night that's offered. Only a ribbon's try is called "barely noticed".
 - **Plans.** A plan starts empty, from where the waiter is. Go replaces whatever they were doing, so an
   empty plan stops them, though it doesn't start the night. Cancel leaves them to carry on. Pausing or
-  leaving the window keeps the plan. Undo takes back a whole drag, or all that a held arrow drew, and
-  skips what added nothing. Setting something down isn't part of a plan, and happens at once.
+  leaving the window keeps the plan. Undo takes back a whole drag, or all that a held arrow, Z or Wait
+  added, and skips what added nothing. Setting something down isn't part of a plan, and happens at once.
 - **Waits.** A plan holds at most 30 seconds of them, which don't count toward its path's length. A wait
   is a stop like any other, and one where the waiter already stands carries on that stop and its bite.
-  A new order drops the wait and the rest of the plan.
+  A new order drops the wait and the rest of the plan. A held Z adds more as the key repeats, and a held Wait
+  adds ten a second, until it's let go or something else is done to the plan.
+- **Offers.** "Anything else?" is half a second's wait beside a table, as near as for serving. At its end,
+  each diner there asks for their next wish, wherever they're looking, if they have a clear line of sight,
+  no request and no quiet seconds left. It's an ordinary request. If nobody there asks at that moment, the
+  table says "No, thank you". To every other table it's only a wait, and a night without an offer goes as it
+  always did.
+- **Making an offer.** Outside a plan it replaces what the waiter was doing, and any new order drops it, even
+  another offer. In a plan it's added at the end, and counts toward the 30 seconds of waits. Away from the
+  tables it changes nothing, and the advice says why.
+- **Marks.** A wait's is no bigger than a diner. None hides another, a table's number or the word "Supper".
 - **Looking ahead.** While a plan is open, the room shows the moment when it ends, or closing time if
   that's sooner. The clock, the tips and the panels show the present.
 
