@@ -106,3 +106,32 @@ pub fn sneak(night: Night) -> Shift {
   pass(edit shift, shift.time_left())
   shift
 }
+
+// The tips and the bites, and then the sums of the diners' requests, servings, worry and quiet
+// times.
+fn totals(shift: Shift) -> List<Int> {
+  [
+    shift.tips(),
+    shift.supper.bites,
+    shift.requests(),
+    shift.diners.sum(diner => diner.served),
+    shift.diners.sum(diner => diner.worry),
+    shift.diners.sum(diner => diner.quiet_until),
+  ]
+}
+
+// These were recorded before there were offers, for the plain player and then the sneaking one.
+table recorded(night: Night) -> (List<Int>, List<Int>) {
+  :tuesday   => ([1430, 12, 11, 8, 97_260, 469_380], [1298, 12, 2, 1, 286_260, 49_380])
+  :wednesday => ([2078, 12, 22, 21, 131_860, 1_060_960], [1319, 12, 1, 1, 414_680, 69_260])
+  :thursday  => ([1897, 12, 20, 19, 192_400, 1_028_140], [2006, 12, 5, 5, 344_680, 216_380])
+  :friday    => ([2125, 12, 24, 23, 169_240, 1_322_100], [1974, 12, 6, 5, 537_420, 390_900])
+  :saturday  => ([2716, 12, 37, 33, 235_100, 1_817_660], [2849, 12, 8, 8, 585_740, 571_640])
+}
+
+test "a night without an offer ends just as it always did" {
+  set_time_limit(2m)
+  for night in Night.all {
+    expect (totals(play(night, 3)), totals(sneak(night))) == recorded(night)
+  }
+}
