@@ -1,21 +1,27 @@
 // One line of advice on whatever matters most at the moment.
 import ./diner { Diner }
-import ./plan { Plan }
+import ./plan { Plan, Refusal }
 import ./room
 import ./route { most_waiting }
 import ./shift { Shift }
 import ./words { seconds }
 
 pub fn planning_advice(plan: Plan) -> Text {
-  if plan.has_refused_wait {
-    return "A plan holds at most {seconds(most_waiting)} of waits."
-  }
-
+  if plan.refusal is some(refusal) { return explain(refusal) }
   if plan.route.is_full() {
     return "That’s as long as a path can be. Press Go to walk it."
   }
 
   "Add places and waits, then press Go to walk it."
+}
+
+fn explain(refusal: Refusal) -> Text {
+  limit = "A plan holds at most {seconds(most_waiting)} of waits"
+  match refusal {
+    :no_time_to_wait => "{limit}."
+    :no_time_to_offer => "{limit}, and offers count too."
+    :no_table => "The plan must end beside a table to ask “Anything else?”"
+  }
 }
 
 pub fn advice(shift: Shift) -> Text {

@@ -97,7 +97,8 @@ pub fn Diner.gaze(self, now: Int) -> Gaze? {
   Gaze { eye: @seat.eye(), facing: @seat.facing(now), spread: temper.spread, reach }
 }
 
-pub fn Diner.pass_tick(edit self, now: Int, sees_waiter: Bool) {
+// `is_offered` says that an offer has just reached them.
+pub fn Diner.pass_tick(edit self, now: Int, sees_waiter: Bool, is_offered: Bool = false) {
   claim identical(@seat, old @seat) and @served == old @served and @sees_waiter == sees_waiter
   claim if old @request is some(request) {
     if now - request.asked_at < patience {
@@ -106,10 +107,10 @@ pub fn Diner.pass_tick(edit self, now: Int, sees_waiter: Bool) {
       @request is none and @withdrawn == old @withdrawn + 1
     }
   } else {
-    @withdrawn == old @withdrawn and (@request is none or sees_waiter)
+    @withdrawn == old @withdrawn and (@request is none or sees_waiter or is_offered)
   }
 
-  claim promises.behaves(old self, self, now)
+  claim promises.behaves(old self, self, now, is_offered)
 
   // Going unseen always adds to a diner's worry, until they fret. Being seen never does.
   claim if sees_waiter {
@@ -123,7 +124,7 @@ pub fn Diner.pass_tick(edit self, now: Int, sees_waiter: Bool) {
   if @request is some(request) {
     if request.time_left(now) <= 0 { @withdraw(now) }
   } else if now >= @quiet_until {
-    @think(now)
+    @think(now, is_offered)
   }
 }
 
@@ -137,11 +138,11 @@ fn Diner.update_worry(edit self) {
 }
 
 // A half-formed thought fades as fast as it came.
-fn Diner.think(edit self, now: Int) {
+fn Diner.think(edit self, now: Int, is_offered: Bool) {
   proved require @request is none
 
   @stare = if @sees_waiter { @stare + tick } else { max(@stare - tick, 0) }
-  if @sees_waiter and @stare >= @seat.guest.temper.notice {
+  if is_offered or (@sees_waiter and @stare >= @seat.guest.temper.notice) {
     @request = Request { item: @seat.guest.wish(@asked), asked_at: now }
     @asked += 1
     @stare = 0
@@ -164,7 +165,7 @@ pub fn Diner.serve(edit self, now: Int) {
   require @request is not none
   claim @request is none and @served == old @served + 1 and @withdrawn == old @withdrawn
   claim identical(@seat, old @seat) and @tip > old @tip
-  claim promises.behaves(old self, self, now)
+  claim promises.behaves(old self, self, now, false)
 
   request = @request else panic("nothing was asked for")
   time_to_spare = request.time_left(now).clamp(0, patience)

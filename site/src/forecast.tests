@@ -136,7 +136,7 @@ test "a forecast stops at closing time" {
 type Delay = Int where 0 <= it <= 40_000
 
 fn keys_from(choices: [u8]) -> Text {
-  choices.map(choice => "{Char("12345678mbcwsezzzzzzzz"[choice % 22])}").join("")
+  choices.map(choice => "{Char("12345678mbcwsezzzzzzzzaaaa"[choice % 26])}").join("")
 }
 
 test "a forecast's ending is what the clock brings, whatever the waiter was doing" (

@@ -45,11 +45,15 @@ pub fn spelled_out(keys: Str) -> Text {
   all
 }
 
-// The route that these keys would plan, where z is a wait.
+// The route that these keys would plan, where z is a wait and a is an offer.
 pub fn route_by(shift: Shift, keys: Str) -> Route {
   var plan = Plan(shift.waiter.position())
   for key in spelled_out(keys).chars {
-    if key == 'z' { plan.add_wait() } else { plan.add_place(place_for(key)) }
+    match key {
+      'z' => plan.add_wait()
+      'a' => plan.add_offer()
+      else => plan.add_place(place_for(key))
+    }
   }
 
   plan.route

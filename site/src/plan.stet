@@ -6,10 +6,13 @@ import ./route { Route }
 // A drag adds many points, and so does an arrow that's held, but Undo takes each back as one.
 type Stroke = drag | arrow
 
+// Why something that was asked for wasn't added.
+pub type Refusal = no_time_to_wait | no_time_to_offer | no_table
+
 pub type Plan {
   pub readonly route: Route,
-  // Whether the last thing asked of the plan was a wait that it had no room for.
-  pub readonly has_refused_wait: Bool = false,
+  // This is about the last thing that was asked of the plan.
+  pub readonly refusal: Refusal? = none,
   history: undo.History<Route>,
   // The stroke that made the last addition, if it may still add more.
   stroke: Stroke? = none,
@@ -48,13 +51,19 @@ pub fn Plan.add_stretch(edit self, angle: F64) {
 
 pub fn Plan.add_wait(edit self) {
   var longer = @route
-  if longer.add_wait() { @grow_to(longer, none) } else { @has_refused_wait = true }
+  if longer.add_wait() { @grow_to(longer, none) } else { @refusal = :no_time_to_wait }
+}
+
+pub fn Plan.add_offer(edit self) {
+  var longer = @route
+  if longer.add_offer() { return @grow_to(longer, none) }
+  @refusal = if @route.ends_at_table() { :no_time_to_offer } else { :no_table }
 }
 
 pub fn Plan.undo(edit self) {
   @history.undo(edit @route)
   @stroke = none
-  @has_refused_wait = false
+  @refusal = none
 }
 
 fn Plan.grow_to(edit self, take longer: Route, stroke: Stroke?) {
@@ -62,5 +71,5 @@ fn Plan.grow_to(edit self, take longer: Route, stroke: Stroke?) {
   if stroke is none or stroke != @stroke { @history.record(@route) }
   @route = longer
   @stroke = stroke
-  @has_refused_wait = false
+  @refusal = none
 }

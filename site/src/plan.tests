@@ -4,7 +4,7 @@ import ./room
 
 type Across = Int where -50 <= it <= 1050
 type Down = Int where -50 <= it <= 690
-type Gesture = drag([(Across, Down); 3]) | key(u8) | arrow(u8) | wait | undo
+type Gesture = drag([(Across, Down); 3]) | key(u8) | arrow(u8) | wait | offer | undo
 
 fn make(edit plan: Plan, gesture: Gesture) {
   match gesture {
@@ -18,6 +18,7 @@ fn make(edit plan: Plan, gesture: Gesture) {
       for _ in 0..3 { plan.add_stretch(F64(turn) * 45.0) }
     }
     :wait => plan.add_wait()
+    :offer => plan.add_offer()
     :undo => plan.undo()
   }
 }
@@ -44,11 +45,11 @@ test "Undo takes back the last gesture that added something, as far as an empty 
 test "a wait that's refused adds nothing to undo" {
   var plan = Plan(room.kitchen_door)
   for _ in 0..60 { plan.add_wait() }
-  expect not plan.has_refused_wait
+  expect plan.refusal is none
   plan.add_wait()
-  expect plan.has_refused_wait and plan.route.waiting_time() == 30_000
+  expect plan.refusal == :no_time_to_wait and plan.route.waiting_time() == 30_000
   plan.undo()
-  expect not plan.has_refused_wait and plan.route.waiting_time() == 29_500
+  expect plan.refusal is none and plan.route.waiting_time() == 29_500
 }
 
 test "a drag can take hold of the plan's end without moving it, and then draw finely" {
@@ -71,4 +72,23 @@ test "pressing the place where the plan already ends keeps its waits in a row" {
   }
 
   expect plan.route.ahead.last() == :wait(1000)
+}
+
+test "an offer needs a table, and takes its half second from the thirty" {
+  var plan = Plan(room.kitchen_door)
+  plan.add_offer()
+  expect plan.refusal == :no_table and plan.route == Route(room.kitchen_door)
+  plan.add_place(place_for('1'))
+  for _ in 0..58 { plan.add_wait() }
+  for _ in 0..2 { plan.add_offer() }
+  full = copy plan.route
+  expect plan.refusal is none
+  expect full.ahead[full.ahead.size - 3..] == [:wait(29_000), :offer(500), :offer(500)]
+  plan.add_offer()
+  expect plan.refusal == :no_time_to_offer and plan.route == full
+  plan.add_wait()
+  expect plan.refusal == :no_time_to_wait and plan.route == full
+  plan.undo()
+  expect plan.refusal is none and plan.route.ahead.last() == :offer(500)
+  expect plan.route.waiting_time() == 29_500
 }

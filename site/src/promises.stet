@@ -104,9 +104,17 @@ pub spec fn keeps_request(before: Diner, after: Diner, waiter: Point, now: Int) 
     or (ended == (0, 1) and is_overdue)
 }
 
-// A diner asks once they've stared for long enough, but not within 12 seconds of the end of their
-// last request. A stare fades as fast as it grew.
-pub spec fn asks_by_the_rules(before: Diner, after: Diner, now: Int) -> Bool {
+// An offer has run its time in this tick, beside this diner's table and in a clear line from them.
+pub spec fn is_offered(diner: Diner, before: Shift, after: Shift) -> Bool {
+  before.waiter.route.ahead.first() is some(:offer(left))
+    and left <= 20
+    and room.is_at_table(after.waiter.position(), diner.seat.table_number)
+    and has_clear_line(diner, after)
+}
+
+// A diner asks for their next wish once they've stared for long enough or had an offer, but not
+// within 12 seconds of the end of their last request. A stare fades as fast as it grew.
+pub spec fn asks_by_the_rules(before: Diner, after: Diner, now: Int, has_offer: Bool) -> Bool {
   has_ended = before.request is not none and after.request is none
   if after.quiet_until != (if has_ended { now + 12_000 } else { before.quiet_until }) {
     return false
@@ -117,8 +125,10 @@ pub spec fn asks_by_the_rules(before: Diner, after: Diner, now: Int) -> Bool {
   }
 
   stare = max(before.stare + if after.sees_waiter { 20 } else { -20 }, 0)
-  if after.sees_waiter and stare >= before.seat.guest.temper.notice {
-    after.request?.asked_at == now and after.stare == 0
+  if has_offer or (after.sees_waiter and stare >= before.seat.guest.temper.notice) {
+    after.request?.item == before.seat.guest.wish(before.asked)
+      and after.request?.asked_at == now
+      and after.stare == 0
   } else {
     after.request is none and after.stare == stare
   }
@@ -131,8 +141,8 @@ pub spec fn worries_by_the_rules(before: Diner, after: Diner) -> Bool {
   after.worry == min(before.worry + 20, before.seat.guest.temper.composure)
 }
 
-pub spec fn behaves(before: Diner, after: Diner, now: Int) -> Bool {
-  asks_by_the_rules(before, after, now)
+pub spec fn behaves(before: Diner, after: Diner, now: Int, has_offer: Bool) -> Bool {
+  asks_by_the_rules(before, after, now, has_offer)
     and worries_by_the_rules(before, after)
     and tips_by_the_rules(before, after, now)
 }

@@ -61,6 +61,15 @@ pub fn is_at_table(position: Point, number: TableNumber) -> Bool {
   position.distance_to(table_center(number)) <= 94.0
 }
 
+// The tables are too far apart for anyone to be at two.
+pub fn table_beside(position: Point) -> TableNumber? {
+  for number in 1..=table_count {
+    if is_at_table(position, number) { return number }
+  }
+
+  none
+}
+
 pub fn is_at_supper(position: Point) -> Bool { position.distance_to(supper_seat) <= 30.0 }
 
 // What blocks the view all night. Tables are too low to.

@@ -67,3 +67,15 @@ test "a table, a dish and the supper each have a reach, which is the same all ro
     expect not is_at_supper(supper_seat.moved(angle, 30.1))
   }
 }
+
+test "nobody is beside two tables at once" {
+  for number in 1..=table_count {
+    for other in 1..number {
+      midway = (table_center(number) + table_center(other)) * 0.5
+      expect not is_at_table(midway, number) and not is_at_table(midway, other)
+    }
+
+    expect table_beside(table_center(number) + point(0.0, 94.0)) == number
+    expect table_beside(table_center(number) + point(0.0, 95.0)) is none
+  }
+}

@@ -6,17 +6,18 @@ import ./room
 // The ink runs out here, which is about three times the length of the room.
 const longest = 3000.0
 
-// These are in milliseconds: what one press of Wait adds, and the most that a route may hold.
+// These are in milliseconds: what a wait or an offer adds, and the most that a route may hold.
 const wait_time = 500
 pub const most_waiting = 30_000
 
-// A walk goes in a straight line to its point. A wait holds the time that it still has to run.
-pub type Step = walk(Point) | wait(Int)
+// A walk goes in a straight line to its point. A wait holds the time that it still has to run, and
+// so does an offer, which is a wait that ends with "Anything else?"
+pub type Step = walk(Point) | wait(Int) | offer(Int)
 
 fn Step.time_standing(self) -> Int {
   match self {
     :walk(_) => 0
-    :wait(time) => time
+    :wait(time) | :offer(time) => time
   }
 }
 
@@ -53,6 +54,7 @@ pub fn Route.waits(self) -> List<(Point, Int)> {
     match step {
       :walk(to) => at = to
       :wait(time) => found.push((at, time))
+      :offer(_) => {}
     }
   }
 
@@ -60,6 +62,10 @@ pub fn Route.waits(self) -> List<(Point, Int)> {
 }
 
 pub fn Route.waiting_time(self) -> Int { @ahead.sum(step => step.time_standing()) }
+
+fn Route.has_time_to_stand(self) -> Bool { @waiting_time() <= most_waiting - wait_time }
+
+pub fn Route.ends_at_table(self) -> Bool { room.table_beside(@end()) is not none }
 
 pub fn Route.is_full(self) -> Bool { @length() >= longest }
 
@@ -92,13 +98,20 @@ pub fn Route.add_wait(edit self) -> Bool {
     identical(self, old self)
   }
 
-  if @waiting_time() > most_waiting - wait_time { return false }
+  if not @has_time_to_stand() { return false }
   if @ahead.last() is some(:wait(time)) {
     @ahead[@ahead.size - 1] = :wait(time + wait_time)
   } else {
     @ahead.push(:wait(wait_time))
   }
 
+  true
+}
+
+// Returns false if the route ends beside no table, or can hold no more.
+pub fn Route.add_offer(edit self) -> Bool {
+  if not @ends_at_table() or not @has_time_to_stand() { return false }
+  @ahead.push(:offer(wait_time))
   true
 }
 
@@ -115,7 +128,7 @@ pub fn Route.step(position: Point, angle: F64) -> Route {
   Route { position, ahead: [:walk(goal)] }
 }
 
-// Goes no further than the next wait.
+// Goes no further than the next wait or offer.
 pub fn Route.advance(edit self, distance: F64) {
   var left = distance
   while @ahead.first() is some(:walk(next)) {
@@ -131,10 +144,14 @@ pub fn Route.advance(edit self, distance: F64) {
   }
 }
 
-// Counts down the wait that's under way, if there is one.
+// Counts down the wait or the offer that's under way, if there is one.
 pub fn Route.stand(edit self, time: Size) {
-  some(:wait(left)) = @ahead.first() else return
-  if left > time { @ahead[0] = :wait(left - time) } else { _ = @ahead.remove(0) }
+  match (@ahead.first() else return) {
+    :walk(_) => {}
+    :wait(left) if left > time => @ahead[0] = :wait(left - time)
+    :offer(left) if left > time => @ahead[0] = :offer(left - time)
+    :wait(_) | :offer(_) => _ = @ahead.remove(0)
+  }
 }
 
 // Pointing at the supper or the pass means standing there, and at furniture, beside its near side.

@@ -1,5 +1,6 @@
 // One night's work, in which the waiter, the diners and the supper meet.
 import ./diner { Diner, tick }
+import ./gaze { Seat }
 import ./geometry { Point }
 import ./items { Item }
 import ./load { Load }
@@ -145,7 +146,9 @@ pub fn Shift.pass_tick(edit self) {
   }
 
   claim every i, diner in @diners {
-    if is_open { promises.behaves((old @diners)[i], diner, @now) }
+    if is_open {
+      promises.behaves((old @diners)[i], diner, @now, promises.is_offered(diner, old self, self))
+    }
   }
 
   // Only serving empties the load, and whoever can be served is.
@@ -166,13 +169,14 @@ pub fn Shift.pass_tick(edit self) {
   if @is_over() { return }
   @now += tick
   was_walking = @waiter.is_walking()
+  has_offered = @waiter.is_ending_offer()
   @waiter.pass_tick()
   position = @waiter.position()
   can_eat = not was_walking and room.is_at_supper(position) and @load.has_free_hand()
   @supper.pass_tick(@now, can_eat)
   @collect(has_stopped: @waiter.has_just_stopped())
   covers = @covers()
-  attend_all(edit @diners, edit @load, position, covers, @now)
+  attend_all(edit @diners, edit @load, position, covers, @now, has_offered)
   prove every diner in @diners {
     promises.has_clear_line(diner, self)
       == (not diner.seat.is_reading(@now)
@@ -208,6 +212,7 @@ fn attend_all(
   position: Point,
   covers: [Cover],
   now: Int,
+  has_offered: Bool,
 ) {
   claim diners.size == old diners.size and load.hands.size <= old load.hands.size
   claim every i, diner in diners {
@@ -221,7 +226,15 @@ fn attend_all(
     }
   }
 
-  claim every i, diner in diners { promises.behaves((old diners)[i], diner, now) }
+  claim every i, diner in diners {
+    promises.behaves(
+      (old diners)[i],
+      diner,
+      now,
+      has_offered and offer_reaches(diner.seat, position, covers, now),
+    )
+  }
+
   claim every i, diner in diners { looks((old diners)[i], diner, position, covers, now) }
   claim every item: Item {
     carried(load, item) == carried(old load, item) - promises.servings(old diners, diners, item)
@@ -242,7 +255,7 @@ fn attend_all(
     }
 
     spec done = diners[..at]
-    attend(edit diners[at], edit load, position, covers, now)
+    attend(edit diners[at], edit load, position, covers, now, has_offered)
     prove every item: Item {
       promises.servings(old diners, diners[..at + 1], item)
         == promises.servings(old diners, done, item)
@@ -253,7 +266,14 @@ fn attend_all(
   }
 }
 
-fn attend(edit diner: Diner, edit load: Load, position: Point, covers: [Cover], now: Int) {
+fn attend(
+  edit diner: Diner,
+  edit load: Load,
+  position: Point,
+  covers: [Cover],
+  now: Int,
+  has_offered: Bool,
+) {
   // What's served comes out of the load, and is the very thing that this diner asked for.
   claim every item: Item {
     carried(load, item)
@@ -261,7 +281,12 @@ fn attend(edit diner: Diner, edit load: Load, position: Point, covers: [Cover], 
   }
 
   claim promises.is_overlooked(old diner, old load, position) == (diner.served > old diner.served)
-  claim promises.behaves(old diner, diner, now)
+  claim promises.behaves(
+    old diner,
+    diner,
+    now,
+    has_offered and offer_reaches(diner.seat, position, covers, now),
+  )
   claim promises.keeps_request(old diner, diner, position, now)
   claim looks(old diner, diner, position, covers, now)
 
@@ -269,7 +294,16 @@ fn attend(edit diner: Diner, edit load: Load, position: Point, covers: [Cover], 
     if load.put_down(request.item) { return diner.serve(now) }
   }
 
-  diner.pass_tick(now, diner.gaze(now) is some(gaze) and gaze.sees(position, covers))
+  sees_waiter = diner.gaze(now) is some(gaze) and gaze.sees(position, covers)
+  is_offered = has_offered and offer_reaches(diner.seat, position, covers, now)
+  diner.pass_tick(now, sees_waiter, is_offered: is_offered)
+}
+
+// An offer needs no turn of the head, but nobody ever asks without a clear line of sight.
+fn offer_reaches(seat: Seat, waiter: Point, covers: [Cover], now: Int) -> Bool {
+  room.is_at_table(waiter, seat.table_number)
+    and not seat.is_reading(now)
+    and is_clear(spot_at(seat.eye()), spot_at(waiter), covers)
 }
 
 spec fn looks(before: Diner, after: Diner, waiter: Point, covers: [Cover], now: Int) -> Bool {

@@ -1,7 +1,7 @@
 import ./gaze { Seat }
 import ./geometry { point }
 import ./guests { Guest }
-import ./helpers { diner_of, head_for, pass, walk_to }
+import ./helpers { diner_of, head_for, pass, route_by, walk_to }
 
 // These guests sit at table 4, evenly spaced from its left side, and the waiter stands at
 // `position`.
@@ -42,6 +42,25 @@ test "a raised menu hides the waiter from the reader's neighbor" {
   }
 
   expect sightings > 100
+}
+
+test "a raised menu keeps an offer from the reader's neighbor" {
+  var shift = table_for([:colonel, :professor], before_pillar), answers = List<Bool>()
+  while shift.now < 30_000 {
+    var offered = Shift { ..shift, diners: shift.diners.map(diner => Diner(diner.seat)) }
+    offered.follow(route_by(offered, "a"))
+    pass(edit offered, 480)
+    is_unanswered = offered.diners[0].request is none
+    offered.pass_tick()
+    if is_unanswered {
+      answers.push(offered.diners[0].request is not none)
+      expect answers.last() == not offered.diners[1].seat.is_reading(offered.now)
+    }
+
+    pass(edit shift, 1000)
+  }
+
+  expect answers.has(true) and answers.has(false)
 }
 
 test "what's wanted is picked up in passing, and goes to the one who asked" {

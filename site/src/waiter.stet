@@ -23,6 +23,11 @@ pub fn Waiter.is_walking(self) -> Bool { @route.ahead.first() is some(:walk(_)) 
 // A walk can also be called off between ticks, so this lasts through the first tick of standing.
 pub fn Waiter.has_just_stopped(self) -> Bool { not @is_walking() and @still_for <= tick }
 
+// Whether an offer ends with the coming tick.
+pub fn Waiter.is_ending_offer(self) -> Bool {
+  @route.ahead.first() is some(:offer(left)) and left <= tick
+}
+
 // A route that starts anywhere but here is ignored, so the waiter can't jump.
 pub fn Waiter.follow(edit self, take route: Route) {
   claim identical(@position(), old @position())
@@ -41,7 +46,7 @@ pub fn Waiter.pass_tick(edit self) {
     @still_for == old @still_for + tick and identical(@position(), old @position())
   }
 
-  // Only a wait counts down, so a waiter with nothing left to do stays that way.
+  // Only a wait or an offer counts down, so a waiter with nothing left to do stays that way.
   claim if old @route.ahead.is_empty() { identical(@route, old @route) }
 
   if @route.ahead.first() is some(:walk(next)) {

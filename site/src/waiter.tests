@@ -78,3 +78,95 @@ test "a wait is a stop like any other" (night: Night, stops: [(u8, Waits); 3]) {
   finish_route(edit planned)
   expect planned == by_hand
 }
+
+fn after(night: Night, keys: Str) -> Shift {
+  var shift = Shift(night)
+  carry_out(edit shift, keys)
+  shift
+}
+
+fn waiting_requests(shift: Shift) -> List<Text> {
+  shift.waiting().filter_map(diner => {
+    request = try diner.request
+    "{diner.seat.guest.name} {request.item.name} {request.asked_at}"
+  })
+}
+
+test "an offer has the Vicar ask for cake while he's looking elsewhere, and a wait doesn't" {
+  (offered, waited) = (after(:tuesday, "1 a"), after(:tuesday, "1 z"))
+  expect offered.now == 2520 and waiting_requests(offered) == ["vicar cake 2520"]
+  expect not diner_of(offered, :vicar).sees_waiter
+  expect waited.now == 2520 and waited.requests() == 0
+}
+
+test "what an offer brings is served from the tray, and then there are twelve quiet seconds" {
+  var shift = after(:tuesday, "cz 1 a")
+  expect waiting_requests(shift) == ["vicar cake 3220"]
+  shift.pass_tick()
+  expect shift.waiting().is_empty() and diner_of(shift, :vicar).tip == 150 + 29
+  (too_soon, in_time) = (after(:tuesday, "cz 1 a z*23 a"), after(:tuesday, "cz 1 a z*24 a"))
+  expect too_soon.now == 15_220 and too_soon.requests() == 1
+  expect in_time.requests() == 2 and waiting_requests(in_time) == ["vicar wine 15720"]
+}
+
+test "what an offer brings outlasts another offer, and is withdrawn after thirty seconds" {
+  var shift = after(:tuesday, "1 a a")
+  pass(edit shift, 32_500 - shift.now)
+  expect waiting_requests(shift).has("vicar cake 2520") and diner_of(shift, :vicar).asked == 1
+  shift.pass_tick()
+  expect diner_of(shift, :vicar).withdrawn == 1 and diner_of(shift, :vicar).tip == 50
+}
+
+test "an offer is made to the whole table, where stares go on as they would in a wait" {
+  expect waiting_requests(after(:friday, "6 a")) == ["juliet cake 1000", "ravi wine 1000"]
+  by_staring: List<Text> = ["tilly bread 1460", "toby cake 1600", "captain bread 2040"]
+  expect waiting_requests(after(:friday, "4 z")) == by_staring
+  expect waiting_requests(after(:friday, "4 a")) == by_staring + ["nanny mustard 2060"]
+}
+
+test "an offer that's dropped in its last tick brings nothing" {
+  var shift = after(:tuesday, "1")
+  shift.follow(route_by(shift, "a"))
+  pass(edit shift, 480)
+  carry_out(edit shift, "m")
+  expect shift.requests() == 0
+}
+
+// The Vicar's menu is up from 9.14 seconds to 11.88.
+test "someone who's behind their menu doesn't answer an offer" {
+  var shift = after(:tuesday, "m z*12 1 a*6")
+  expect shift.now == 11_840 and diner_of(shift, :vicar).asked == 0
+  carry_out(edit shift, "a")
+  expect diner_of(shift, :vicar).request?.asked_at == 12_340
+}
+
+type Delay = Int where 0 <= it <= 40_000
+
+test "an offer differs from a wait only in what its own table asks for at the end" (
+  night: Night,
+  number: room.TableNumber,
+  delay: Delay,
+  earlier: [u8; 2],
+) {
+  set_time_limit(2m)
+  var offered = after(night, earlier.map(key => "{Char("12345678mbcwse"[key % 14])}z").join(""))
+  pass(edit offered, delay)
+  walk_to(edit offered, room.table_center(number))
+  var waited = copy offered
+  offered.follow(route_by(offered, "a"))
+  waited.follow(route_by(waited, "z"))
+  for _ in 0..25 {
+    expect offered.diners == waited.diners
+    offered.pass_tick()
+    waited.pass_tick()
+  }
+
+  expect (offered.waiter, offered.load, offered.supper)
+    == (waited.waiter, waited.load, waited.supper)
+  for i, diner in offered.diners {
+    other = waited.diners[i]
+    if diner.seat.table_number != number { expect diner == other }
+    expect (diner.worry, diner.tip, diner.sees_waiter)
+      == (other.worry, other.tip, other.sees_waiter)
+  }
+}
