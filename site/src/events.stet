@@ -3,6 +3,7 @@
 import ./diner { Diner }
 import ./gaze { Seat }
 import ./items { Item }
+import ./room
 import ./shift { Shift }
 
 pub type Event =
@@ -11,6 +12,7 @@ pub type Event =
   | served(Seat, Int)
   | withdrew(Seat)
   | reassured(Seat)
+  | declined(room.TableNumber)
   | took_bite
   | lost_bite
 
@@ -18,11 +20,13 @@ pub type Event =
 pub fn Event.seat(self) -> Seat? {
   match self {
     :asked(seat, _) | :served(seat, _) | :withdrew(seat) | :reassured(seat) => seat
-    :picked_up(_) | :took_bite | :lost_bite => none
+    :picked_up(_) | :declined(_) | :took_bite | :lost_bite => none
   }
 }
 
-pub fn Event.table_number(self) -> Int? { (try @seat()).table_number }
+pub fn Event.table_number(self) -> Int? {
+  if self is :declined(number) { number } else { (try @seat()).table_number }
+}
 
 pub fn step(edit shift: Shift) -> List<Event> {
   before = copy shift
@@ -34,6 +38,11 @@ pub fn step(edit shift: Shift) -> List<Event> {
 
   for i, diner in shift.diners {
     if change_in(before.diners[i], diner) is some(event) { events.push(event) }
+  }
+
+  if before.waiter.is_ending_offer() and room.table_beside(shift.waiter.position()) is some(number) {
+    has_asked = events.any(event => event is :asked(seat, _) and seat.table_number == number)
+    if not has_asked { events.push(:declined(number)) }
   }
 
   if shift.supper.bites > before.supper.bites {

@@ -8,7 +8,7 @@ import ./shift { Shift }
 
 // The bites at one place share a mark. `after` is the time to the event, or to the last of the
 // bites.
-pub type Meaning = wait(time: Int) | omen(event: Event, after: Int, count: Int)
+pub type Meaning = wait(time: Int) | offer | omen(event: Event, after: Int, count: Int)
 
 // A mark is about the place `at`, and is drawn at `center`, which is as near to it as there's room.
 pub data Mark { meaning: Meaning, at: Point, center: Point }
@@ -22,12 +22,17 @@ data Disc { center: Point, radius: F64 }
 
 // `shown` is the moment that the room is drawn at.
 pub fn marks_for(route: Route, omens: [Omen], shown: Shift) -> List<Mark> {
-  waits = route.waits()
-  var marks = waits.map(((at, time)) => Mark { meaning: :wait(time), at, center: at })
+  stops = route.stops()
+  var marks = stops.map(((at, step)) => Mark {
+    meaning: if step is :wait(time) { :wait(time) } else { :offer },
+    at,
+    center: at,
+  })
+
   for omen in omens { add_omen(edit marks, omen) }
 
-  // The waiter will stand at each wait, so its mark is beside it from the first.
-  var taken = in_the_way(shown) + waits.map(((at, _)) => Disc { center: at, radius: 29.0 })
+  // The waiter will stand at each stop, so its mark is beside it from the first.
+  var taken = in_the_way(shown) + stops.map(((at, _)) => Disc { center: at, radius: 29.0 })
   for edit mark in marks {
     mark.center = free_place(mark.at, mark.radius(), taken)
     taken.push(Disc { center: mark.center, radius: mark.radius() })

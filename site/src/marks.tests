@@ -26,7 +26,9 @@ test "every omen has a mark, and none hides another, the ghost or a table's numb
   stops: [u8; 4],
 ) {
   set_time_limit(2m)
-  keys = stops.map(stop => "{Char("12345678mbcwse"[stop % 14])}{"z".repeat(stop % 16)}").join("")
+  keys = stops
+    .map(stop => "{Char("12345678mbcwse"[stop % 14])}{"z".repeat(stop % 16)}{"a".repeat(stop % 3)}")
+    .join("")
   expect_readable(night, route_by(Shift(night), keys))
 }
 
@@ -38,7 +40,14 @@ test "sixty waits a step apart, in the middle of a full house, can all be read" 
     route.extend_toward(F64(i) * 90.0)
   }
 
-  expect route.waits().size == 60
+  expect route.stops().size == 60
+  expect_readable(:saturday, route)
+}
+
+test "each of sixty offers at one table has a mark that can be read" {
+  shift = Shift(:saturday)
+  route = route_by(shift, "4 a*60")
+  expect marks_for(route, [], shift).count(mark => mark.meaning == :offer) == 60
   expect_readable(:saturday, route)
 }
 

@@ -14,10 +14,11 @@ polyline { fill: none; stroke-linecap: round; stroke-linejoin: round }
 .mark .length { font-size: 21px; letter-spacing: -1px }
 
 /* What's lost is drawn hollow. */
-.withdraws > circle, .loses > circle { fill: var(--night); stroke: currentColor; stroke-width: 3 }
-.withdraws > path, .loses > path { stroke: currentColor }
+.withdraws > circle, .loses > circle, .declines > circle { fill: var(--night); stroke: currentColor; stroke-width: 3 }
+.withdraws > path, .loses > path, .declines > path { stroke: currentColor }
 
 .waits, .waits-threads { color: #fff }
+.offers, .offers-threads, .declines, .declines-threads { color: var(--brass) }
 .asks, .asks-threads, .withdraws, .withdraws-threads, .loses, .loses-threads { color: var(--alarm) }
 .serves, .serves-threads, .eats, .eats-threads { color: var(--mint) }
 .calms, .calms-threads { color: var(--rose) }

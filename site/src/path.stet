@@ -50,11 +50,13 @@ view Symbol(meaning: Meaning) {
   match meaning {
     // A wait that's under way counts down in tenths.
     :wait(time) => <text class="length" y="7">"{in_seconds(time.ceil_div(100) * 100)}s"</text>
+    :offer => <path d={speech_bubble}/>
     :omen(event, _, count) => match event {
       :asked(_, _) => <text y="9">"!"</text>
       :served(_, _) => <text y="9">"✓"</text>
       :reassured(_) => <text y="9">"♥"</text>
       :withdrew(_) => <path d="M-7 -7 L7 7 M7 -7 L-7 7"/>
+      :declined(_) => <path d="{speech_bubble} M-11 10 L11 -10"/>
       :picked_up(item) => <g transform="scale(0.85)"><Dish item={item}/></g>
       :took_bite => {
         <path d={fork} transform="translate(-14 0)"/>
@@ -66,9 +68,12 @@ view Symbol(meaning: Meaning) {
 }
 
 const fork = "M-5 -11 v6 a5 5 0 0 0 10 0 v-6 M0 -11 v22"
+const speech_bubble = "M-6 -8 h12 q4 0 4 4 v5 q0 4 -4 4 h-5 l-6 5 v-5 q-5 0 -5 -4 v-5 q0 -4 4 -4Z"
 
 table kind_of(meaning: Meaning) -> Literal {
   :wait(_)                   => "waits"
+  :offer                     => "offers"
+  :omen(:declined(_), _, _)  => "declines"
   :omen(:asked(_, _), _, _)  => "asks"
   :omen(:served(_, _), _, _) => "serves"
   :omen(:reassured(_), _, _) => "calms"
@@ -79,12 +84,14 @@ table kind_of(meaning: Meaning) -> Literal {
 }
 
 fn describe(meaning: Meaning) -> Text {
+  if meaning == :offer { return "You ask “Anything else?”" }
   :omen(event, after, count) = meaning else return "You wait"
   what: Text = match event {
     :asked(seat, item) => "{seat.guest.title} asks for {item.name}"
     :served(seat, _) => "{seat.guest.title} is served"
     :reassured(seat) => "{seat.guest.title} is calmed"
     :withdrew(seat) => "{seat.guest.title} gives up"
+    :declined(number) => "Table {number} says “No, thank you”"
     :picked_up(item) => "You pick up {item.name}"
     :took_bite => "You’ve eaten {count.with_noun("bite", "bites")}"
     :lost_bite => "You lose a bite"

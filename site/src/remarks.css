@@ -10,7 +10,7 @@
   animation: drift 1.8s ease-out forwards;
 }
 
-.asking { color: var(--cream) }
+.asking, .declining { color: var(--cream) }
 .thanks { color: var(--mint) }
 .loss { color: var(--alarm) }
 .relief { color: var(--rose) }

@@ -47,15 +47,11 @@ pub fn Route.length(self) -> F64 {
   total
 }
 
-// Where each wait is, and how long.
-pub fn Route.waits(self) -> List<(Point, Int)> {
-  var found = List<(Point, Int)>(), at = @position
+// Each wait and offer, and where it is.
+pub fn Route.stops(self) -> List<(Point, Step)> {
+  var found = List<(Point, Step)>(), at = @position
   for step in @ahead {
-    match step {
-      :walk(to) => at = to
-      :wait(time) => found.push((at, time))
-      :offer(_) => {}
-    }
+    if step is :walk(to) { at = to } else { found.push((at, step)) }
   }
 
   found

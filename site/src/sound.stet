@@ -27,6 +27,7 @@ table tune(event: Event) -> List<F64> {
   :served(_, _) => [784.0, 988.0, 1568.0]
   :withdrew(_)  => [247.0, 208.0, 165.0]
   :reassured(_) => [659.0, 523.0]
+  :declined(_)  => [330.0, 294.0]
   :took_bite    => [196.0, 262.0, 330.0]
   :lost_bite    => [147.0]
 }
