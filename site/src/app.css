@@ -56,7 +56,8 @@ aside { grid-area: side; display: flex; flex-direction: column; gap: 0.6rem; con
 }
 
 @media (orientation: portrait) {
-  main { grid-template: "header header" "floor floor" "words planner" "side side" / minmax(0, 40rem) 4rem; gap: 0.3rem; align-content: start }
+  main { grid-template: "header header" "floor floor" "words planner" "side side" / minmax(0, 36.75rem) 7.25rem; gap: 0.3rem; align-content: start }
+  .words { line-height: 1 }
   main.planning { grid-template-areas: "header header" "floor floor" "planner planner" "words words" "side side" }
   .floor { justify-self: center; width: min(100%, max((100dvh - 11.6rem) * 640 / 1000, 17rem)) }
   aside { flex-flow: row wrap; gap: 0.4rem; contain: none; overflow: visible }

@@ -20,6 +20,8 @@ live advice: Text = if game.plan is some(plan) {
   "That’s as long as a path can be. Let go to walk it."
 } else if game.sketch is not none {
   "Time stands still while you draw. Red is where they’d see you, and ! is where one would ask."
+} else if game.has_refused_offer {
+  "You must be beside a table to ask “Anything else?”"
 } else if game.phase == :ready {
   "Draw a path through the room to begin, or just press where you want to go."
 } else {

@@ -40,7 +40,8 @@ pub fn step(edit shift: Shift) -> List<Event> {
     if change_in(before.diners[i], diner) is some(event) { events.push(event) }
   }
 
-  if before.waiter.is_ending_offer() and room.table_beside(shift.waiter.position()) is some(number) {
+  if before.waiter.is_ending_offer()
+      and room.table_beside(shift.waiter.position()) is some(number) {
     has_asked = events.any(event => event is :asked(seat, _) and seat.table_number == number)
     if not has_asked { events.push(:declined(number)) }
   }

@@ -22,6 +22,7 @@ pub type Phase = ready | playing | over
 const longest_frame = 250.0
 
 const news_lifetime = 1800
+const refusal_lifetime = 3000
 
 live saved = storage.slot("records", Records {})
 pub live records = @saved.value
@@ -57,6 +58,12 @@ pub data News { key id: Int, at: Int, event: Event }
 pub var recent_news: List<News> = []
 var news_count = 0
 
+// When an offer outside a plan was last refused, if no route or plan has been begun since.
+var offer_refused_at: Int? = none
+
+pub live has_refused_offer =
+  @phase != :over and @offer_refused_at is some(at) and @shift.now - at < refusal_lifetime
+
 // The milliseconds that have passed since the last tick.
 var leftover = 0.0
 
@@ -77,6 +84,7 @@ pub fn set_up(night: Night) {
   @pointer = none
   @leftover = 0.0
   @recent_news = []
+  @offer_refused_at = none
 }
 
 // The claims from here on say that nothing which is done to a plan, short of Go, touches the night.
@@ -136,6 +144,7 @@ fn set_off(take route: Route) {
 
   // An arrow that's still down would otherwise steer the waiter straight off the path.
   @held = []
+  @offer_refused_at = none
   @shift.follow(route)
 }
 
@@ -145,6 +154,7 @@ pub fn open_plan() {
   if @phase == :over or @drawn is not none { return }
   @plan = Plan(@shift.waiter.position())
   @held_before_plan = @held
+  @offer_refused_at = none
 }
 
 pub fn add_wait() {
@@ -186,6 +196,16 @@ pub fn head_for(place: Point) {
   var route = Route(@shift.waiter.position())
   extend_sketch(edit route, place)
   set_off(route)
+}
+
+// So does this, but only beside a table.
+pub fn offer() {
+  claim if old @plan is not none { identical(@shift, old @shift) and @phase == old @phase }
+
+  if edit @plan is some(plan) { return plan.add_offer() }
+  if @phase == :over or @sketch is not none { return }
+  var route = Route(@shift.waiter.position())
+  if route.add_offer() { set_off(route) } else { @offer_refused_at = @shift.now }
 }
 
 pub fn hold(direction: Point) {

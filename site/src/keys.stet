@@ -11,6 +11,7 @@ type Order =
   | eat
   | plan
   | wait
+  | offer
   | undo
   | set_down_spares
   | pause
@@ -29,6 +30,7 @@ const commands: List<Command<Order>> = [
   Command { id: Order.eat, label: "Go and eat", keys: "e" },
   Command { id: Order.plan, label: "Plan, or Go", keys: "d" },
   Command { id: Order.wait, label: "Wait", keys: "z" },
+  Command { id: Order.offer, label: "Anything else?", keys: "a" },
   Command { id: Order.undo, label: "Undo", keys: "backspace" },
   Command { id: Order.set_down_spares, label: "Set down spares", keys: "x" },
   pause_command,
@@ -100,6 +102,7 @@ fn carry_out(order: Order) {
     :plan if game.plan is none => game.open_plan()
     :plan => game.go()
     :wait => game.add_wait()
+    :offer => game.offer()
     :undo => game.undo()
     :set_down_spares => game.set_down_spares()
     :pause => game.pause()

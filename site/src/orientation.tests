@@ -90,6 +90,22 @@ test "the room, the plan's buttons and line, the goals and the requests fit with
   expect tab.bounding_box(css(".room")) == room_box
 }
 
+test "the offer's button fits both phones, in a plan and out of one, and so does why it's refused" {
+  set_time_limit(3m)
+  (width, height) = each((390, 800), (360, 640))
+  tab = open_muted_game()
+  tab.resize(width, height)
+  for (keys, also) in [
+    ("a", ".aims"), ("e a", ".tray"), ("d a", ".summary"), ("4 z*60 a", ".summary"),
+  ] {
+    press_keys(tab, keys)
+    wait(200ms)
+    expect_in_sight(tab, width, height, [".room", ".offer", ".advice", also])
+    expect tab.bounding_boxes(css(".planner button")).all(box => min(box.width, box.height) >= 44.0)
+    expect not tab.overflows_horizontally(css(".planner, .planner button"))
+  }
+}
+
 test "on a small phone, the result's buttons are in sight" {
   set_time_limit(2m)
   tab = open_muted_game()

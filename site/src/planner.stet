@@ -1,9 +1,12 @@
-// The buttons for a plan.
+// The buttons for an offer and for a plan.
 import ./game
 
 // The focus stays in the group when the button that had it goes.
 pub view PlanButtons() {
   <div class="planner" role="group" aria-label="Planning" tabindex="-1">
+    <button class="offer" aria-label="Anything else?" aria-keyshortcuts="A" on.click={game.offer()}>
+      <span>"Anything" <br/> "else? " <small>"A"</small></span>
+    </button>
     if game.plan is some(plan) {
       <button aria-label="Wait" aria-keyshortcuts="Z" on.click={game.add_wait()}>
         "Wait" <small>"Z"</small>

@@ -17,7 +17,9 @@ view Remark(event: Event) {
     :served(seat, pence) => <g class="thanks"><Words at={over(seat)} text="+{pence}p"/></g>
     :withdrew(seat) => <g class="loss"><Words at={over(seat)} text="Oh, never mind."/></g>
     :reassured(seat) => <g class="relief"><Words at={over(seat)} text="There you are ♥"/></g>
-    :declined(number) => <g class="declining"><Words at={room.table_center(number)} text="No, thank you"/></g>
+    :declined(number) => <g class="declining">
+      <Words at={room.table_center(number)} text="No, thank you"/>
+    </g>
     :took_bite => <g class="thanks"><Words at={room.supper_seat} text="Mm!"/></g>
     :lost_bite => <g class="loss"><Words at={room.supper_seat} text="Mmf!"/></g>
     :picked_up(_) => {}
