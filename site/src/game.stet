@@ -163,6 +163,12 @@ pub fn add_wait() {
   if edit @plan is some(plan) { plan.add_wait() }
 }
 
+pub fn prolong_wait() {
+  claim identical(@shift, old @shift) and @phase == old @phase
+
+  if edit @plan is some(plan) { plan.prolong_wait() }
+}
+
 // This ends a drag that's under way, which would otherwise draw straight back to the pointer.
 pub fn undo() {
   claim identical(@shift, old @shift) and @phase == old @phase

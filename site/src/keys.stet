@@ -61,6 +61,8 @@ pub fn press(event: KeyEvent) {
     event.prevent_default()
     if not event.repeat { game.hold(direction) }
     game.extend_plan_by_arrows()
+  } else if event.repeat and @listener.press(event, commands) == :wait {
+    game.prolong_wait()
   } else if event.repeat {
     ignore_repeat(event)
   } else if event.key == "Escape" {
@@ -85,7 +87,7 @@ pub fn press_while_paused(event: KeyEvent) {
   }
 }
 
-// A held key acts once. The browser would go on closing dialogs and pressing buttons.
+// Any other key acts once when it's held. The browser would go on closing dialogs and pressing buttons.
 fn ignore_repeat(event: KeyEvent) {
   if event.key is "Escape" | "Enter" { event.prevent_default() }
 }

@@ -3,8 +3,9 @@ import extra/undo
 import ./geometry { Point }
 import ./route { Route }
 
-// A drag adds many points, and so does an arrow that's held, but Undo takes each back as one.
-type Stroke = drag | arrow
+// A drag adds many times, and so does an arrow or a wait that's held, but Undo takes each back as
+// one.
+type Stroke = drag | arrow | wait
 
 // Why something that was asked for wasn't added.
 pub type Refusal = no_time_to_wait | no_time_to_offer | no_table
@@ -50,8 +51,18 @@ pub fn Plan.add_stretch(edit self, angle: F64) {
 }
 
 pub fn Plan.add_wait(edit self) {
+  if @stroke == :wait { @begin_stroke() }
+  @grow_by_wait()
+}
+
+// A wait that's held stops adding once anything else is done to the plan.
+pub fn Plan.prolong_wait(edit self) {
+  if @stroke == :wait { @grow_by_wait() }
+}
+
+fn Plan.grow_by_wait(edit self) {
   var longer = @route
-  if longer.add_wait() { @grow_to(longer, none) } else { @refusal = :no_time_to_wait }
+  if longer.add_wait() { @grow_to(longer, :wait) } else { @refusal = :no_time_to_wait }
 }
 
 pub fn Plan.add_offer(edit self) {

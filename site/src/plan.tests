@@ -4,7 +4,7 @@ import ./room
 
 type Across = Int where -50 <= it <= 1050
 type Down = Int where -50 <= it <= 690
-type Gesture = drag([(Across, Down); 3]) | key(u8) | arrow(u8) | wait | offer | undo
+type Gesture = drag([(Across, Down); 3]) | key(u8) | arrow(u8) | wait | held_wait | offer | undo
 
 fn make(edit plan: Plan, gesture: Gesture) {
   match gesture {
@@ -18,6 +18,10 @@ fn make(edit plan: Plan, gesture: Gesture) {
       for _ in 0..3 { plan.add_stretch(F64(turn) * 45.0) }
     }
     :wait => plan.add_wait()
+    :held_wait => {
+      plan.add_wait()
+      for _ in 0..24 { plan.prolong_wait() }
+    }
     :offer => plan.add_offer()
     :undo => plan.undo()
   }

@@ -1,6 +1,9 @@
 // The buttons for an offer and for a plan.
 import ./game
 
+const hold_delay = 400ms
+const hold_interval = 100ms
+
 // The focus stays in the group when the button that had it goes.
 pub view PlanButtons() {
   <div class="planner" role="group" aria-label="Planning" tabindex="-1">
@@ -8,9 +11,7 @@ pub view PlanButtons() {
       <span>"Anything" <br/> "else? " <small>"A"</small></span>
     </button>
     if game.plan is some(plan) {
-      <button aria-label="Wait" aria-keyshortcuts="Z" on.click={game.add_wait()}>
-        "Wait" <small>"Z"</small>
-      </button>
+      <WaitButton/>
       <button
         aria-label="Undo"
         aria-keyshortcuts="Backspace"
@@ -31,4 +32,48 @@ pub view PlanButtons() {
       </button>
     }
   </div>
+}
+
+// A button doesn't repeat as a key does, so this one keeps its own time.
+view WaitButton() {
+  var is_down = false
+  var was_held = false
+
+  task repeat {
+    run while @is_down
+
+    await sleep(hold_delay)
+    @was_held = true
+    game.add_wait()
+    loop {
+      await sleep(hold_interval)
+      game.prolong_wait()
+    }
+  }
+
+  // A button that's let go in another window, or behind the help, is never reported.
+  task let_go_when_away {
+    run while @is_down
+    restart on game.is_paused
+
+    if not game.is_paused { await Window.wait_for(["blur"]) }
+    @is_down = false
+  }
+
+  <button
+    aria-label="Wait"
+    aria-keyshortcuts="Z"
+    on.pointerdown={
+      @is_down = event.button == 0
+      @was_held = false
+    }
+    on.pointerup={@is_down = false}
+    on.pointerleave={@is_down = false}
+    on.pointercancel={@is_down = false}
+    on.contextmenu={event.prevent_default()}
+    // The click that ends a hold adds nothing more. One from the keyboard has no count.
+    on.click={if not @was_held or event.click_count == 0 { game.add_wait() }}
+  >
+    "Wait" <small>"Z"</small>
+  </button>
 }

@@ -3,7 +3,7 @@ import ./geometry { Point, point }
 import ./items { Item }
 import ./page_helpers {
   click_at, corners_of, is_waiter_at, open_game, open_muted_game, point_to, position_of, press_keys,
-  summary,
+  summary, time_ahead,
 }
 import ./room
 
@@ -171,6 +171,83 @@ test "the sixty-first wait adds nothing, and says why" {
   expect tab.texts(css(".advice")) == ["A plan holds at most 30 seconds of waits."]
   tab.press("backspace")
   expect summary(tab).starts_with("34.46 seconds") and not tab.has_text(css(".advice"), "at most")
+}
+
+test "a held Z fills the plan with waits, which leave no time for an offer and go in one Undo" {
+  set_time_limit(2m)
+  tab = open_muted_game()
+  press_keys(tab, "d 1")
+  tab.key_down("z")
+  for _ in 0..62 { tab.key_repeat("z") }
+  tab.key_up("z")
+  expect tab.texts(css(".waits text")) == ["30s"]
+  tab.press("a")
+  expect summary(tab).starts_with("32.02 seconds") and tab.count(css(".offers")) == 0
+  expect tab.texts(css(".advice"))
+    == ["A plan holds at most 30 seconds of waits, and offers count too."]
+  tab.press("backspace")
+  expect summary(tab).starts_with("2.02 seconds") and tab.count(css(".waits")) == 0
+}
+
+test "each hold of Z is its own piece to undo, and adds nothing after an Undo" {
+  tab = open_muted_game()
+  press_keys(tab, "d z")
+  tab.key_down("z")
+  for _ in 0..3 { tab.key_repeat("z") }
+  expect time_ahead(tab) == 2500ms
+  tab.press("backspace")
+  tab.key_repeat("z")
+  expect time_ahead(tab) == 500ms
+}
+
+test "a held Wait adds ten waits a second until it's let go, by the mouse or by a finger" {
+  set_time_limit(2m)
+  by_finger = each(false, true)
+  tab = open_muted_game()
+  tab.click("Plan")
+  tab.click("Wait")
+  if by_finger { tab.finger_down("Wait", 20.0, 20.0) } else { press_down_on_wait(tab) }
+  wait(1350ms)
+  if by_finger { tab.finger_up() } else { tab.pointer_up() }
+  wait(1s)
+  expect time_ahead(tab) == 5500ms
+  tab.click("Undo")
+  expect time_ahead(tab) == 500ms
+  tab.tap("Wait")
+  expect time_ahead(tab) == 1s
+}
+
+fn press_down_on_wait(tab: BrowserTab) {
+  tab.hover("Wait")
+  tab.pointer_down()
+}
+
+type Interruption = slide_off | pause | look_away | new_plan
+
+test "a held Wait stops when it's interrupted, and the keyboard can still press it" {
+  set_time_limit(2m)
+  interruption = Interruption.all[each(0..Interruption.all.size)]
+  tab = open_muted_game()
+  tab.click("Plan")
+  press_down_on_wait(tab)
+  wait(550ms)
+  match interruption {
+    :slide_off => point_to(tab, room.kitchen_door)
+    :pause => press_keys(tab, "p p")
+    :look_away => {
+      tab.hide()
+      tab.show()
+    }
+    :new_plan => {
+      tab.press("escape")
+      press_keys(tab, "d zz")
+    }
+  }
+
+  wait(1s)
+  expect time_ahead(tab) == 1s
+  tab.press_in("Wait", "enter")
+  expect time_ahead(tab) == 1500ms
 }
 
 test "Escape cancels a plan just after it has closed the help" {
