@@ -13,9 +13,9 @@ pub type Meaning = wait(time: Int) | offer | omen(event: Event, after: Int, coun
 // A mark is about the place `at`, and is drawn at `center`, which is as near to it as there's room.
 pub data Mark { meaning: Meaning, at: Point, center: Point }
 
-// The larger ones have a number in them.
+// The one for bites has both a fork and a number in it. The rest are a little smaller than a diner.
 pub fn Mark.radius(self) -> F64 {
-  if @meaning is :wait(_) | :omen(:took_bite, _, _) { 28.0 } else { 18.0 }
+  if @meaning is :omen(:took_bite, _, _) { 28.0 } else { 18.0 }
 }
 
 data Disc { center: Point, radius: F64 }
@@ -55,7 +55,12 @@ fn add_omen(edit marks: List<Mark>, omen: Omen) {
 }
 
 fn in_the_way(shown: Shift) -> List<Disc> {
-  var discs = [Disc { center: room.supper_table, radius: 26.0 }].list()
+  // The word stays upright when the room is turned, so its disc has room for it either way.
+  var discs: List<Disc> = [
+    Disc { center: room.supper_table, radius: 26.0 },
+    Disc { center: room.supper_label, radius: 30.0 },
+  ]
+
   if not shown.waiter.is_walking() {
     discs.push(Disc { center: shown.waiter.position(), radius: 29.0 })
   }

@@ -11,6 +11,7 @@ fn expect_readable(night: Night, route: Route) {
   for i, mark in marks {
     expect room.within_walls(mark.center) == mark.center
     expect mark.center.distance_to(route.end()) >= mark.radius() + 25.0
+    expect mark.center.distance_to(room.supper_label) >= mark.radius() + 28.0
     for number in 1..=room.table_count {
       expect mark.center.distance_to(room.table_center(number)) >= mark.radius() + 10.0
     }
@@ -21,7 +22,7 @@ fn expect_readable(night: Night, route: Route) {
   }
 }
 
-test "every omen has a mark, and none hides another, the ghost or a table's number" (
+test "every omen has a mark, and none hides another, the ghost or a label" (
   night: Night,
   stops: [u8; 4],
 ) {

@@ -12,6 +12,9 @@ polyline { fill: none; stroke-linecap: round; stroke-linejoin: round }
 .mark > path { fill: none; stroke: var(--night); stroke-width: 3; stroke-linecap: round }
 .mark text { fill: var(--night); font: 700 26px sans-serif }
 .mark .length { font-size: 21px; letter-spacing: -1px }
+.mark .seconds { font-size: 19px; letter-spacing: -1px }
+.mark .seconds.long { font-size: 15px }
+.seconds tspan { font-size: 12px }
 
 /* What's lost is drawn hollow. */
 .withdraws > circle, .loses > circle, .declines > circle { fill: var(--night); stroke: currentColor; stroke-width: 3 }

@@ -49,7 +49,7 @@ view Threads(mark: Mark) {
 view Symbol(meaning: Meaning) {
   match meaning {
     // A wait that's under way counts down in tenths.
-    :wait(time) => <text class="length" y="7">"{in_seconds(time.ceil_div(100) * 100)}s"</text>
+    :wait(time) => <Seconds amount={in_seconds(time.ceil_div(100) * 100)}/>
     :offer => <path d={speech_bubble}/>
     :omen(event, _, count) => match event {
       :asked(_, _) => <text y="9">"!"</text>
@@ -65,6 +65,10 @@ view Symbol(meaning: Meaning) {
       :lost_bite => <path d="{fork} M-11 10 L11 -8"/>
     }
   }
+}
+
+view Seconds(amount: Str) {
+  <text class="seconds" class.long={amount.size > 3} y="6">{amount} <tspan>"s"</tspan></text>
 }
 
 const fork = "M-5 -11 v6 a5 5 0 0 0 10 0 v-6 M0 -11 v22"

@@ -1,4 +1,5 @@
 import test_tabs { BrowserTab, css, wait }
+import ./geometry { point }
 import ./page_helpers { open_muted_game, press_keys }
 
 with test_tabs
@@ -60,4 +61,35 @@ test "a plan that's made partway through a bite carries it on" {
   expect tab.is_visible("0 of 12 bites") and waits(tab) == ["0.5s"]
   wait(20ms)
   expect tab.is_visible("1 of 12 bites")
+}
+
+test "a wait's mark is no bigger than a diner, and has room for its time" {
+  set_time_limit(2m)
+  tab = open_muted_game()
+  press_keys(tab, "d z 1 z*21")
+  diner = tab.bounding_box(css(".diner[data-guest=colonel]"))
+  expect waits(tab) == ["0.5s", "10.5s"]
+  times = tab.bounding_boxes(css(".waits text"))
+  for i, mark in tab.bounding_boxes(css(".waits circle")) {
+    expect max(mark.width, mark.height) <= min(diner.width, diner.height)
+    expect times[i].width <= mark.width
+  }
+}
+
+test "no mark covers the word Supper, whichever way the room is turned" {
+  set_time_limit(3m)
+  tab = open_muted_game()
+  tab.resize(each(1280, 390), 800)
+  for keys in ["d 1 e z*30", "z*30"] {
+    press_keys(tab, keys)
+    word = tab.bounding_box(css(".supper-label"))
+    for mark in tab.bounding_boxes(css(".mark > circle")) {
+      center = point(mark.x + mark.width / 2.0, mark.y + mark.height / 2.0)
+      nearest = point(
+        center.x.clamp(word.x, word.x + word.width),
+        center.y.clamp(word.y, word.y + word.height),
+      )
+      expect center.distance_to(nearest) >= mark.width / 2.0
+    }
+  }
 }

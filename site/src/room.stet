@@ -48,6 +48,7 @@ pub const screen = [
 pub const kitchen_door = point(112.0, 586.0)
 pub const supper_table = point(960.0, 320.0)
 pub const supper_seat = point(918.0, 320.0)
+pub const supper_label = point(956.0, 376.0)
 
 // Where an item is laid out, and where the waiter stands to pick it up.
 pub fn dish(item: Item) -> Point { point(46.0, station(item).y) }

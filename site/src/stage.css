@@ -17,7 +17,7 @@
 .time-stamp .amount { font-size: 27px; font-weight: 700 }
 
 .bite { color: var(--mint) }
-.supper-label { fill: var(--cream); font-size: 15px }
+.supper-label { fill: var(--cream); stroke: #4a2f26; stroke-width: 4; stroke-linejoin: round; paint-order: stroke; font-size: 15px }
 
 .suggestion { fill: none; stroke: #fff9; stroke-width: 5; stroke-linecap: round; stroke-dasharray: 0 14; animation: march 0.7s linear infinite }
 .beacon { fill: none; stroke: #fff; stroke-width: 3; animation: ripple 1.5s ease-out infinite }

@@ -65,6 +65,8 @@ view Layers() {
   if game.future is some(future) { <TimeStamp future={future}/> } else { <Remarks/> }
   if game.phase == :ready and game.drawn is none { <Invitation/> }
   <Marks marks={marks_for(@route, game.outlook?.omens else [], @shown)}/>
+  // The marks keep clear of this, and it's drawn over any line that leads to one.
+  <Sign at={room.supper_label}><text class="supper-label">"Supper"</text></Sign>
 }
 
 view TimeStamp(future: Shift) {
@@ -95,7 +97,6 @@ view SupperTable(shift: Shift) {
     </g>
     <g class="bite"><Dial radius={26.0} share={shift.supper.progress(shift.now)}/></g>
   </Sign>
-  <Sign at={room.supper_table + point(-4.0, 56.0)}><text class="supper-label">"Supper"</text></Sign>
 }
 
 view Waiter() {
