@@ -49,10 +49,13 @@ view Rules(night: Night) {
       "Plan stops the clock. Each press or drag adds to the plan, and the room turns blue to show the moment when it ends. Go walks it, Undo takes back the last piece, and Cancel drops it."
     </Rule>
     <Rule title="Waiting">
-      "In a plan, Wait adds half a second of standing, up to 30 seconds in all. Wait for a head to turn or a menu to rise, or to take a spare or a bite. A new order drops the rest of the plan."
+      "In a plan, Wait adds half a second of standing, up to 30 seconds in all. Hold it to add more. Wait for a head to turn or a menu to rise, or to take a spare or a bite. A new order drops the rest of the plan."
+    </Rule>
+    <Rule title="Anything else?">
+      "Beside a table, stand for half a second and ask. Its diners order at once, whichever way they’re looking, unless a menu hides you or their gaze is pale. In a plan, it counts as a wait."
     </Rule>
     <Rule title="Marks">
-      "Red is where they’d see you. ! is a request, ✓ a serving, ♥ someone calmed and ✕ someone giving up. A fork counts bites, and is struck out where one is lost. White is a wait."
+      "Red is where they’d see you. ! is a request, ✓ a serving, ♥ someone calmed and ✕ someone giving up. A fork counts bites, and is struck out where one is lost. White is a wait. A speech bubble is “Anything else?”, and is struck out for “No, thank you”."
     </Rule>
     <Rule title="Being seen">
       "Stay in a golden gaze for about half a second, and its owner asks for something. Pillars, the screen and raised menus block the view. A pale, dashed gaze is harmless for now."

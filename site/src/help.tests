@@ -87,3 +87,14 @@ test "the help explains plans and tonight's ribbon, and lists the keys for a pla
   tab.click("Keys")
   for label in ["Plan, or Go", "Wait", "Undo"] { expect tab.has_text(css(".shortcuts"), label) }
 }
+
+test "the help explains offers and held waits, and lists the key for an offer" {
+  tab = open_tab("/")
+  tab.press("p")
+  for words in ["Beside a table", "unless a menu hides you", "A speech bubble", "Hold it"] {
+    expect tab.has_text(css(".rules"), words)
+  }
+
+  tab.click("Keys")
+  expect tab.has_text(css(".shortcuts"), "Anything else?")
+}
