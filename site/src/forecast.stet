@@ -48,14 +48,14 @@ pub fn forecast(shift: Shift, route: Route) -> Forecast {
   found
 }
 
-// These two are what Go and the clock do. Only the claims above use them.
-fn sent_along(shift: Shift, route: Route) -> Shift {
+// These two are what Go and the clock do. Only claims use them.
+pub fn sent_along(shift: Shift, route: Route) -> Shift {
   var sent = shift
   sent.follow(route)
   sent
 }
 
-fn after_tick(shift: Shift) -> Shift {
+pub fn after_tick(shift: Shift) -> Shift {
   var later = shift
   later.pass_tick()
   later

@@ -11,6 +11,7 @@ import ./outcome { Outcome }
 import ./plan { Plan }
 import ./records { Records }
 import ./ribbons { Ribbons, earns_ribbon }
+import ./room
 import ./route { Route }
 import ./shift { Shift }
 import ./sound
@@ -207,6 +208,9 @@ pub fn head_for(place: Point) {
 // So does this, but only beside a table.
 pub fn offer() {
   claim if old @plan is not none { identical(@shift, old @shift) and @phase == old @phase }
+  claim if room.table_beside(old @shift.waiter.position()) is none {
+    identical(@shift, old @shift) and @phase == old @phase
+  }
 
   if edit @plan is some(plan) { return plan.add_offer() }
   if @phase == :over or @sketch is not none { return }

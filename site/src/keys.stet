@@ -87,7 +87,8 @@ pub fn press_while_paused(event: KeyEvent) {
   }
 }
 
-// Any other key acts once when it's held. The browser would go on closing dialogs and pressing buttons.
+// Any other key acts once when it's held. The browser would go on closing dialogs and pressing
+// buttons.
 fn ignore_repeat(event: KeyEvent) {
   if event.key is "Escape" | "Enter" { event.prevent_default() }
 }

@@ -64,6 +64,8 @@ pub fn is_at_table(position: Point, number: TableNumber) -> Bool {
 
 // The tables are too far apart for anyone to be at two.
 pub fn table_beside(position: Point) -> TableNumber? {
+  claim (result is none) == every number in 1..=8 { not is_at_table(position, number) }
+
   for number in 1..=table_count {
     if is_at_table(position, number) { return number }
   }

@@ -106,6 +106,15 @@ pub fn Route.add_wait(edit self) -> Bool {
 
 // Returns false if the route ends beside no table, or can hold no more.
 pub fn Route.add_offer(edit self) -> Bool {
+  spec before = (old @ahead).sum(step => step.time_standing())
+  spec has_table = any number in 1..=8 { room.is_at_table((old self).end(), number) }
+  claim result == (has_table and before + 500 <= 30_000)
+  claim if result {
+    identical(@ahead, old @ahead + [Step.offer(500)])
+  } else {
+    identical(self, old self)
+  }
+
   if not @ends_at_table() or not @has_time_to_stand() { return false }
   @ahead.push(:offer(wait_time))
   true

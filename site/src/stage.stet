@@ -65,6 +65,7 @@ view Layers() {
   if game.future is some(future) { <TimeStamp future={future}/> } else { <Remarks/> }
   if game.phase == :ready and game.drawn is none { <Invitation/> }
   <Marks marks={marks_for(@route, game.outlook?.omens else [], @shown)}/>
+
   // The marks keep clear of this, and it's drawn over any line that leads to one.
   <Sign at={room.supper_label}><text class="supper-label">"Supper"</text></Sign>
 }
