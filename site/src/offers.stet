@@ -36,8 +36,6 @@ proof fn line_stays_clear(one: Shift, other: Shift, i: Int) {
   require 0 <= i < one.diners.size and one.diners.size == other.diners.size
   require every j, diner in one.diners { identical(diner.seat, other.diners[j].seat) }
   claim if has_clear_line(one.diners[i], one) { has_clear_line(other.diners[i], other) }
-
-  prove every j, diner in other.diners { identical(diner.seat, one.diners[j].seat) }
 }
 
 // With no offer and no serving, all that becomes of a diner follows from whether they see the
