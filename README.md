@@ -39,8 +39,8 @@ who's reading, or is hidden by a neighbor's menu, asks for nothing.
 
 The brief, in SPEC.md, leaves the numbers open. These are the ones that were chosen.
 
-- **Sight.** A diner asks after 0.3 to 0.8 seconds of seeing you, depending on who they are. Pillars,
-  the screen and raised menus block the view, but tables and other diners don't.
+- **Sight.** Without an offer, a diner asks after 0.3 to 0.8 seconds of seeing you, depending on who they are.
+  Pillars, the screen and raised menus block the view, but tables and other diners don't.
 - **Requests.** A diner has one at a time, and withdraws it after 30 seconds. Once it's served or
   withdrawn, they ask for nothing for 12 seconds. One that's still waiting at closing costs nothing.
 - **Worry.** After 30 to 52 seconds without a sight of you, a diner frets. Some are partway there when
@@ -73,7 +73,7 @@ The brief, in SPEC.md, leaves the numbers open. These are the ones that were cho
   always did.
 - **Making an offer.** Outside a plan it replaces what the waiter was doing, and any new order drops it, even
   another offer. In a plan it's added at the end, and counts toward the 30 seconds of waits. Away from the
-  tables it changes nothing, and the advice says why.
+  tables it changes nothing, and the advice says why. During a drawing it's ignored, as other orders are.
 - **Marks.** A wait's is no bigger than a diner. None hides another, a table's number or the word "Supper".
 - **Looking ahead.** While a plan is open, the room shows the moment when it ends, or closing time if
   that's sooner. The clock, the tips and the panels show the present.
@@ -85,13 +85,16 @@ Nothing is random, so a night can be learned.
 promises.stet states most of these. It spells out the amounts and doesn't borrow the game's constants,
 so changing a rule means changing it there too. A tick is a fiftieth of a second.
 
-- **A new request needs a clear line of sight.** Its diner isn't reading, and no pillar, leaf of the
-  screen or raised menu is between their eye and the waiter. opacity.stet proves that a line with any
-  point in a pillar, or on a leaf or a menu, counts as blocked. Positions are rounded to a thousandth of
+- **A new request needs a clear line of sight,** even after an offer. Its diner isn't reading, and no pillar,
+  leaf of the screen or raised menu is between their eye and the waiter. opacity.stet proves that a line with
+  any point in a pillar, or on a leaf or a menu, counts as blocked. Positions are rounded to a thousandth of
   the room's length for this.
 - **Diners do see and ask.** Except in the tick when they're served, they see a waiter who's in their gaze
   on a line that isn't counted as blocked. They ask just when they've stared for their own time, of 0.3
-  to 0.8 seconds, and never within 12 seconds of the end of their last request.
+  to 0.8 seconds, or when an offer ends beside their table on such a line, wherever they're looking. They ask
+  for their next wish, and never while they have a request or within 12 seconds of the end of their last.
+- **To every other table, an offer is a wait.** offers.stet proves that any tick of an offer leaves a diner at
+  another table exactly as that tick of a wait would. That it lasts as many ticks is only tested.
 - **A request stays with the person who made it,** unchanged, until it's served from beside their table
   or has waited 30 seconds, when it's withdrawn. Every request that was made is counted as served,
   withdrawn or waiting.
@@ -124,22 +127,25 @@ so changing a rule means changing it there too. A tick is a fiftieth of a second
 - **Making, undoing or canceling a plan** changes nothing in the shift, and doesn't start the night. That's
   claimed of each function in game.stet that does one of those, and rests on Stet's experimental model of
   a page.
-- **A route never holds more than 30 seconds of waits.** Adding one adds half a second whenever that fits,
-  and otherwise changes nothing. The rules above hold during a wait, as in any other tick.
+- **A route never holds more than 30 seconds of waits and offers.** Adding a wait adds half a second whenever
+  that fits, and otherwise changes nothing. So does adding an offer, which also needs the route to end beside
+  a table. The rules above hold during either, as in any other tick.
+- **An offer away from the tables** changes nothing in the shift, and doesn't start the night. This rests on
+  the model of a page too.
 
 ## Where the proofs stop
 
 - They take as given where the eyes, menus and furniture are, when a menu is up, where a gaze points and
-  how far it reaches, and what counts as beside a table, at a dish or at the supper. They also take as
-  given how a bite's time grows as the plate cools, and which results earn a star. Those are tested by
-  example.
+  how far it reaches, where a route ends, and what counts as beside a table, at a dish or at the supper. They
+  also take as given each diner's next wish, how a bite's time grows as the plate cools, and which results
+  earn a star. Those are tested by example.
 - Most are about the methods of `Shift`, `Records` and `Ribbons`. That the page runs the clock properly,
   stops it for a plan, hands the plan's route to the waiter at Go, starts a new shift only when asked,
   and saves each result and ribbon is only tested. A function in shift.stet that isn't
   a method would be held to the claims on a shift's state, but not to those on how it changes.
 - They say nothing of a call that panics. Outside a tick, as in finding a way or drawing the page, it
-  isn't proved that none does. `stet prove` lists two functions as assumed to return, since they'd
-  overflow at a time far beyond any night's end.
+  isn't proved that none does. `stet prove` lists four functions as assumed to return, since they'd
+  overflow at a time or a count of requests far beyond any night's.
 
 ## What's only tested
 
@@ -147,13 +153,17 @@ so changing a rule means changing it there too. A tick is a fiftieth of a second
 - The waiter's pace, that no path leads through furniture, and that the screen hides the supper from
   every table.
 - That the light on the floor matches what a diner sees, and that a drawing's marks come true.
-- That a wait lasts its time and leaves the waiter standing, what Undo takes back, the plan's line, and that
-  the room draws the moment that was worked out. That marks don't hide each other, even with sixty waits.
+- That a wait or an offer lasts its time and leaves the waiter standing, that a new order drops it, and when
+  a table says "No, thank you". What a held Z or Wait adds, what Undo takes back, the plan's line, and that
+  the room draws the moment that was worked out.
+- That marks hide neither each other nor the word "Supper", even with sixty waits or offers, and that a wait's
+  is no bigger than a diner.
+- That a night without an offer goes as it did before there were any, by ten whole nights that were recorded then.
 - That pressing a dish fetches it, that the keys draw what a pointer does, and that the amounts in the
   help are the real ones.
 - That all three stars can be won on each night, which a simple robot does. So can each ribbon, by the
   plans in robot.tests, which use only the keys. Tuesday's are also played through the page.
-- That the room, the plan's buttons and line, the goals and the count of requests fit at 390×800 and 360×640.
+- That the room, the buttons, the plan's line, the goals and the count of requests fit at 390×800 and 360×640.
 - What the page shows, its pointer, touch and keys, pausing, and the saved results, from one tab or two.
   Nothing checks how the sounds sound.
 
@@ -164,7 +174,7 @@ It's all in site/src.
 | Part | Files |
 |-|-|
 | The rules, which have no vars or views | shift, diner, gaze, sight, load, supper, waiter, route, plan, room |
-| What's claimed of them | promises, opacity |
+| What's claimed of them | promises, opacity, offers |
 | The cast and the goals | guests, items, nights, outcome, records, ribbons |
 | Worked out from a shift, for the page | events, forecast, marks, outline, coach |
 | The page's state | game, keys, orientation, sound |
