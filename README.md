@@ -82,26 +82,27 @@ Nothing is random, so a night can be learned.
 
 ## What's proved
 
-promises.stet states most of these. It spells out the amounts and doesn't borrow the game's constants,
-so changing a rule means changing it there too. A tick is a fiftieth of a second.
+The game moves in ticks, each a fiftieth of a second. A route is the walks, waits and offers that the waiter has
+still to make, or that a plan holds. promises.stet states most of these rules. It spells out their amounts, so
+changing one in the game means changing it there too.
 
 - **A new request needs a clear line of sight,** even after an offer. Its diner isn't reading, and no pillar,
-  leaf of the screen or raised menu is between their eye and the waiter. opacity.stet proves that a line with
-  any point in a pillar, or on a leaf or a menu, counts as blocked. Positions are rounded to a thousandth of
-  the room's length for this.
-- **Diners do see and ask.** Except in the tick when they're served, they see a waiter who's in their gaze
-  on a line that isn't counted as blocked. They ask just when they've stared for their own time, of 0.3
-  to 0.8 seconds, or when an offer ends beside their table on such a line, wherever they're looking. They ask
-  for their next wish, and never while they have a request or within 12 seconds of the end of their last.
-- **To every other table, an offer is a wait.** offers.stet proves that any tick of an offer leaves a diner at
-  another table exactly as that tick of a wait would. That it lasts as many ticks is only tested.
+  leaf of the screen or raised menu is between their eye and the waiter. A line that touches any of those
+  counts as blocked.
+- **Diners do see and ask.** A diner sees a waiter who's in their gaze on a clear line, except in the tick when
+  they're served. They ask once they've stared for their own time, of 0.3 to 0.8 seconds, or when an offer ends
+  beside their table on a clear line, and at no other time. They ask for their next wish, and never while they
+  have a request or within 12 seconds of the end of their last.
+- **To every other table, an offer is a wait.** Each tick of an offer leaves a diner at another table exactly
+  as that tick of a wait would.
 - **A request stays with the person who made it,** unchanged, until it's served from beside their table
   or has waited 30 seconds, when it's withdrawn. Every request that was made is counted as served,
   withdrawn or waiting.
 - **What's carried adds up.** In a tick it gains only what's picked up at a dish, and loses just one of
-  what each served diner had asked for. Given room, going by a dish picks up one that's needed, and any
-  stop there picks one up if none is carried. Nobody is left waiting for something that's still being
-  carried beside their table.
+  what each served diner had asked for. Given room, going by a dish picks up one that's needed, and coming to
+  a stop there picks one up if none is carried. Making room later in that stop doesn't bring a spare.
+- **Whoever can be served is.** No tick leaves a diner waiting for something that's still being carried beside
+  their table, unless they asked in that very tick. So a plan that ends with an offer shows its requests unserved.
 - **The tray never holds more than its three slots,** and never wine or soup. The hands never hold more
   than two things.
 - **Each bite takes an uninterrupted stop** of 2 to 3.2 seconds, all of it at the supper with a hand
@@ -109,43 +110,46 @@ so changing a rule means changing it there too. A tick is a fiftieth of a second
   does get a bite eaten, until all twelve are gone.
 - **Tips start and change by just the amounts above,** each of them tripled for the Critic, and no tip
   goes below nothing.
-- **Worry** grows with the clock while the waiter is out of sight. Each tick in view takes 3.2 seconds
-  off it, and being served ends it.
-- **Between ticks, no diner, bite or clock changes,** the waiter stays put, and nothing is picked up.
-  That's claimed of every other public method of a shift, including one that's added later. Setting
+- **Worry** grows with the clock while the waiter is out of sight, until the diner frets. Each tick in view
+  takes 3.2 seconds off it, and being served ends it.
+- **Between ticks, no diner, bite or clock changes,** the waiter stays put, and nothing is picked up. Setting
   something down drops just that, and setting down the spares drops just what nobody wants. Once the
   night has closed, a tick changes nothing.
-- **A tick never panics,** so no sum in it overflows, however the night is played.
+- **The rules never panic during a tick,** so none of their sums overflows, however the night is played.
 - **A night's record** is replaced only by a better result, and always is. Each star is kept from the
   first time that it's earned, and none is given for anything else.
 - **A ribbon is awarded just when it's earned,** by a night that has closed with twelve bites, fair tips and
-  no more requests than its limit, counting those served, withdrawn and waiting. No method of `Ribbons`
-  loses one, including one that's added later. A verdict says "barely noticed" just when it's told that
-  the try earned the ribbon.
-- **The moment that a plan looks ahead to** is exactly the shift that the clock would bring by then, to a
-  waiter who's given that route and left alone. By then the route has ended or the night has closed.
-- **Making, undoing or canceling a plan** changes nothing in the shift, and doesn't start the night. That's
-  claimed of each function in game.stet that does one of those, and rests on Stet's experimental model of
-  a page.
-- **A route never holds more than 30 seconds of waits and offers.** Adding a wait adds half a second whenever
-  that fits, and otherwise changes nothing. So does adding an offer, which also needs the route to end beside
-  a table. The rules above hold during either, as in any other tick.
-- **An offer away from the tables** changes nothing in the shift, and doesn't start the night. This rests on
-  the model of a page too.
+  no more requests than its limit, counting those served, withdrawn and waiting. Once it's awarded, the rules
+  never take it away. A verdict says "barely noticed" just when it's told that the try earned the ribbon.
+- **A plan's look ahead comes true.** It's exactly how the night would stand at that moment, if the waiter were
+  given the plan's route and left alone. The moment is no earlier than the route's end, unless the night closes
+  first. That it's no later is only tested.
+- **Making, undoing or canceling a plan** changes nothing in the night, and doesn't start it. Nor does an offer
+  away from the tables.
+- **A route never holds more than 30 seconds of waits and offers.** Adding either adds half a second if that
+  fits, and otherwise changes nothing. An offer also needs the route to end beside a table, and goes at its end.
+  That a wait goes at the end too, and that a press adds just one, is only tested.
 
 ## Where the proofs stop
 
-- They take as given where the eyes, menus and furniture are, when a menu is up, where a gaze points and
-  how far it reaches, where a route ends, and what counts as beside a table, at a dish or at the supper. They
-  also take as given each diner's next wish, how a bite's time grows as the plate cools, and which results
-  earn a star. Those are tested by example.
-- Most are about the methods of `Shift`, `Records` and `Ribbons`. That the page runs the clock properly,
-  stops it for a plan, hands the plan's route to the waiter at Go, starts a new shift only when asked,
-  and saves each result and ribbon is only tested. A function in shift.stet that isn't
-  a method would be held to the claims on a shift's state, but not to those on how it changes.
-- They say nothing of a call that panics. Outside a tick, as in finding a way or drawing the page, it
-  isn't proved that none does. `stet prove` lists four functions as assumed to return, since they'd
-  overflow at a time or a count of requests far beyond any night's.
+- **The room.** They take as given where the eyes, menus and furniture are, when a menu is up, what a gaze takes
+  in, and what counts as beside a table, at a dish or at the supper. A line of sight is judged between positions
+  that are rounded to a thousandth of the room's length, and the rounding isn't proved. All of that is tested by
+  example.
+- **The cast and the goals.** They also take as given each night's length, each diner's next wish, how a bite's
+  time grows as the plate cools, and which results earn a star. Those are tested by example too.
+- **Following a route.** The rules hold wherever the waiter is. Where a route ends, that the waiter walks along
+  it, and how long its waits and offers last are only tested.
+- **The page.** That it runs the clock properly, stops it for a plan, hands the plan's route to the waiter at Go,
+  starts a new night only when asked, and shows and saves each result and ribbon is only tested. That planning
+  or a refused offer leaves the night alone is proved of the page's functions in game.stet, by Stet's
+  experimental model of a page.
+- **Panics.** The proofs say nothing of a call that panics, and only the rules' own tick is proved not to. Finding
+  a way, steering by the arrows, and the page's marks, remarks and sounds aren't. `stet prove` lists four functions
+  as assumed to return, since they'd overflow at a time or a count of requests far beyond any night's.
+- **Later changes.** A new public method of `Shift` is held to the rule for what happens between ticks, and one of
+  `Ribbons` to losing no ribbon. A function in shift.stet that isn't a method is held only to the claims on a
+  shift's state, and not to those on how it changes.
 
 ## What's only tested
 
