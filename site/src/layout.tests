@@ -61,3 +61,66 @@ test "in a narrow window, nothing is off either side from before the night to it
     expect tab.is_visible(css(shown)) and fits_across(tab, width)
   }
 }
+
+// The sides grow by a share each time, so small windows are tried most closely. A layout is
+// tightest just before another takes over, so both sides of the styles' own limits are tried too.
+fn window_sizes() -> List<(Int, Int)> {
+  var widths: List<Int> = [544, 545, 896, 897], heights: List<Int> = [481, 545]
+  for step in 0..13 { widths.push((320.0 * 1.16.pow(F64(step))).to_int_clamped()) }
+  for step in 0..5 { heights.push((320.0 * 1.35.pow(F64(step))).to_int_clamped()) }
+  widths.flat_map(width => heights.map(height => (width, height)))
+}
+
+fn resize(tab: BrowserTab, width: Int, height: Int) {
+  tab.resize(width, height)
+  wait(20ms)
+}
+
+type Screen = briefing | night | plan | help | result
+
+// Wednesday has the longest name, and this plan has the longest things to say.
+fn open_at(screen: Screen) -> BrowserTab {
+  tab = open_muted_game()
+  tab.click("Wednesday, 0 stars")
+  press_keys(tab, match screen {
+    :briefing => ""
+    :night | :result => "4"
+    :plan => "d 4 5 e z*61"
+    :help => "4 p"
+  })
+
+  wait(if screen == :result { 106s } else { 10s })
+  tab
+}
+
+test "in a window of any size, nothing is off either side, and scrolling reaches the rest" {
+  set_time_limit(5m)
+  screen = each(Screen.all)
+  tab = open_at(screen)
+  var misfits = List<(Int, Int)>()
+  for (width, height) in window_sizes() {
+    resize(tab, width, height)
+    if not fits_across(tab, width) or not can_reach_both_ends(tab, screen, height) {
+      misfits.push((width, height))
+    }
+  }
+
+  expect misfits == []
+}
+
+fn can_reach_both_ends(tab: BrowserTab, screen: Screen, height: Int) -> Bool {
+  // A dialog scrolls by itself.
+  if screen is :help | :result {
+    box = tab.bounding_box(css("dialog"))
+    return box.y >= 0.0 and box.y + box.height <= F64(height)
+  }
+
+  parts = css("main > header, .room, .planner, .words p, aside")
+  tab.scroll_by(css(".words"), 0.0, 5000.0)
+  reaches_bottom = tab.bounding_boxes(parts).all(box => box.y + box.height <= F64(height) + 0.5)
+  tab.scroll_by(css("main > header"), 0.0, -5000.0)
+  reaches_top = tab.bounding_boxes(parts).all(box => box.y >= 0.0)
+
+  // A finger on the room draws, so it mustn't fill the window and leave nothing to scroll by.
+  reaches_bottom and reaches_top and tab.bounding_box(css(".room")).height <= F64(height - 44)
+}
