@@ -1,8 +1,9 @@
 /* The room is as large as it can be while the whole game still fits in the window. */
 main {
   --room-width: min(100vw - 21.5rem, (100dvh - 8rem) * 1000 / 640);
+  --side-width: clamp(15.5rem, 100vw - 22rem, 17.5rem);
   display: grid;
-  grid-template: "header header" auto "floor side" auto "words planner" 2.75rem / max(var(--room-width), 20rem) 17.5rem;
+  grid-template: "header header" auto "floor side" auto "words planner" 2.75rem / minmax(0, max(var(--room-width), 20rem)) var(--side-width);
   gap: 0.6rem 0.9rem;
   place-content: center;
   min-height: 100dvh;
@@ -55,10 +56,23 @@ aside { grid-area: side; display: flex; flex-direction: column; gap: 0.6rem; con
   .targets dt, .targets dd { font-size: 0.82rem }
 }
 
-@media (orientation: portrait) {
+@media (max-width: 22rem) {
+  header { gap: 0.2rem }
+  .figures { gap: 0.4rem }
+  .figures dt, .targets dt, .targets dd { font-size: 0.7rem }
+  .figures dd { font-size: 1rem }
+}
+
+/* Where the side won't fit beside the room, it goes below. */
+@media (orientation: portrait), (max-width: 34rem) {
   main { grid-template: "header header" "floor floor" "words planner" "side side" / minmax(0, 36.75rem) 7.25rem; gap: 0.3rem; align-content: start }
   .words { line-height: 1 }
   main.planning { grid-template-areas: "header header" "floor floor" "planner planner" "words words" "side side" }
-  .floor { justify-self: center; width: min(100%, max((100dvh - 11.6rem) * 640 / 1000, 17rem)) }
+  .floor { justify-self: center; width: min(100%, (100dvh - 6.75rem) * 1000 / 640) }
   aside { flex-flow: row wrap; gap: 0.4rem; contain: none; overflow: visible }
+}
+
+/* A finger on the room draws, so the room always leaves some of the window to scroll by. */
+@media (orientation: portrait) {
+  .floor { width: min(100%, max((100dvh - 11.6rem) * 640 / 1000, 17rem), (100dvh - 3.75rem) * 640 / 1000) }
 }

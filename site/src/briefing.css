@@ -25,7 +25,7 @@ p { margin: 0 }
 .week button[aria-pressed="true"] small { color: inherit }
 .best { color: var(--brass); font-size: 0.9rem }
 
-@media (orientation: portrait) {
+@media (orientation: portrait), (max-width: 34rem) {
   .story, .tonight { flex: 1 1 18rem }
 }
 

@@ -26,7 +26,7 @@ button.slot:hover { background: #ffc9b8 }
 .pad small { color: #6b5844 }
 .pad .late time { color: #b3261e; font-weight: 700 }
 
-@media (orientation: portrait), (max-height: 30rem) {
+@media (orientation: portrait), (max-width: 40rem), (max-height: 30rem) {
   section { padding: 0.4rem 0.5rem }
   .supper { display: flex; align-items: center; gap: 0.3rem }
   .supper h2 { display: none }
@@ -37,7 +37,7 @@ button.slot:hover { background: #ffc9b8 }
   .load h2 { font-size: 0.65rem }
 }
 
-@media (orientation: portrait) {
+@media (orientation: portrait), (max-width: 34rem) {
   .supper { flex: 1 1 0 }
   .pad { flex-basis: 100% }
 }

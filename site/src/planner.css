@@ -4,6 +4,12 @@ button { flex: 1 1 auto; display: grid; place-content: center; gap: 0; min-width
 .offer { font-size: 0.8rem }
 small { color: inherit; font-size: 0.68rem; font-weight: 400; opacity: 0.8 }
 
+@media (orientation: landscape) and (max-width: 40rem) {
+  button { font-size: 0.8rem }
+  .offer { font-size: 0.7rem }
+  small { font-size: 0.6rem }
+}
+
 @media (pointer: coarse) {
   small { display: none }
 }
