@@ -124,3 +124,36 @@ fn can_reach_both_ends(tab: BrowserTab, screen: Screen, height: Int) -> Bool {
   // A finger on the room draws, so it mustn't fill the window and leave nothing to scroll by.
   reaches_bottom and reaches_top and tab.bounding_box(css(".room")).height <= F64(height - 44)
 }
+
+// Whether the window and each panel that scrolls have all of this box in view.
+fn is_in_view(tab: BrowserTab, box: BoundingBox, window: BoundingBox, panels: Str) -> Bool {
+  holds(window, box) and tab.bounding_boxes(css(panels)).all(panel => holds(panel, box))
+}
+
+fn shows_load_and_first_request(tab: BrowserTab, window: BoundingBox) -> Bool {
+  tab.bounding_boxes(css(".hands, .tray")).all(box => is_in_view(tab, box, window, "aside"))
+    and is_in_view(tab, tab.bounding_boxes(css(".pad li"))[0], window, "aside, .pad")
+}
+
+// The pointer brings what it's over into view, as far as any scrolling can.
+fn can_read(tab: BrowserTab, row: Str, window: BoundingBox) -> Bool {
+  tab.hover(css(row))
+  is_in_view(tab, tab.bounding_box(css(row)), window, "aside, .pad")
+}
+
+test "the Vicar's request shows with the hands and the tray, or can be scrolled to" {
+  set_time_limit(2m)
+  tab = open_muted_game()
+  press_keys(tab, "d 1 a d")
+  wait(3s)
+  expect tab.texts(css(".pad li")) == ["Cake The Vicar, table 1 30s"]
+  for (width, height) in [(900, 700), (800, 600), (853, 533), (700, 520)] {
+    resize(tab, width, height)
+    expect shows_load_and_first_request(tab, window_of(width, height))
+  }
+
+  for (width, height) in [(568, 320), (600, 500)] {
+    resize(tab, width, height)
+    expect can_read(tab, ".pad li", window_of(width, height))
+  }
+}
