@@ -157,3 +157,43 @@ test "the Vicar's request shows with the hands and the tray, or can be scrolled 
     expect can_read(tab, ".pad li", window_of(width, height))
   }
 }
+
+fn open_with_twelve_requests() -> BrowserTab {
+  tab = open_muted_game()
+  tab.click("Saturday, 0 stars")
+  press_keys(tab, "d 1a 4a 7a 8a 5a 2a d")
+  wait(13s)
+  expect tab.count(css(".pad li")) == 12
+  tab
+}
+
+test "any landscape window from 700×520 up shows the hands, the tray and the first request" {
+  set_time_limit(3m)
+  tab = open_with_twelve_requests()
+  var misfits = List<(Int, Int)>()
+  for width in [700, 760, 840, 897, 1000, 1150, 1400, 2560] {
+    for height in [520, 545, 600, 699, 800, 999, 1399].filter(height => height < width) {
+      resize(tab, width, height)
+      if not shows_load_and_first_request(tab, window_of(width, height)) {
+        misfits.push((width, height))
+      }
+    }
+  }
+
+  expect misfits == []
+}
+
+test "in a window of any size, the list of requests can be read from end to end" {
+  set_time_limit(5m)
+  tab = open_with_twelve_requests()
+  var misfits = List<(Int, Int)>()
+  for (width, height) in window_sizes() {
+    resize(tab, width, height)
+    window = window_of(width, height)
+    if not [".pad li:last-child", ".pad li:first-child"].all(row => can_read(tab, row, window)) {
+      misfits.push((width, height))
+    }
+  }
+
+  expect misfits == []
+}
