@@ -31,10 +31,10 @@ nav { display: flex }
 .words p { margin: 0 }
 .summary { color: var(--chill); font-weight: 700 }
 .advice { font-style: italic }
-.floor { grid-area: floor }
+.floor { grid-area: floor; align-self: center }
 
-/* This takes its height from the room, however many requests there are. */
-aside { grid-area: side; display: flex; flex-direction: column; gap: 0.6rem; contain: size; overflow-y: auto }
+/* This is as tall as the room, or taller if the room is small, however many requests there are. */
+aside { grid-area: side; display: flex; flex-direction: column; gap: 0.6rem; min-height: min(100dvh - 8rem, 31rem); contain: size; overflow-y: auto }
 
 /* A small header has room for the title or for the figures, but not for both. */
 @media (max-width: 56rem), (max-height: 34rem), (orientation: portrait) {
@@ -69,7 +69,7 @@ aside { grid-area: side; display: flex; flex-direction: column; gap: 0.6rem; con
   .words { line-height: 1 }
   main.planning { grid-template-areas: "header header" "floor floor" "planner planner" "words words" "side side" }
   .floor { justify-self: center; width: min(100%, (100dvh - 6.75rem) * 1000 / 640) }
-  aside { flex-flow: row wrap; gap: 0.4rem; contain: none; overflow: visible }
+  aside { flex-flow: row wrap; gap: 0.4rem; min-height: 0; contain: none; overflow: visible }
 }
 
 /* A finger on the room draws, so the room always leaves some of the window to scroll by. */

@@ -135,9 +135,11 @@ fn shows_load_and_first_request(tab: BrowserTab, window: BoundingBox) -> Bool {
     and is_in_view(tab, tab.bounding_boxes(css(".pad li"))[0], window, "aside, .pad")
 }
 
-// The pointer brings what it's over into view, as far as any scrolling can.
+// Hovering scrolls the row into view, but may stop a pixel short, which the wheel makes up.
 fn can_read(tab: BrowserTab, row: Str, window: BoundingBox) -> Bool {
   tab.hover(css(row))
+  if is_in_view(tab, tab.bounding_box(css(row)), window, "aside, .pad") { return true }
+  tab.scroll_by(css(row), 0.0, 2.0)
   is_in_view(tab, tab.bounding_box(css(row)), window, "aside, .pad")
 }
 

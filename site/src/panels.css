@@ -16,7 +16,8 @@ section { background: var(--panel); border-radius: 10px; padding: 0.7rem 0.9rem 
 .slot.vacant { background: none; border: 1.5px dashed #7a6650 }
 button.slot:hover { background: #ffc9b8 }
 
-.pad { flex: 1; min-height: 0; overflow-y: auto; background: var(--cream); color: var(--ink) }
+/* There's always room here for the heading and a whole request. */
+.pad { flex: 1; min-height: 5.5rem; overflow-y: auto; background: var(--cream); color: var(--ink) }
 .pad h2 { color: #7a4f1d }
 .pad p { margin-top: 0.4rem; font-style: italic; color: #6b5844 }
 .pad ol { list-style: none; margin: 0; padding: 0 }
@@ -26,7 +27,7 @@ button.slot:hover { background: #ffc9b8 }
 .pad small { color: #6b5844 }
 .pad .late time { color: #b3261e; font-weight: 700 }
 
-@media (orientation: portrait), (max-width: 40rem), (max-height: 30rem) {
+@media (orientation: portrait), (max-width: 40rem), (max-height: 34rem) {
   section { padding: 0.4rem 0.5rem }
   .supper { display: flex; align-items: center; gap: 0.3rem }
   .supper h2 { display: none }
@@ -39,5 +40,5 @@ button.slot:hover { background: #ffc9b8 }
 
 @media (orientation: portrait), (max-width: 34rem) {
   .supper { flex: 1 1 0 }
-  .pad { flex-basis: 100% }
+  .pad { flex-basis: 100%; min-height: 0 }
 }
