@@ -1,7 +1,11 @@
 // Presses and drags on the things in the room that stand for somewhere to go.
-import test_tabs { BrowserTab, css, wait }
-import ./geometry { point }
-import ./page_helpers { click_at, is_waiter_at, open_muted_game, position_of, press_keys, summary }
+import test_tabs { BoundingBox, BrowserTab, css, wait }
+import ./gaze { Seat }
+import ./geometry { Point, point }
+import ./nights { Night }
+import ./page_helpers {
+  click_at, is_waiter_at, open_muted_game, point_to, position_of, press_keys, summary,
+}
 import ./room
 
 with test_tabs
@@ -67,3 +71,72 @@ test "a press on the bubble serves him from just short of his reach" {
   wait(400ms)
   expect not is_vicar_waiting(tab) and tab.count(css(".tray .dish")) == 0
 }
+
+// Where something is drawn, in the picture's own measure. On a phone that isn't the floor's.
+fn drawn_box(tab: BrowserTab, selector: Str) -> BoundingBox {
+  (box, picture) = (tab.bounding_box(css(selector)), tab.bounding_box(css(".room")))
+  scale = room.width / max(picture.width, picture.height)
+  BoundingBox {
+    x: (box.x - picture.x) * scale,
+    y: (box.y - picture.y) * scale,
+    width: box.width * scale,
+    height: box.height * scale,
+  }
+}
+
+fn middle_of(box: BoundingBox) -> Point { point(box.x + box.width / 2.0, box.y + box.height / 2.0) }
+
+type Gesture = press | shaky_press | press_from_nearby | drag
+
+// Points at `aim` in an open plan, and gives where the plan then ends. The plan is left as it was.
+fn try_in_plan(tab: BrowserTab, gesture: Gesture, aim: Point, nearby: Point) -> Point {
+  before = summary(tab)
+  if gesture == :press_from_nearby { click_at(tab, nearby) }
+  point_to(tab, if gesture == :drag { nearby } else { aim })
+  tab.pointer_down()
+  if gesture == :shaky_press { point_to(tab, aim + (aim - nearby) * 0.2) }
+  point_to(tab, aim)
+  tab.pointer_up()
+  end = position_of(tab, ".ghost-waiter")
+  for _ in 0..2 {
+    if summary(tab) != before { tab.press("backspace") }
+  }
+
+  expect summary(tab) == before
+  end
+}
+
+fn open_still_game(width: Int) -> BrowserTab {
+  tab = open_muted_game()
+  tab.set_reduced_motion(true)
+  tab.resize(width, 800)
+  wait(200ms)
+  tab
+}
+
+test "however the rim of a bubble is pointed at, the path ends within reach of its table" {
+  set_time_limit(4m)
+  (night, bubbles, width) = each((Night.saturday, 11, 1280), (Night.tuesday, 5, 390))
+  tab = open_still_game(width)
+  tab.click("{night.title}, 0 stars")
+
+  // The plan fetches some of what's asked for, so those bubbles go as soon as they're pressed.
+  press_keys(tab, "d 1a 4a 7a 8a 5a 2a cz")
+  seats = night.seats().filter(seat => tab.count(css(bubble_of(seat))) == 1)
+  expect seats.size == bubbles
+  var misses = List<(Text, Gesture)>()
+  for i, seat in seats {
+    box = drawn_box(tab, bubble_of(seat))
+    eye = middle_of(drawn_box(tab, ".diner[data-guest={seat.guest.name}]"))
+    for turn, gesture in Gesture.all {
+      outward = eye.angle_to(middle_of(box)) + 30.0 * F64((i + turn) % 4) - 45.0
+      aim = middle_of(box).moved(outward, box.width / 2.0 - 0.5)
+      end = try_in_plan(tab, gesture, aim, aim.moved(outward, 6.0))
+      if not room.is_at_table(end, seat.table_number) { misses.push((seat.guest.name, gesture)) }
+    }
+  }
+
+  expect misses == []
+}
+
+fn bubble_of(seat: Seat) -> Text { "[data-guest={seat.guest.name}] .request" }
