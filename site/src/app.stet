@@ -16,7 +16,7 @@ live is_planning = game.plan is not none
 
 live advice: Text = if game.plan is some(plan) {
   coach.planning_advice(plan)
-} else if game.sketch is some(route) and route.is_full() {
+} else if game.sketch is some(drag) and drag.route.is_full() {
   "That’s as long as a path can be. Let go to walk it."
 } else if game.sketch is not none {
   "Time stands still while you draw. Red is where they’d see you, and ! is where one would ask."

@@ -5,6 +5,7 @@ import ./drawing { Dial, Sign, points, rotate, translate }
 import ./figures { SeatedGuest }
 import ./outline { outline }
 import ./shift { Shift }
+import ./targets { bubble_radius }
 
 pub view Views(shift: Shift) {
   live covers = shift.covers()
@@ -72,7 +73,7 @@ view Bubble(diner: Diner, now: Int) {
   if diner.request is some(request) {
     <g class="request" class.late={request.is_late(now)}>
       <circle class="paper" r="21"/>
-      <Dial radius={22.0} share={request.patience_left(now)}/>
+      <Dial radius={bubble_radius} share={request.patience_left(now)}/>
       <Dish item={request.item}/>
     </g>
   } else if diner.attention() > 0.0 {

@@ -1,6 +1,7 @@
 // The night that's being played, and the clock that drives it.
 import storage
 import ./diner { tick }
+import ./drag { Drag }
 import ./events { Event }
 import ./forecast { forecast }
 import ./geometry { Point }
@@ -15,6 +16,7 @@ import ./room
 import ./route { Route }
 import ./shift { Shift }
 import ./sound
+import ./targets { targets_in }
 import ./waiter
 
 pub type Phase = ready | playing | over
@@ -42,9 +44,9 @@ var held: List<Point> = []
 var held_before_plan: List<Point> = []
 
 // A sketch is walked when it's let go, and a plan when Go is pressed. Time stands still for either.
-pub var sketch: Route? = none
+pub var sketch: Drag? = none
 pub var plan: Plan? = none
-pub live drawn = @sketch else @plan?.route
+pub live drawn = @sketch?.route else @plan?.route
 
 // Only the finger or the mouse that began a stroke may go on with it.
 var pointer: Int? = none
@@ -53,6 +55,7 @@ pub live outlook = @drawn.map(route => forecast(@shift, route))
 
 // While a plan is open, the room shows the moment when it ends.
 pub live future = if @plan is none { none } else { @outlook?.ending }
+pub live shown = @future else @shift
 
 pub data News { key id: Int, at: Int, event: Event }
 
@@ -98,7 +101,7 @@ pub fn begin_stroke(id: Int, place: Point) {
   if edit @plan is some(plan) {
     plan.begin_stroke()
   } else {
-    @sketch = Route(@shift.waiter.position())
+    @sketch = Drag(Route(@shift.waiter.position()))
   }
 
   extend_stroke(id, place)
@@ -108,12 +111,9 @@ pub fn extend_stroke(id: Int, place: Point) {
   claim identical(@shift, old @shift) and @phase == old @phase
 
   if @pointer != id { return }
-  if edit @plan is some(plan) { plan.drag_to(place) }
-  if edit @sketch is some(route) { extend_sketch(edit route, place) }
-}
-
-fn extend_sketch(edit route: Route, place: Point) {
-  if route.has_walk() or not route.is_gripped_at(place) { route.extend_to(place) }
+  in_view = targets_in(@shown)
+  if edit @plan is some(plan) { plan.drag_to(place, targets: in_view) }
+  if edit @sketch is some(drag) { drag.move_to(place, in_view) }
 }
 
 pub fn finish_stroke(id: Int) {
@@ -121,7 +121,7 @@ pub fn finish_stroke(id: Int) {
 
   if @pointer != id { return }
   @pointer = none
-  if @sketch.take() is some(route) { set_off(route) }
+  if @sketch.take() is some(drag) { set_off(drag.route) }
 }
 
 // The browser has taken the pointer away, so what it drew wasn't meant.
@@ -201,7 +201,7 @@ pub fn head_for(place: Point) {
   if edit @plan is some(plan) { return plan.add_place(place) }
   if @phase == :over or @sketch is not none { return }
   var route = Route(@shift.waiter.position())
-  extend_sketch(edit route, place)
+  if not route.is_gripped_at(place) { route.extend_to(place) }
   set_off(route)
 }
 

@@ -1,7 +1,9 @@
 // A route that's put together a piece at a time. It knows nothing of the night but where it starts.
 import extra/undo
+import ./drag { Drag }
 import ./geometry { Point }
 import ./route { Route }
+import ./targets { Target }
 
 // A drag adds many times, and so does an arrow or a wait that's held, but Undo takes each back as
 // one.
@@ -17,20 +19,22 @@ pub type Plan {
   history: undo.History<Route>,
   // The stroke that made the last addition, if it may still add more.
   stroke: Stroke? = none,
+  // The latest drag, which goes on only while it's that stroke.
+  drag: Drag,
 }
 
 // The route's own limits keep the history short, so none of it needs to be forgotten.
 pub fn Plan.new(start: Point) -> Plan {
-  Plan { route: Route(start), history: undo.History<Route>.new(max_steps: Size.max_items()) }
+  history = undo.History<Route>.new(max_steps: Size.max_items())
+  Plan { route: Route(start), history, drag: Drag(Route(start)) }
 }
 
 pub fn Plan.begin_stroke(edit self) { @stroke = none }
 
-pub fn Plan.drag_to(edit self, place: Point) {
-  if @stroke != :drag and @route.is_gripped_at(place) { return }
-  var longer = @route
-  longer.extend_to(place)
-  @grow_to(longer, :drag)
+pub fn Plan.drag_to(edit self, place: Point, targets: [Target] = []) {
+  if @stroke != :drag { @drag = Drag(@route) }
+  @drag.move_to(place, targets)
+  if @drag.has_added() { @grow_to(@drag.route, :drag) } else { @take_back_drag() }
 }
 
 pub fn Plan.take_back_drag(edit self) {

@@ -88,14 +88,20 @@ fn middle_of(box: BoundingBox) -> Point { point(box.x + box.width / 2.0, box.y +
 
 type Gesture = press | shaky_press | press_from_nearby | drag
 
-// Points at `aim` in an open plan, and gives where the plan then ends. The plan is left as it was.
-fn try_in_plan(tab: BrowserTab, gesture: Gesture, aim: Point, nearby: Point) -> Point {
+// Points at `aim` in an open plan, and gives where the plan then ends, before undoing it all.
+// That's none if `thing` had gone already, as a bubble does when the way to `nearby` serves it.
+fn try_in_plan(tab: BrowserTab, gesture: Gesture, thing: Str, aim: Point, nearby: Point) -> Point? {
   before = summary(tab)
   if gesture == :press_from_nearby { click_at(tab, nearby) }
-  point_to(tab, if gesture == :drag { nearby } else { aim })
-  tab.pointer_down()
-  if gesture == :shaky_press { point_to(tab, aim + (aim - nearby) * 0.2) }
+  if gesture == :drag {
+    point_to(tab, nearby)
+    tab.pointer_down()
+  }
+
+  is_shown = tab.count(css(thing)) == 1
   point_to(tab, aim)
+  if gesture != :drag { tab.pointer_down() }
+  if gesture == :shaky_press { point_to(tab, aim + (aim - nearby) * 0.2) }
   tab.pointer_up()
   end = position_of(tab, ".ghost-waiter")
   for _ in 0..2 {
@@ -103,7 +109,7 @@ fn try_in_plan(tab: BrowserTab, gesture: Gesture, aim: Point, nearby: Point) -> 
   }
 
   expect summary(tab) == before
-  end
+  if is_shown { end } else { none }
 }
 
 fn open_still_game(width: Int) -> BrowserTab {
@@ -131,7 +137,7 @@ test "however the rim of a bubble is pointed at, the path ends within reach of i
     for turn, gesture in Gesture.all {
       outward = eye.angle_to(middle_of(box)) + 30.0 * F64((i + turn) % 4) - 45.0
       aim = middle_of(box).moved(outward, box.width / 2.0 - 0.5)
-      end = try_in_plan(tab, gesture, aim, aim.moved(outward, 6.0))
+      end = try_in_plan(tab, gesture, bubble_of(seat), aim, aim.moved(outward, 6.0)) else continue
       if not room.is_at_table(end, seat.table_number) { misses.push((seat.guest.name, gesture)) }
     }
   }

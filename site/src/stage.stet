@@ -49,22 +49,21 @@ pub view Stage() {
 }
 
 view Layers() {
-  live shown = game.future else game.shift
   live route = game.drawn else game.shown_route
 
   <scenery.Floor is_blueprint={game.future is not none}/>
-  <crowd.Views shift={@shown}/>
+  <crowd.Views shift={game.shown}/>
   <scenery.Furniture/>
-  <crowd.Diners shift={@shown}/>
+  <crowd.Diners shift={game.shown}/>
   if game.outlook is some(forecast) { <Exposure forecast={forecast}/> }
   <Path route={@route}/>
   <Waiter/>
   if game.future is some(future) { <Ghost future={future}/> }
-  <SupperTable shift={@shown}/>
-  <crowd.Thoughts shift={@shown}/>
+  <SupperTable shift={game.shown}/>
+  <crowd.Thoughts shift={game.shown}/>
   if game.future is some(future) { <TimeStamp future={future}/> } else { <Remarks/> }
   if game.phase == :ready and game.drawn is none { <Invitation/> }
-  <Marks marks={marks_for(@route, game.outlook?.omens else [], @shown)}/>
+  <Marks marks={marks_for(@route, game.outlook?.omens else [], game.shown)}/>
 
   // The marks keep clear of this, and it's drawn over any line that leads to one.
   <Sign at={room.supper_label}><text class="supper-label">"Supper"</text></Sign>
