@@ -146,3 +146,51 @@ test "however the rim of a bubble is pointed at, the path ends within reach of i
 }
 
 fn bubble_of(seat: Seat) -> Text { "[data-guest={seat.guest.name}] .request" }
+
+// Where the middle of the word "Supper" is drawn, or else its first or its last letter.
+fn supper_letter(tab: BrowserTab, share: F64) -> Point {
+  box = drawn_box(tab, ".supper-label")
+  point(box.x + box.width * share, middle_of(box).y)
+}
+
+test "after a press or a touch on the word Supper, the first bite ends at 7.02 seconds" {
+  set_time_limit(3m)
+  (width, share) = (each(1280, 390), each(0.5, 0.1, 0.9))
+  tab = open_still_game(width)
+  tab.set_frame_rate(50)
+  letter = supper_letter(tab, share)
+  if width == 390 {
+    tab.finger_down(css(".room"), letter.x, letter.y)
+    tab.finger_up()
+  } else {
+    click_at(tab, letter)
+  }
+
+  wait(7s)
+  expect tab.is_visible("0 of 12 bites")
+  wait(20ms)
+  expect tab.is_visible("1 of 12 bites")
+}
+
+test "in a plan, a press on the word Supper and five waits show one bite" {
+  tab = open_muted_game()
+  tab.press("d")
+  click_at(tab, supper_letter(tab, 0.5))
+  press_keys(tab, "z*5")
+  expect summary(tab).contains(" 1 bite,")
+}
+
+test "a waiter who's standing on the word Supper is sent to the seat by a press on it" {
+  set_time_limit(2m)
+  tab = open_exact_game()
+  click_at(tab, point(956.0, 420.0))
+  wait(6s)
+  tab.key_down("up")
+  wait(200ms)
+  tab.key_up("up")
+  wait(200ms)
+  expect position_of(tab, ".waiter").distance_to(supper_letter(tab, 0.5)) < 6.0
+  click_at(tab, supper_letter(tab, 0.5))
+  wait(3s)
+  expect is_waiter_at(tab, room.supper_seat) and tab.is_visible("1 of 12 bites")
+}

@@ -8,8 +8,7 @@ import ./shift { Shift }
 // This is to the middle of a bubble's ring, which reaches 2 further.
 pub const bubble_radius = 22.0
 
-pub type Target =
-  | bubble(Seat)
+pub type Target = | bubble(Seat)
 
 pub fn targets_in(shown: Shift) -> List<Target> {
   shown.waiting().map(diner => Target.bubble(diner.seat))
