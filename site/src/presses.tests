@@ -194,3 +194,46 @@ test "a waiter who's standing on the word Supper is sent to the seat by a press 
   wait(3s)
   expect is_waiter_at(tab, room.supper_seat) and tab.is_visible("1 of 12 bites")
 }
+
+test "however the word Supper or the plate is pointed at, the path ends at the seat" {
+  set_time_limit(4m)
+  tab = open_still_game(each(1280, 390))
+  press_keys(tab, "d 5")
+  (word, plate) = (drawn_box(tab, ".supper-label"), drawn_box(tab, ".bite"))
+  var aims = List<(Point, Point)>()
+  for x in [word.x, middle_of(word).x, word.x + word.width] {
+    for y in [word.y, word.y + word.height] {
+      aims.push((point(x, y), point(x, y).moved(middle_of(word).angle_to(point(x, y)), 8.0)))
+    }
+  }
+
+  // From the nearby spot, the plate's rim is close enough to be taken for a press on the waiter.
+  for angle in [0.0, 90.0, 180.0, 270.0] {
+    nearby = middle_of(plate).moved(angle, 48.0)
+    if max(nearby.x, nearby.y) < room.width {
+      aims.push((middle_of(plate).moved(angle, 24.0), nearby))
+    }
+  }
+
+  var misses = List<(Point, Gesture)>()
+  for (aim, nearby) in aims {
+    for gesture in Gesture.all {
+      end = try_in_plan(tab, gesture, ".supper-label", aim, nearby)
+      if end != room.supper_seat { misses.push((aim, gesture)) }
+    }
+  }
+
+  expect misses == []
+}
+
+test "on a phone, a press on a dish's name fetches it even for a waiter who's standing there" {
+  set_time_limit(2m)
+  tab = open_still_game(390)
+  tab.press("w")
+  wait(2s)
+  tab.press("x")
+  name = drawn_box(tab, "[transform='translate(46.0 395.0)'] .caption")
+  click_at(tab, point(middle_of(name).x, name.y + name.height * 0.8))
+  wait(1s)
+  expect tab.is_visible("Set down the wine")
+}
