@@ -31,6 +31,33 @@ test "a press anywhere on any night's bubble leads within reach, from afar or fr
   }
 }
 
+test "from wherever the waiter stands behind the screen, the word and the plate lead within reach" {
+  set_time_limit(2m)
+  targets = [Target.plate, Target.supper_word(each(false, true))]
+  var pointers = List<Point>()
+  for x in 930..=990 by 6 {
+    for y in 290..=404 by 6 { pointers.push(point(F64(x), F64(y))) }
+  }
+
+  pointers.retain(pointer => targets.any(target => target.is_under(pointer)))
+  expect pointers.size > 90
+  for x in 896..=968 by 12 {
+    for y in 250..=430 by 12 {
+      from = point(F64(x), F64(y))
+      if not room.is_free(from) { continue }
+      for pointer in pointers {
+        expect room.is_at_supper(dragged(from, [pointer], targets).end())
+      }
+    }
+  }
+}
+
+test "a drag that leaves the seat by way of the word isn't drawn back to it" {
+  pointers = [point(935.0, 372.0), point(955.0, 378.0), point(958.0, 430.0)]
+  route = dragged(room.supper_seat, pointers, [Target.supper_word(false)])
+  expect route.points() == [room.supper_seat].list() + pointers
+}
+
 type Across = Int where 150 <= it <= 240
 type Down = Int where 40 <= it <= 130
 

@@ -111,7 +111,7 @@ pub fn extend_stroke(id: Int, place: Point) {
   claim identical(@shift, old @shift) and @phase == old @phase
 
   if @pointer != id { return }
-  in_view = targets_in(@shown)
+  in_view = targets_in(@shown, orientation.is_turned)
   if edit @plan is some(plan) { plan.drag_to(place, targets: in_view) }
   if edit @sketch is some(drag) { drag.move_to(place, in_view) }
 }

@@ -50,6 +50,9 @@ pub const supper_table = point(960.0, 320.0)
 pub const supper_seat = point(918.0, 320.0)
 pub const supper_label = point(956.0, 376.0)
 
+// The sideboard runs down the left wall, and reaches this far from it.
+pub const sideboard_edge = 84.0
+
 // Where an item is laid out, and where the waiter stands to pick it up.
 pub fn dish(item: Item) -> Point { point(46.0, station(item).y) }
 pub fn station(item: Item) -> Point { point(top_left.x, 110.0 + 95.0 * F64(Int(item))) }

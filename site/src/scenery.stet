@@ -86,7 +86,7 @@ view Palm(x: Int, y: Int) {
 }
 
 view Pass() {
-  <rect x="0" y="0" width="84" height={room.height} fill="#2b1712"/>
+  <rect x="0" y="0" width={room.sideboard_edge} height={room.height} fill="#2b1712"/>
   <rect
     x="8"
     y="58"

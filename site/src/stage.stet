@@ -14,6 +14,7 @@ import ./route { Route }
 import ./scenery
 import ./shift { Shift }
 import ./supper { warmth }
+import ./targets { plate_radius, supper_word_length }
 import ./words { in_seconds }
 
 // This corner of the floor has nothing in it, whichever way the room is turned.
@@ -66,7 +67,7 @@ view Layers() {
   <Marks marks={marks_for(@route, game.outlook?.omens else [], game.shown)}/>
 
   // The marks keep clear of this, and it's drawn over any line that leads to one.
-  <Sign at={room.supper_label}><text class="supper-label">"Supper"</text></Sign>
+  <Sign at={room.supper_label}><text class="supper-label" textLength={supper_word_length} lengthAdjust="spacingAndGlyphs">"Supper"</text></Sign>
 }
 
 view TimeStamp(future: Shift) {
@@ -95,7 +96,7 @@ view SupperTable(shift: Shift) {
       <Plate night={shift.night} bites={shift.supper.bites}/>
       if not shift.supper.is_finished() { <Steam warmth={warmth(shift.now)}/> }
     </g>
-    <g class="bite"><Dial radius={26.0} share={shift.supper.progress(shift.now)}/></g>
+    <g class="bite"><Dial radius={plate_radius} share={shift.supper.progress(shift.now)}/></g>
   </Sign>
 }
 
