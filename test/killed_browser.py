@@ -6,11 +6,13 @@ A page test can't do this, since its browser always closes properly.
 import contextlib, functools, http.server, json, os, shutil, signal, subprocess, tempfile, threading, time
 
 CHROMIUM = os.environ.get("CHROME_PATH") or shutil.which("chromium") or shutil.which("google-chrome")
-PORT = int(os.environ["PORT"])
 
 # Chromium has no sandbox to offer root.
 FLAGS = ["--headless", "--disable-background-networking", "--remote-debugging-pipe"]
 FLAGS += ["--no-sandbox"] if os.geteuid() == 0 else []
+
+# These are Tuesday's in robot.tests.
+RIBBON_PLANS = ["ze" + "z" * 45 + "45wzz", "7zzzzze" + "z" * 14 + "mzzzz8"]
 
 # The script feeds the page its frames, so a night takes only moments.
 FRAMES = """
@@ -40,7 +42,7 @@ class Browser:
         self.session = self.call("Target.attachToTarget", targetId=target, flatten=True)["sessionId"]
         self.call("Page.enable")
         self.call("Page.addScriptToEvaluateOnNewDocument", source=FRAMES)
-        self.call("Page.navigate", url=f"http://127.0.0.1:{PORT}/")
+        self.call("Page.navigate", url=f"http://127.0.0.1:{server.server_port}/")
         self.expect(".tally dt", ["Requests"])
 
     def call(self, method, **params):
@@ -93,6 +95,11 @@ class Browser:
         self.run("(async () => { while (!document.querySelector('.verdict')) await feed(1, 250) })()")
         time.sleep(1)
 
+    def close(self):
+        self.session = None
+        self.call("Browser.close")
+        self.process.wait()
+
     def kill(self):
         with contextlib.suppress(ProcessLookupError):
             os.killpg(self.process.pid, signal.SIGKILL)
@@ -101,7 +108,7 @@ class Browser:
 
 @contextlib.contextmanager
 def visit(profile):
-    """Every visit ends with the browser being killed."""
+    """Unless it has been closed, the browser is killed at the end."""
     browser = Browser(profile)
     try:
         browser.open_game()
@@ -121,14 +128,30 @@ def a_star_and_a_ribbon_outlast_a_kill(profile):
         browser.work_tuesday(["e"])
     with visit(profile) as browser:
         expect_tuesday(browser, "Tuesday, 1 star", "£0.00, and 12 of 12 bites")
-
-        # These are the plans in robot.tests that win the ribbon.
-        browser.work_tuesday(["ze" + "z" * 45 + "45wzz", "7zzzzze" + "z" * 14 + "mzzzz8"])
+        browser.work_tuesday(RIBBON_PLANS)
 
     # A visit that's killed before it has saved anything mustn't lose them either.
     for _ in range(2):
         with visit(profile) as browser:
             expect_tuesday(browser, "Tuesday, 2 stars and the ribbon", "£12.98, and 12 of 12 bites")
+
+
+def older_results_are_kept_beside_a_new_one(profile):
+    with visit(profile) as browser:
+        # This is what the game saved before its results could outlast a kill.
+        browser.run("""
+          localStorage.records = '{"outcomes":[{"night":"friday","tips":2200,"bites":12}]}';
+          localStorage.ribbons = '{"nights":["friday"]}';
+        """)
+        browser.work_tuesday(["e"])
+        browser.close()
+
+    # The disk now holds an older value of all that's saved, which mustn't win over the newer one.
+    with visit(profile) as browser:
+        browser.work_tuesday(RIBBON_PLANS)
+    with visit(profile) as browser:
+        expect_tuesday(browser, "Tuesday, 2 stars and the ribbon", "£12.98, and 12 of 12 bites")
+        browser.expect(".week button:nth-child(4)", ["Friday, 3 stars and the ribbon"])
 
 
 class QuietHandler(http.server.SimpleHTTPRequestHandler):
@@ -143,8 +166,8 @@ def give_up(*_):
 signal.signal(signal.SIGALRM, give_up)
 signal.alarm(300)
 handler = functools.partial(QuietHandler, directory=os.environ["SITE"])
-server = http.server.ThreadingHTTPServer(("127.0.0.1", PORT), handler)
+server = http.server.ThreadingHTTPServer(("127.0.0.1", 0), handler)
 threading.Thread(target=server.serve_forever, daemon=True).start()
-for check in [a_star_and_a_ribbon_outlast_a_kill]:
+for check in [a_star_and_a_ribbon_outlast_a_kill, older_results_are_kept_beside_a_new_one]:
     with tempfile.TemporaryDirectory(ignore_cleanup_errors=True) as profile:
         check(profile)

@@ -4,6 +4,7 @@ import ./goals { Goals, Ribbon, Rosette }
 import ./nights { Night }
 import ./outcome { Goal }
 import ./plate { Cutlery, Plate, Steam }
+import ./saved
 import ./supper { bite_count }
 import ./words { pounds }
 
@@ -17,8 +18,8 @@ table forewarning(night: Night) -> Str {
 
 pub view Briefing() {
   live night = game.shift.night
-  live best = game.records.best(@night)
-  live won = Goal.all.filter(goal => game.records.has_won(@night, goal))
+  live best = saved.records.best(@night)
+  live won = Goal.all.filter(goal => saved.records.has_won(@night, goal))
 
   <section class="story">
     <svg viewBox="-130 -112 260 216" aria-hidden="true">
@@ -48,7 +49,7 @@ pub view Briefing() {
     </div>
     <p>{forewarning(@night)}</p>
     <Goals night={@night} won={@won}/>
-    <Ribbon night={@night} is_won={game.ribbons.has(@night)}/>
+    <Ribbon night={@night} is_won={saved.ribbons.has(@night)}/>
     if @best is some(best) {
       <p class="best">"Your best: {pounds(best.tips)}, and {best.bites} of {bite_count} bites"</p>
     }
@@ -56,8 +57,8 @@ pub view Briefing() {
 }
 
 view NightButton(night: Night) {
-  live stars = game.records.stars(night)
-  live has_ribbon = game.ribbons.has(night)
+  live stars = saved.records.stars(night)
+  live has_ribbon = saved.ribbons.has(night)
 
   <button
     class="plain"

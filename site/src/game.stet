@@ -1,5 +1,4 @@
 // The night that's being played, and the clock that drives it.
-import storage
 import ./diner { tick }
 import ./drag { Drag }
 import ./events { Event }
@@ -8,12 +7,10 @@ import ./geometry { Point }
 import ./items { Item }
 import ./nights { Night }
 import ./orientation { floor_direction }
-import ./outcome { Outcome }
 import ./plan { Plan }
-import ./records { Records }
-import ./ribbons { Ribbons, earns_ribbon }
 import ./room
 import ./route { Route }
+import ./saved
 import ./shift { Shift }
 import ./sound
 import ./targets { targets_in }
@@ -27,13 +24,7 @@ const longest_frame = 250.0
 const news_lifetime = 1800
 const refusal_lifetime = 3000
 
-live saved = storage.slot("records", Records {})
-pub live records = @saved.value
-
-live saved_ribbons = storage.slot("ribbons", Ribbons())
-pub live ribbons = @saved_ribbons.value
-
-pub var shift = Shift(@records.next_night())
+pub var shift = Shift(saved.records.next_night())
 pub var phase = Phase.ready
 pub var is_paused = false
 
@@ -309,7 +300,5 @@ fn report(event: Event) {
 fn close() {
   @phase = :over
   sound.ring_closing_bell()
-  finished = copy @shift
-  @saved.change(it => it.add(Outcome.of(finished)))
-  if earns_ribbon(finished) { @saved_ribbons.change(it => it.award(finished)) }
+  saved.add(@shift)
 }

@@ -56,6 +56,48 @@ pub fn Records.add(edit self, outcome: Outcome) {
   }
 }
 
+// The results of both, with nothing lost from either.
+pub fn Records.merged_with(self, other: Records) -> Records {
+  claim every night: Night {
+    every goal: Goal {
+      result.has_won(night, goal) == (@has_won(night, goal) or other.has_won(night, goal))
+    }
+  }
+
+  // Each night's best is one of their results, and is as good as the best that either had.
+  claim every night: Night {
+    is_as_good(result.best(night), @best(night))
+      and is_as_good(result.best(night), other.best(night))
+  }
+
+  claim every night: Night {
+    if result.best(night) is some(best) { @best(night) == best or other.outcomes.has(best) }
+  }
+
+  var both = self
+  for at, outcome in other.outcomes {
+    invariant every night: Night {
+      every goal: Goal {
+        both.has_won(night, goal)
+          == (@has_won(night, goal)
+            or other.outcomes[..at].any(added => added.night == night and added.meets(goal)))
+      }
+    }
+
+    invariant every night: Night { is_as_good(both.best(night), @best(night)) }
+    invariant every added in other.outcomes[..at] { is_as_good(both.best(added.night), added) }
+
+    both.add(outcome)
+  }
+
+  both
+}
+
+spec fn is_as_good(record: Outcome?, other: Outcome?) -> Bool {
+  rival = other else return true
+  record is some(best) and better_of(best, rival) == best
+}
+
 // The night to offer someone who comes back is the first on which they haven't two stars.
 pub fn Records.next_night(self) -> Night {
   Night.all.first_where(night => @stars(night) < 2) else :saturday

@@ -41,3 +41,9 @@ pub fn Ribbons.award(edit self, shift: Shift) {
 
   if earns_ribbon(shift) and not @has(shift.night) { @nights.push(shift.night) }
 }
+
+pub fn Ribbons.merged_with(self, other: Ribbons) -> Ribbons {
+  claim every night: Night { result.has(night) == (@has(night) or other.has(night)) }
+
+  Ribbons { nights: Night.all.filter(night => @has(night) or other.has(night)) }
+}

@@ -65,8 +65,8 @@ pub fn Route.ends_at_table(self) -> Bool { room.table_beside(@end()) is not none
 
 pub fn Route.is_full(self) -> Bool { @length() >= longest }
 
-// A press this close to the end takes hold of it, and doesn't lead anywhere. One on the sideboard is
-// always meant for a dish.
+// A press this close to the end takes hold of it, and doesn't lead anywhere. One on the sideboard
+// is always meant for a dish.
 pub fn Route.is_gripped_at(self, pointer: Point) -> Bool {
   pointer.distance_to(@end()) < 28.0 and pointer.x > room.sideboard_edge
 }

@@ -67,7 +67,11 @@ view Layers() {
   <Marks marks={marks_for(@route, game.outlook?.omens else [], game.shown)}/>
 
   // The marks keep clear of this, and it's drawn over any line that leads to one.
-  <Sign at={room.supper_label}><text class="supper-label" textLength={supper_word_length} lengthAdjust="spacingAndGlyphs">"Supper"</text></Sign>
+  <Sign at={room.supper_label}>
+    <text class="supper-label" textLength={supper_word_length} lengthAdjust="spacingAndGlyphs">
+      "Supper"
+    </text>
+  </Sign>
 }
 
 view TimeStamp(future: Shift) {
