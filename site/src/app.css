@@ -15,6 +15,9 @@ header { grid-area: header; display: flex; align-items: center; gap: 1.5rem; hei
 h1 { flex: 1; margin: 0; font-size: 1.9rem; letter-spacing: 0; white-space: nowrap }
 h1 em { color: var(--brass) }
 
+/* In an unusually wide font, these give way before the header's buttons are pushed off the page. */
+h1, .targets { min-width: 0; overflow-x: clip }
+
 dl { display: flex; align-items: baseline; gap: 1.5rem; margin: 0 }
 dl div { display: flex; align-items: baseline; gap: 0.5rem }
 dt { color: var(--faded); font-size: 1rem }

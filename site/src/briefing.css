@@ -25,6 +25,11 @@ p { margin: 0 }
 .week button[aria-pressed="true"] small { color: inherit }
 .best { color: var(--brass); font-size: 0.9rem }
 
+/* The five nights need this room when a narrow side has a scroll bar. */
+@media (orientation: landscape) and (max-width: 40rem) {
+  section { padding-inline: 0.3rem }
+}
+
 @media (orientation: portrait), (max-width: 34rem) {
   .story, .tonight { flex: 1 1 18rem }
 }
