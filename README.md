@@ -8,14 +8,15 @@ It's a web page of HTML and SVG, written in Stet. Stet's pages are experimental,
 only been tried in Chromium.
 
     stet run --watch    # serves it at http://127.0.0.1:8080
-    stet test           # the page tests need Chromium
+    stet test           # the page tests need Chromium, and --scripts needs Python too
     stet prove
 
 ## How to play
 
 Draw a path, or press where you want to go. Time stands still while you draw, and the path shows who
 would ask for something, who would be calmed, and what you'd pick up and serve. Go by a dish on the
-sideboard to fetch it, go by a table to serve it, and stand still by your plate to eat.
+sideboard to fetch it, go by a table to serve it, and stand still by your plate to eat. Pressing a
+request's bubble leads to its table, and pressing the plate or the word "Supper" leads to your seat.
 
 To get the timing right, press Plan. The clock stops, each press or drag adds to the plan, and Wait adds
 half a second of standing, or more if it's held. The room shows the moment when the plan ends. Go walks
@@ -28,12 +29,6 @@ plan, which those keys then add to. Z is Wait, Backspace is Undo, D again is Go,
 A is "Anything else?", in a plan or out of one. X sets down what nobody wants, and P pauses and shows the
 rules and what each diner is fond of. Your stars, ribbons and best result for each night are kept in the
 browser. A reload loses the night in progress.
-
-## A question for the owner
-
-Should a diner behind a raised menu answer "Anything else?" The ticket for offers waives the turn of the head
-and the stare, but SPEC.md says that a new request needs a clear line of sight. That rule was kept, so someone
-who's reading, or is hidden by a neighbor's menu, asks for nothing.
 
 ## The rules
 
@@ -58,6 +53,10 @@ The brief, in SPEC.md, leaves the numbers open. These are the ones that were cho
   most 3 requests on Tuesday, 4 on Wednesday, 5 on Thursday, 6 on Friday and 8 on Saturday. Every request
   counts, whether it was served, withdrawn or still waiting at closing. It isn't a star, and has no part
   in the best result or the night that's offered. Only a ribbon's try is called "barely noticed".
+- **Presses.** A press on a request's bubble, the plate or the word "Supper" leads within reach of it, however
+  near the waiter is standing, and so does a drag that ends there. In a plan, that goes for the bubbles that the
+  room is showing. A drag that only crosses one isn't bent. A press on bare floor leads just there, unless it's on
+  the waiter or the plan's end. A path that's as long as it can be, about three lengths of the room, takes no more.
 - **Plans.** A plan starts empty, from where the waiter is. Go replaces whatever they were doing, so an
   empty plan stops them, though it doesn't start the night. Cancel leaves them to carry on. Pausing or
   leaving the window keeps the plan. Undo takes back a whole drag, or all that a held arrow, Z or Wait
@@ -68,17 +67,37 @@ The brief, in SPEC.md, leaves the numbers open. These are the ones that were cho
   adds ten a second, until it's let go or something else is done to the plan.
 - **Offers.** "Anything else?" is half a second's wait beside a table, as near as for serving. At its end,
   each diner there asks for their next wish, wherever they're looking, if they have a clear line of sight,
-  no request and no quiet seconds left. It's an ordinary request. If nobody there asks at that moment, the
-  table says "No, thank you". To every other table it's only a wait, and a night without an offer goes as it
-  always did.
+  no request and no quiet seconds left. So a diner behind a raised menu doesn't answer. It's an ordinary
+  request. If nobody there asks at that moment, the table says "No, thank you". To every other table it's only
+  a wait, and a night without an offer goes as it always did.
 - **Making an offer.** Outside a plan it replaces what the waiter was doing, and any new order drops it, even
   another offer. In a plan it's added at the end, and counts toward the 30 seconds of waits. Away from the
   tables it changes nothing, and the advice says why. During a drawing it's ignored, as other orders are.
 - **Marks.** A wait's is no bigger than a diner. None hides another, a table's number or the word "Supper".
+  The red ring shows who sees the waiter, and isn't part of a wait's mark.
 - **Looking ahead.** While a plan is open, the room shows the moment when it ends, or closing time if
   that's sooner. The clock, the tips and the panels show the present.
+- **Windows.** In any of at least 320×320, nothing lies off either side, and scrolling reaches the rest, with
+  every request whole. At 568×320, the room and the plan's buttons show at once. In a landscape window of at least
+  700×520, the hands, the tray and the first request show without scrolling.
+- **Saving.** A result that has shown for a second outlasts a killed browser, with its stars, ribbon and best result.
 
 Nothing is random, so a night can be learned.
+
+## Known limits
+
+- Outlasting a kill needs the browser's IndexedDB, and time for it to write. A power cut, or a disk that takes over
+  a second, may still lose the latest result. A private window keeps nothing once it's closed, and a browser may
+  clear a site's data. If storage is full or forbidden, the page says that it couldn't save.
+- After a kill, the latest result comes back a moment after the page opens. So that visit may offer the night that
+  was just won, and not the next. Whether the sound is off may be forgotten.
+- While a tooltip shows on something that's carried, Escape only closes it. Canceling a plan or pausing takes a second press.
+- A table says "No, thank you" even if it asked for something earlier in the same offer. The request stands.
+- "You must be beside a table" stays for its three seconds, even if the arrows have since led to one.
+- The "Ahead" sign hides the end of a plan that's under it.
+- "Diner by diner" has to be scrolled sideways, within its own box, to show the tips.
+- On a phone, a touch on "Anything else?" just after closing can land on the next night's button, and dismiss the result.
+- The letter keys do nothing on a Russian layout.
 
 ## What's proved
 
@@ -121,6 +140,8 @@ changing one in the game means changing it there too.
 - **A ribbon is awarded just when it's earned,** by a night that has closed with twelve bites, fair tips and
   no more requests than its limit, counting those served, withdrawn and waiting. Once it's awarded, the rules
   never take it away. A verdict says "barely noticed" just when it's told that the try earned the ribbon.
+- **Merging loses nothing.** Results are saved in two places, and the page shows them merged. That has just the stars
+  and ribbons that are in either, and each night's best is one of their results, and as good as either's best.
 - **A plan's look ahead comes true.** It's exactly how the night would stand at that moment, if the waiter were
   given the plan's route and left alone. The moment is no earlier than the route's end, unless the night closes
   first. That it's no later is only tested.
@@ -167,7 +188,12 @@ changing one in the game means changing it there too.
   help are the real ones.
 - That all three stars can be won on each night, which a simple robot does. So can each ribbon, by the
   plans in robot.tests, which use only the keys. Tuesday's are also played through the page.
+- That a press on a bubble, the plate or the word "Supper" leads within reach. That's tried all round every night's
+  bubbles, and on the page by measuring what's drawn, either way up.
 - That the room, the buttons, the plan's line, the goals and the count of requests fit at 390×800 and 360×640.
+  The rules for windows are tried in over a hundred sizes, in one font and without scroll bars.
+- That a result outlasts a kill, by test/killed_browser.py, which kills a real Chromium. That what an earlier
+  version saved still shows.
 - What the page shows, its pointer, touch and keys, pausing, and the saved results, from one tab or two.
   Nothing checks how the sounds sound.
 
@@ -177,11 +203,11 @@ It's all in site/src.
 
 | Part | Files |
 |-|-|
-| The rules, which have no vars or views | shift, diner, gaze, sight, load, supper, waiter, route, plan, room |
+| The rules, which have no vars or views | shift, diner, gaze, sight, load, supper, waiter, route, drag, targets, plan, room |
 | What's claimed of them | promises, opacity, offers |
 | The cast and the goals | guests, items, nights, outcome, records, ribbons |
 | Worked out from a shift, for the page | events, forecast, marks, outline, coach |
-| The page's state | game, keys, orientation, sound |
+| The page's state | game, saved, keys, orientation, sound |
 | The views | app, stage, scenery, crowd, figures, path, remarks, planner, panels, plate, briefing, results, help |
 
 The page uses Stet's look, icons, dialogs, tooltips, shortcuts, undo and data table. The plan's buttons
