@@ -1,16 +1,11 @@
 // Offers, as they're made through the page.
 import test_tabs { BrowserTab, css, role, wait }
-import ./page_helpers { is_waiter_at, open_game, open_muted_game, point_to, press_keys, summary }
+import ./page_helpers {
+  is_waiter_at, open_exact_game, open_game, open_muted_game, point_to, press_keys, summary,
+}
 import ./room
 
 with test_tabs
-
-// Each frame is one tick, so a test can tell just when something happens.
-fn open_exact_game() -> BrowserTab {
-  tab = open_muted_game()
-  tab.set_frame_rate(50)
-  tab
-}
 
 fn advice(tab: BrowserTab) -> Text { tab.texts(css(".advice")).join("") }
 fn remarks(tab: BrowserTab) -> List<Text> { tab.texts(css(".remark")) }

@@ -18,6 +18,13 @@ pub fn open_muted_game() -> BrowserTab {
   tab
 }
 
+// Each frame is one tick, so a test can tell just when something happens.
+pub fn open_exact_game() -> BrowserTab {
+  tab = open_muted_game()
+  tab.set_frame_rate(50)
+  tab
+}
+
 pub fn point_to(tab: BrowserTab, at: Point) { tab.point_at(css(".room"), at.x, at.y) }
 
 pub fn click_at(tab: BrowserTab, at: Point) {

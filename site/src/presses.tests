@@ -4,7 +4,8 @@ import ./gaze { Seat }
 import ./geometry { Point, point }
 import ./nights { Night }
 import ./page_helpers {
-  click_at, is_waiter_at, open_muted_game, point_to, position_of, press_keys, summary,
+  click_at, is_waiter_at, open_exact_game, open_muted_game, point_to, position_of, press_keys,
+  summary,
 }
 import ./room
 
@@ -12,13 +13,6 @@ with test_tabs
 
 // This is the upper left of the Vicar's bubble on Tuesday, and is just out of his table's reach.
 const bubble_corner = point(183.0, 77.0)
-
-// Each frame is one tick, so a test can tell just when something happens.
-fn open_exact_game() -> BrowserTab {
-  tab = open_muted_game()
-  tab.set_frame_rate(50)
-  tab
-}
 
 fn open_with_cake_for_the_vicar() -> BrowserTab {
   tab = open_exact_game()
