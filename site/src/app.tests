@@ -2,7 +2,7 @@ import test_tabs { css, open_tab, wait }
 import ./geometry { point }
 import ./helpers { head_for }
 import ./outline { outline }
-import ./page_helpers { corners_of, position_of }
+import ./page_helpers { corners_of, open_game, position_of }
 import ./room
 import ./shift { Shift }
 
@@ -32,8 +32,7 @@ test "turning the sound off is remembered" {
 
 test "clicking and typing at random never breaks the page" {
   set_time_limit(3m)
-  tab = open_tab("/")
-  tab.set_frame_rate(5)
+  tab = open_game(has_sound: true)
   tab.run_random_steps(40)
   expect tab.count(css(".room")) == 1
 }
@@ -51,8 +50,7 @@ test "the Colonel's view begins at his chair, and reaches as far as he sees" {
 // Nobody has a menu up when a night begins, so this plays a shift alongside the page for a while.
 test "menus are drawn for just those who read, and cut their neighbors' views short" {
   set_time_limit(2m)
-  tab = open_tab("/")
-  tab.set_frame_rate(5)
+  tab = open_game(has_sound: true)
   tab.click("Wednesday, 0 stars")
   tab.press("e")
   wait(4s)

@@ -1,16 +1,10 @@
 import test_tabs { BrowserTab, css, open_blank_tab, open_tab, role }
 import ./geometry { point }
 import ./helpers { diner_of, walk_to }
+import ./page_helpers { open_game }
 import ./shift { Shift }
 
 with test_tabs
-
-fn open_with_records(text: Str) -> BrowserTab {
-  tab = open_blank_tab()
-  tab.store(:local, "records", text)
-  tab.visit("/")
-  tab
-}
 
 test "choosing a night seats its diners, and shows its clock and goals" {
   tab = open_tab("/")
@@ -25,7 +19,7 @@ test "choosing a night seats its diners, and shows its clock and goals" {
 }
 
 test "someone who comes back starts where they left off, with their stars" {
-  tab = open_with_records(`{"outcomes":[{"night":"tuesday","tips":950,"bites":12}]}`)
+  tab = open_game(records: `{"outcomes":[{"night":"tuesday","tips":950,"bites":12}]}`)
   expect tab.texts(css(".week small")) == ["★★☆", "☆☆☆", "☆☆☆", "☆☆☆", "☆☆☆"]
   expect tab.texts(css("[aria-pressed=true]")) == ["Wed ☆☆☆"] and tab.count(css(".best")) == 0
   tab.click("Tuesday, 2 stars")
@@ -34,7 +28,7 @@ test "someone who comes back starts where they left off, with their stars" {
 }
 
 test "three stars from before there were ribbons are kept, with the ribbon still to win" {
-  tab = open_with_records(`{"outcomes":[{"night":"tuesday","tips":1420,"bites":12}]}`)
+  tab = open_game(records: `{"outcomes":[{"night":"tuesday","tips":1420,"bites":12}]}`)
   tab.click("Tuesday, 3 stars")
   expect tab.texts(css(".best")) == ["Your best: £14.20, and 12 of 12 bites"]
   expect tab.count(css(".met")) == 3 and tab.count(css(".rosette.filled")) == 0
@@ -61,7 +55,7 @@ test "a ribbon shows on its own night, and doesn't change the night that's offer
 }
 
 test "damaged records don't stop the game" {
-  tab = open_with_records("\{nonsense")
+  tab = open_game(records: "\{nonsense")
   expect tab.texts(role(:timer)) == ["1:30"] and tab.is_visible("Tuesday, 0 stars")
 }
 

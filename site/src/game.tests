@@ -1,8 +1,6 @@
 // Offers, as they're made through the page.
 import test_tabs { BrowserTab, css, role, wait }
-import ./page_helpers {
-  is_waiter_at, open_exact_game, open_game, open_muted_game, point_to, press_keys, summary,
-}
+import ./page_helpers { every_tick, is_waiter_at, open_game, point_to, press_keys, summary, tap_at }
 import ./room
 
 with test_tabs
@@ -13,7 +11,7 @@ fn remarks(tab: BrowserTab) -> List<Text> { tab.texts(css(".remark")) }
 const no_table = "You must be beside a table to ask “Anything else?”"
 
 test "a plan shows what an offer brings, and Undo takes it back" {
-  tab = open_muted_game()
+  tab = open_game()
   press_keys(tab, "d 1 a")
   expect summary(tab) == "2.52 seconds ahead: 1 new request, 0 bites, tips unchanged."
   expect tab.name_of(css(".asks")) == "The Vicar asks for cake, 2.52 seconds ahead"
@@ -26,7 +24,7 @@ test "a plan shows what an offer brings, and Undo takes it back" {
 
 test "the Vicar asks for the cake that's been brought, and then declines" {
   set_time_limit(2m)
-  tab = open_exact_game()
+  tab = open_game(frame_rate: every_tick)
   press_keys(tab, "d c z 1 a z a")
   expect tab.name_of(css(".declines")) == "Table 1 says “No, thank you”, 4.22 seconds ahead"
   tab.press("d")
@@ -47,7 +45,7 @@ test "the Vicar asks for the cake that's been brought, and then declines" {
 
 test "a second offer brings a request only once the quiet seconds are over" {
   set_time_limit(2m)
-  tab = open_muted_game()
+  tab = open_game()
   press_keys(tab, "d c z 1 a z*23 a")
   expect summary(tab).starts_with("15.22 seconds ahead: 1 new request,")
   tab.press("backspace")
@@ -58,12 +56,11 @@ test "a second offer brings a request only once the quiet seconds are over" {
 
 test "Juliet and Ravi ask together, by the keys or by a finger" {
   set_time_limit(2m)
-  tab = open_exact_game()
+  tab = open_game(frame_rate: every_tick)
   tab.click("Friday, 0 stars")
   if each(false, true) {
     tab.tap("Plan")
-    tab.finger_down(css(".room"), room.table_center(6).x, room.table_center(6).y)
-    tab.finger_up()
+    tap_at(tab, room.table_center(6))
     tab.tap("Anything else?")
     tab.tap("Go")
   } else {
@@ -79,7 +76,7 @@ test "Juliet and Ravi ask together, by the keys or by a finger" {
 }
 
 test "an offer at the nursery table adds only Nanny Bell's request" {
-  tab = open_muted_game()
+  tab = open_game()
   tab.click("Friday, 0 stars")
   press_keys(tab, "d 4 a")
   expect summary(tab).starts_with("2.06 seconds ahead: 4 new requests,")
@@ -92,7 +89,7 @@ test "an offer at the nursery table adds only Nanny Bell's request" {
 
 test "outside a plan an offer is made at once, and a held A makes just one" {
   set_time_limit(2m)
-  tab = open_exact_game()
+  tab = open_game(frame_rate: every_tick)
   tab.press("1")
   wait(3s)
   tab.key_down("a")
@@ -105,7 +102,7 @@ test "outside a plan an offer is made at once, and a held A makes just one" {
 
 test "a new order drops an offer" {
   set_time_limit(2m)
-  tab = open_muted_game()
+  tab = open_game()
   tab.press("1")
   wait(3s)
   tab.press("a")
@@ -118,7 +115,7 @@ test "a new order drops an offer" {
 
 test "an offer to a table that's being passed replaces the rest of the walk" {
   set_time_limit(2m)
-  tab = open_exact_game()
+  tab = open_game(frame_rate: every_tick)
   press_keys(tab, "d 1 e d")
   wait(2020ms)
   tab.click("Anything else?")
@@ -129,7 +126,7 @@ test "an offer to a table that's being passed replaces the rest of the walk" {
 
 test "away from the tables an offer says why, and neither starts the night nor spoils a bite" {
   set_time_limit(2m)
-  tab = open_exact_game()
+  tab = open_game(frame_rate: every_tick)
   tab.press("a")
   wait(4s)
   expect advice(tab) == no_table and tab.texts(role(:timer)) == ["1:30"]
@@ -147,7 +144,7 @@ test "away from the tables an offer says why, and neither starts the night nor s
 }
 
 test "an offer that's refused leaves a walk and a plan as they were" {
-  tab = open_muted_game()
+  tab = open_game()
   tab.press("e")
   tab.press("a")
   wait(5200ms)
@@ -160,7 +157,7 @@ test "an offer that's refused leaves a walk and a plan as they were" {
 }
 
 test "A doesn't interrupt a drawing" {
-  tab = open_game()
+  tab = open_game(has_sound: true)
   tab.press("1")
   wait(3s)
   point_to(tab, room.dish(:soup))

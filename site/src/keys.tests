@@ -1,13 +1,13 @@
 import test_tabs { BrowserTab, css, role, wait }
 import ./nights { Night }
 import ./page_helpers {
-  click_at, corners_of, is_waiter_at, open_game, open_muted_game, point_to, position_of,
+  click_at, corners_of, every_tick, is_waiter_at, open_game, point_to, position_of,
 }
 
 with test_tabs
 
 test "letters fetch and eat, and digits visit tables" {
-  tab = open_game()
+  tab = open_game(has_sound: true)
   tab.press("w")
   wait(2s)
   expect is_waiter_at(tab, room.station(:wine)) and tab.is_visible("Set down the wine")
@@ -22,7 +22,7 @@ test "letters fetch and eat, and digits visit tables" {
 }
 
 test "an arrow walks while it's held, and takes no spares on the way" {
-  tab = open_game()
+  tab = open_game(has_sound: true)
   tab.key_down("up")
   wait(4s)
   tab.key_up("up")
@@ -37,7 +37,7 @@ test "an arrow walks while it's held, and takes no spares on the way" {
 }
 
 test "a pause stops the clock, and lets go of a held key" {
-  tab = open_game()
+  tab = open_game(has_sound: true)
   tab.key_down("up")
   wait(1500ms)
   tab.press("p")
@@ -52,7 +52,7 @@ test "a pause stops the clock, and lets go of a held key" {
 }
 
 test "leaving the tab pauses the night, which can then be started over" {
-  tab = open_game()
+  tab = open_game(has_sound: true)
   tab.press("e")
   wait(8s)
   tab.hide()
@@ -64,7 +64,7 @@ test "leaving the tab pauses the night, which can then be started over" {
 }
 
 test "keys do nothing behind the rules" {
-  tab = open_game()
+  tab = open_game(has_sound: true)
   tab.click("How to play")
   tab.press("e")
   tab.click("Got it")
@@ -73,7 +73,7 @@ test "keys do nothing behind the rules" {
 }
 
 test "Escape drops a drawing, and letting go then starts nothing" {
-  tab = open_game()
+  tab = open_game(has_sound: true)
   point_to(tab, room.supper_table)
   tab.pointer_down()
   expect tab.count(css(".path")) == 1
@@ -86,7 +86,7 @@ test "Escape drops a drawing, and letting go then starts nothing" {
 
 test "setting things down leaves the requests and the clock alone" {
   set_time_limit(2m)
-  tab = open_game()
+  tab = open_game(has_sound: true)
   for (key, time) in [("4", 12s), ("m", 3s), ("s", 3s)] {
     tab.press(key)
     wait(time)
@@ -106,7 +106,7 @@ test "setting things down leaves the requests and the clock alone" {
 }
 
 test "a key that's pressed during a drawing sends the waiter nowhere" {
-  tab = open_game()
+  tab = open_game(has_sound: true)
   point_to(tab, room.station(:cake))
   tab.pointer_down()
   tab.press("e")
@@ -118,8 +118,7 @@ test "a key that's pressed during a drawing sends the waiter nowhere" {
 }
 
 test "walking into the sideboard by the arrows takes a spare of the dish that's there" {
-  tab = open_game()
-  tab.set_frame_rate(50)
+  tab = open_game(frame_rate: every_tick, has_sound: true)
   for (key, time) in [("right", 200ms), ("up", 900ms), ("left", 1s)] {
     tab.key_down(key)
     wait(time)
@@ -131,8 +130,7 @@ test "walking into the sideboard by the arrows takes a spare of the dish that's 
 }
 
 test "a dish's letter fetches it even if it's pressed again on the way" {
-  tab = open_game()
-  tab.set_frame_rate(50)
+  tab = open_game(frame_rate: every_tick, has_sound: true)
   tab.press("w")
   wait(880ms)
   tab.press("w")
@@ -141,7 +139,7 @@ test "a dish's letter fetches it even if it's pressed again on the way" {
 }
 
 test "a dish's letter fetches another after the first is set down beside it" {
-  tab = open_game()
+  tab = open_game(has_sound: true)
   tab.press("w")
   wait(2s)
   tab.press("x")
@@ -151,7 +149,7 @@ test "a dish's letter fetches another after the first is set down beside it" {
 }
 
 test "a letter that's pressed just before an arrow is let go is still obeyed" {
-  tab = open_game()
+  tab = open_game(has_sound: true)
   tab.key_down("up")
   wait(600ms)
   tab.press("e")
@@ -162,7 +160,7 @@ test "a letter that's pressed just before an arrow is let go is still obeyed" {
 }
 
 test "a tap on an arrow that falls between two frames still stops a walk" {
-  tab = open_game()
+  tab = open_game(has_sound: true)
   tab.press("m")
   wait(600ms)
   tapped_at = position_of(tab, ".waiter")
@@ -180,7 +178,7 @@ test "whatever the arrows did before, the waiter does what was asked last" (
   ending: Ending,
 ) {
   set_time_limit(3m)
-  tab = open_muted_game()
+  tab = open_game()
   var down = List<Arrow>(), is_tall = false
   for fumble in fumbles {
     match fumble {
@@ -223,7 +221,7 @@ test "whatever the arrows did before, the waiter does what was asked last" (
 }
 
 test "Escape that's held a little too long leaves the night paused" {
-  tab = open_game()
+  tab = open_game(has_sound: true)
   tab.press("e")
   tab.key_down("escape")
   tab.key_repeat("escape")
@@ -233,7 +231,7 @@ test "Escape that's held a little too long leaves the night paused" {
 }
 
 test "the browser's own Ctrl+P doesn't end a pause" {
-  tab = open_game()
+  tab = open_game(has_sound: true)
   tab.press("e")
   tab.press("p")
   tab.press("ctrl+p")
@@ -244,7 +242,7 @@ test "the browser's own Ctrl+P doesn't end a pause" {
 test "a key pauses or carries on just once, however long it's held" {
   set_time_limit(3m)
   (key, is_paused, repeats) = (each("p", "escape", "enter"), each(false, true), each(0..3))
-  tab = open_muted_game()
+  tab = open_game()
   tab.press("e")
 
   // Enter needs the focus on the button. That shows its tooltip, which an Escape would only close.
@@ -258,7 +256,7 @@ test "a key pauses or carries on just once, however long it's held" {
 
 test "P with a modifier neither pauses nor carries on" {
   (key, is_paused) = (each("ctrl+p", "alt+p", "meta+p"), each(false, true))
-  tab = open_muted_game()
+  tab = open_game()
   tab.press("e")
   if is_paused { tab.press("p") }
   tab.press(key)
@@ -266,7 +264,7 @@ test "P with a modifier neither pauses nor carries on" {
 }
 
 test "a path can be drawn by the keys, and its marks read before it's walked" {
-  tab = open_game()
+  tab = open_game(has_sound: true)
   for key in ["d", "4", "5", "e"] { tab.press(key) }
   wait(2s)
   foretold = tab.count(css(".asks"))
@@ -291,7 +289,7 @@ test "the keys draw the same path as the pointer, with the same marks" {
     ("w", room.dish(:wine)),
     ("2", room.table_center(2)),
   ][first..first + 3]
-  tab = open_game()
+  tab = open_game(has_sound: true)
   tab.click("{night.title}, 0 stars")
   point_to(tab, room.kitchen_door)
   tab.pointer_down()
@@ -305,7 +303,7 @@ test "the keys draw the same path as the pointer, with the same marks" {
 }
 
 test "the arrows draw a stretch for each press or repeat, and two draw a diagonal" {
-  tab = open_game()
+  tab = open_game(has_sound: true)
   tab.press("d")
   tab.key_down("up")
   for _ in 0..4 { tab.key_repeat("up") }
@@ -320,7 +318,7 @@ test "the arrows draw a stretch for each press or repeat, and two draw a diagona
 }
 
 test "a passing mouse leaves the keys' plan alone, and a press adds to it" {
-  tab = open_game()
+  tab = open_game(has_sound: true)
   click_at(tab, room.kitchen_door)
   for key in ["d", "c"] { tab.press(key) }
   path = tab.attribute(css(".path"), "points")
@@ -334,7 +332,7 @@ test "a passing mouse leaves the keys' plan alone, and a press adds to it" {
 }
 
 test "neither D nor an arrow interrupts a drawing outside a plan" {
-  tab = open_game()
+  tab = open_game(has_sound: true)
   point_to(tab, room.dish(:soup))
   tab.pointer_down()
   for key in ["d", "up", "z", "backspace"] { tab.press(key) }
@@ -346,7 +344,7 @@ test "neither D nor an arrow interrupts a drawing outside a plan" {
 }
 
 test "the keys run out of ink too, and the advice says how to set off" {
-  tab = open_game()
+  tab = open_game(has_sound: true)
   for key in ["d", "e", "m", "e", "m"] { tab.press(key) }
   path = tab.attribute(css(".path"), "points")
   for key in ["e", "right"] { tab.press(key) }

@@ -1,7 +1,7 @@
 // Small windows, and those of any other size from 320×320 up.
 import test_tabs { BoundingBox, BrowserTab, css, open_blank_tab, wait }
 import ./items { Item }
-import ./page_helpers { open_muted_game, press_keys }
+import ./page_helpers { open_game, press_keys, tap_at }
 import ./room
 
 with test_tabs
@@ -27,15 +27,10 @@ fn fits_across(tab: BrowserTab, width: Int) -> Bool {
 }
 
 test "on a small phone on its side, a touch fetches a cake, and the plan's buttons all show" {
-  tab = open_blank_tab()
-  tab.add_touch_screen()
-  tab.resize(568, 320)
-  tab.visit("/")
-  tab.set_frame_rate(5)
+  tab = open_game(window: (568, 320), has_sound: true, has_touch_screen: true)
   window = window_of(568, 320)
   expect holds(window, tab.bounding_box(css(".room")))
-  tab.finger_down(css(".room"), room.dish(Item.cake).x, room.dish(Item.cake).y)
-  tab.finger_up()
+  tap_at(tab, room.dish(Item.cake))
   wait(3s)
   expect tab.is_visible("Set down the cake")
   tab.tap("Plan")
@@ -48,8 +43,7 @@ test "on a small phone on its side, a touch fetches a cake, and the plan's butto
 test "in a narrow window, nothing is off either side from before the night to its result" {
   set_time_limit(3m)
   (width, height) = each((512, 320), (600, 500), (320, 568))
-  tab = open_muted_game()
-  tab.resize(width, height)
+  tab = open_game(window: (width, height))
   for (keys, time, shown) in [
     ("", 200ms, ".week"),
     ("1", 3s, ".pad"),
@@ -80,7 +74,7 @@ type Screen = briefing | night | plan | help | result
 
 // Wednesday has the longest name, and this plan has the longest things to say.
 fn open_at(screen: Screen) -> BrowserTab {
-  tab = open_muted_game()
+  tab = open_game()
   tab.click("Wednesday, 0 stars")
   press_keys(tab, match screen {
     :briefing => ""
@@ -145,7 +139,7 @@ fn can_read(tab: BrowserTab, row: Str, window: BoundingBox) -> Bool {
 
 test "the Vicar's request shows with the hands and the tray, or can be scrolled to" {
   set_time_limit(2m)
-  tab = open_muted_game()
+  tab = open_game()
   press_keys(tab, "d 1 a d")
   wait(3s)
   expect tab.texts(css(".pad li")) == ["Cake The Vicar, table 1 30s"]
@@ -161,7 +155,7 @@ test "the Vicar's request shows with the hands and the tray, or can be scrolled 
 }
 
 fn open_with_twelve_requests() -> BrowserTab {
-  tab = open_muted_game()
+  tab = open_game()
   tab.click("Saturday, 0 stars")
   press_keys(tab, "d 1a 4a 7a 8a 5a 2a d")
   wait(13s)

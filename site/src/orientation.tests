@@ -1,20 +1,14 @@
 import test_tabs { BrowserTab, css, wait }
-import ./page_helpers { is_waiter_at, open_game, open_muted_game, position_of, press_keys }
+import ./page_helpers { is_waiter_at, open_game, position_of, press_keys, tap_at }
 
 with test_tabs
 
-fn open_on_phone() -> BrowserTab {
-  tab = open_game()
+test "on a phone the mustard is at the top right, and a touch there fetches it" {
+  tab = open_game(has_sound: true)
   tab.resize(390, 780)
   wait(200ms)
-  tab
-}
-
-test "on a phone the mustard is at the top right, and a touch there fetches it" {
-  tab = open_on_phone()
   expect tab.attribute(css(".room"), "viewBox") == "0 0 640 1000"
-  tab.finger_down(css(".room"), 530.0, 46.0)
-  tab.finger_up()
+  tap_at(tab, point(530.0, 46.0))
   wait(3s)
   expect is_waiter_at(tab, room.station(:mustard))
   expect not tab.overflows_horizontally(css("html"))
@@ -23,7 +17,7 @@ test "on a phone the mustard is at the top right, and a touch there fetches it" 
 }
 
 test "the arrows follow the turned room" {
-  tab = open_on_phone()
+  tab = open_game(window: (390, 780), has_sound: true)
   before = tab.bounding_box(css(".waiter"))
   tab.key_down("right")
   wait(1s)
@@ -33,7 +27,7 @@ test "the arrows follow the turned room" {
 }
 
 test "beginning a night brings the whole room back into sight" {
-  tab = open_on_phone()
+  tab = open_game(window: (390, 780), has_sound: true)
   tab.click("Friday, 0 stars")
   expect tab.bounding_box(css(".room")).y < 0.0
   tab.press("e")
@@ -42,7 +36,7 @@ test "beginning a night brings the whole room back into sight" {
 }
 
 test "an arrow that's let go after the room has turned stops the waiter" {
-  tab = open_game()
+  tab = open_game(has_sound: true)
   tab.key_down("up")
   wait(500ms)
   tab.resize(700, 900)
@@ -69,9 +63,7 @@ test "the room, the plan's buttons and line, the goals and the requests fit with
   set_time_limit(3m)
   (width, height) = each((390, 800), (360, 640), (800, 390), (1024, 700))
   always_there: List<Text> = [".room", ".planner", ".advice", ".aims", ".tally", "nav"]
-  tab = open_muted_game()
-  tab.resize(width, height)
-  wait(200ms)
+  tab = open_game(window: (width, height))
   expect_in_sight(tab, width, height, always_there)
   room_box = tab.bounding_box(css(".room"))
 
@@ -93,8 +85,7 @@ test "the room, the plan's buttons and line, the goals and the requests fit with
 test "the offer's button fits both phones, in a plan and out of one, and so does why it's refused" {
   set_time_limit(3m)
   (width, height) = each((390, 800), (360, 640))
-  tab = open_muted_game()
-  tab.resize(width, height)
+  tab = open_game(window: (width, height))
   for (keys, also) in [
     ("a", ".aims"), ("e a", ".tray"), ("d a", ".summary"), ("4 z*60 a", ".summary"),
   ] {
@@ -108,8 +99,7 @@ test "the offer's button fits both phones, in a plan and out of one, and so does
 
 test "on a small phone, the result's buttons are in sight" {
   set_time_limit(2m)
-  tab = open_muted_game()
-  tab.resize(360, 640)
+  tab = open_game(window: (360, 640))
   tab.press("e")
   wait(91s)
   (dialog, buttons) = (tab.bounding_box(css("dialog")), tab.bounding_boxes(css("footer button")))

@@ -1,27 +1,29 @@
 // Ways to play the game through the page.
-import test_tabs { BrowserTab, css, open_blank_tab, open_tab }
+import test_tabs { BrowserTab, css, open_blank_tab }
 import ./geometry { Point, point }
 import ./helpers { spelled_out }
 
-pub fn open_game() -> BrowserTab {
-  tab = open_tab("/")
-  tab.set_frame_rate(5)
-  tab
-}
+// At this frame rate each frame is one tick, so a test can tell just when something happens.
+pub const every_tick = 50
 
-// Sound needs Chromium, so a test that opens many games is much quicker without it.
-pub fn open_muted_game() -> BrowserTab {
+// Sound needs Chromium, so a test that opens many games is much quicker without it. In a still game
+// nothing is animated, so what's drawn can be measured. `records` is what an earlier visit saved.
+pub fn open_game(
+  window: (Int, Int) = (1280, 800),
+  frame_rate: Int = 5,
+  has_sound: Bool = false,
+  has_touch_screen: Bool = false,
+  is_still: Bool = false,
+  records: Str? = none,
+) -> BrowserTab {
   tab = open_blank_tab()
-  tab.store(:local, "muted", "true")
+  tab.resize(window.0, window.1)
+  if not has_sound { tab.store(:local, "muted", "true") }
+  if has_touch_screen { tab.add_touch_screen() }
+  if is_still { tab.set_reduced_motion(true) }
+  if records is not none { tab.store(:local, "records", records) }
   tab.visit("/")
-  tab.set_frame_rate(5)
-  tab
-}
-
-// Each frame is one tick, so a test can tell just when something happens.
-pub fn open_exact_game() -> BrowserTab {
-  tab = open_muted_game()
-  tab.set_frame_rate(50)
+  tab.set_frame_rate(frame_rate)
   tab
 }
 
@@ -31,6 +33,11 @@ pub fn click_at(tab: BrowserTab, at: Point) {
   point_to(tab, at)
   tab.pointer_down()
   tab.pointer_up()
+}
+
+pub fn tap_at(tab: BrowserTab, at: Point) {
+  tab.finger_down(css(".room"), at.x, at.y)
+  tab.finger_up()
 }
 
 // This reads a transform that begins "translate(X Y)".

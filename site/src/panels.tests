@@ -11,7 +11,7 @@ fn fetch(tab: BrowserTab, item: Item) {
 }
 
 test "the clock waits for the first path" {
-  tab = open_game()
+  tab = open_game(has_sound: true)
   click_at(tab, room.kitchen_door)
   wait(3s)
   expect tab.texts(role(:timer)) == ["1:30"] and tab.texts(css(".tips")) == ["£13.50"]
@@ -21,8 +21,7 @@ test "the clock waits for the first path" {
 }
 
 test "a stalled frame costs no more than a quarter of a second" {
-  tab = open_game()
-  tab.set_frame_rate(1)
+  tab = open_game(frame_rate: 1, has_sound: true)
   click_at(tab, room.supper_table)
   wait(10s)
   expect tab.texts(role(:timer)) == ["1:28"]
@@ -30,7 +29,7 @@ test "a stalled frame costs no more than a quarter of a second" {
 
 test "with both hands full the plate stays full, until something is set down" {
   set_time_limit(2m)
-  tab = open_game()
+  tab = open_game(has_sound: true)
   for item in [Item.soup, Item.wine, Item.cake] { fetch(tab, item) }
   expect tab.count(css(".hands .dish")) == 2 and tab.count(css(".tray .vacant")) == 2
   expect tab.attribute(css(".tray .dish"), "data-item") == "cake"
@@ -46,7 +45,7 @@ test "with both hands full the plate stays full, until something is set down" {
 
 test "the Colonel's request shows by his chair and on the pad, until it's served" {
   set_time_limit(2m)
-  tab = open_game()
+  tab = open_game(has_sound: true)
   order = css(".pad li", showing: "Colonel Pym, table 4")
   bubble = css("[data-guest=colonel] .request [data-item=mustard]")
   click_at(tab, point(465.0, 320.0))
@@ -76,7 +75,7 @@ test "the Colonel's request shows by his chair and on the pad, until it's served
 
 test "diners who are left alone turn anxious, and then fret" {
   set_time_limit(2m)
-  tab = open_game()
+  tab = open_game(has_sound: true)
   click_at(tab, room.supper_table)
   wait(6s)
   expect tab.texts(css(".supper small")) == ["piping hot"]
@@ -90,7 +89,7 @@ test "diners who are left alone turn anxious, and then fret" {
 
 test "a diner who's calmed and then asks has only the request written over their table" {
   set_time_limit(2m)
-  tab = open_game()
+  tab = open_game(has_sound: true)
   click_at(tab, room.supper_table)
   wait(25s)
   click_at(tab, point(465.0, 320.0))

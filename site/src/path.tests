@@ -1,13 +1,13 @@
 import test_tabs { BrowserTab, css, wait }
 import ./geometry { point }
-import ./page_helpers { open_muted_game, press_keys }
+import ./page_helpers { every_tick, open_game, press_keys }
 
 with test_tabs
 
 fn waits(tab: BrowserTab) -> List<Text> { tab.texts(css(".waits text")) }
 
 test "waits in a row are one mark, beside the mark of a request that's made during them" {
-  tab = open_muted_game()
+  tab = open_game()
   press_keys(tab, "d 4")
   expect tab.count(css(".mark, .exposed-wait")) == 0
   press_keys(tab, "zzzzzz")
@@ -17,7 +17,7 @@ test "waits in a row are one mark, beside the mark of a request that's made duri
 }
 
 test "a bite and a lost bite each have a mark" {
-  tab = open_muted_game()
+  tab = open_game()
   press_keys(tab, "d e zzzz 8")
   expect tab.count(css(".loses")) == 1 and tab.count(css(".eats")) == 0
   tab.press("backspace")
@@ -28,7 +28,7 @@ test "a bite and a lost bite each have a mark" {
 
 test "a whole supper is one mark with its count, and a withdrawal has another" {
   set_time_limit(2m)
-  tab = open_muted_game()
+  tab = open_game()
   press_keys(tab, "d e z*61")
   expect waits(tab) == ["30s"] and tab.texts(css(".eats text")) == ["12"]
   expect tab.name_of(css(".withdraws")).starts_with("Captain Roe gives up")
@@ -37,8 +37,7 @@ test "a whole supper is one mark with its count, and a withdrawal has another" {
 }
 
 test "after Go the wait that's under way counts down, and a new order drops every wait" {
-  tab = open_muted_game()
-  tab.set_frame_rate(50)
+  tab = open_game(frame_rate: every_tick)
   press_keys(tab, "d zzzz s zzz m z d")
   wait(700ms)
   expect waits(tab) == ["1.3s", "1.5s", "0.5s"]
@@ -50,8 +49,7 @@ test "after Go the wait that's under way counts down, and a new order drops ever
 
 test "a plan that's made partway through a bite carries it on" {
   set_time_limit(2m)
-  tab = open_muted_game()
-  tab.set_frame_rate(50)
+  tab = open_game(frame_rate: every_tick)
   tab.press("e")
   wait(6s)
   press_keys(tab, "d zzz 8")
@@ -65,7 +63,7 @@ test "a plan that's made partway through a bite carries it on" {
 
 test "a wait's mark is no bigger than a diner, and has room for its time" {
   set_time_limit(2m)
-  tab = open_muted_game()
+  tab = open_game()
   press_keys(tab, "d z 1 z*21")
   diner = tab.bounding_box(css(".diner[data-guest=colonel]"))
   expect waits(tab) == ["0.5s", "10.5s"]
@@ -78,8 +76,7 @@ test "a wait's mark is no bigger than a diner, and has room for its time" {
 
 test "no mark covers the word Supper, whichever way the room is turned" {
   set_time_limit(3m)
-  tab = open_muted_game()
-  tab.resize(each(1280, 390), 800)
+  tab = open_game(window: (each(1280, 390), 800))
   for keys in ["d 1 e z*30", "z*30"] {
     press_keys(tab, keys)
     word = tab.bounding_box(css(".supper-label"))

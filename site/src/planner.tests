@@ -2,15 +2,15 @@ import test_tabs { BrowserTab, css, role, wait }
 import ./geometry { Point, point }
 import ./items { Item }
 import ./page_helpers {
-  click_at, corners_of, is_waiter_at, open_game, open_muted_game, point_to, position_of, press_keys,
-  summary, time_ahead,
+  click_at, corners_of, is_waiter_at, open_game, point_to, position_of, press_keys, summary, tap_at,
+  time_ahead,
 }
 import ./room
 
 with test_tabs
 
 test "half a second's wait gets the waiter to the plate with nothing asked for" {
-  tab = open_muted_game()
+  tab = open_game()
   press_keys(tab, "d e")
   expect summary(tab) == "4.96 seconds ahead: 1 new request, 0 bites, tips unchanged."
   tab.press("backspace")
@@ -25,15 +25,10 @@ test "half a second's wait gets the waiter to the plate with nothing asked for" 
   expect summary(tab) == "" and tab.is_visible("Plan")
 }
 
-fn tap_at(tab: BrowserTab, at: Point) {
-  tab.finger_down(css(".room"), at.x, at.y)
-  tab.finger_up()
-}
-
 test "a wait at each dish takes all five, by the keys or by a finger" {
   set_time_limit(2m)
   (by_finger, has_waits) = (each(false, true), each(false, true))
-  tab = open_muted_game()
+  tab = open_game()
   if by_finger { tab.tap("Plan") } else { tab.press("d") }
   for item in Item.all.reversed() {
     if by_finger { tap_at(tab, room.dish(item)) } else { tab.press(item.name.first_bytes(1)) }
@@ -50,7 +45,7 @@ test "a wait at each dish takes all five, by the keys or by a finger" {
 }
 
 test "a plan that's only a wait starts the night, and an empty one doesn't" {
-  tab = open_muted_game()
+  tab = open_game()
   press_keys(tab, "d d")
   wait(2s)
   expect tab.texts(role(:timer)) == ["1:30"]
@@ -60,7 +55,7 @@ test "a plan that's only a wait starts the night, and an empty one doesn't" {
 }
 
 test "a plan outlasts a pause and a look at another window, and Escape leaves no trace of it" {
-  tab = open_muted_game()
+  tab = open_game()
   press_keys(tab, "d 4 zzzzzz")
   planned = summary(tab)
   expect planned.contains("1 new request")
@@ -75,7 +70,7 @@ test "a plan outlasts a pause and a look at another window, and Escape leaves no
 }
 
 test "leaving the window during the night keeps the plan, and the clock stays stopped" {
-  tab = open_muted_game()
+  tab = open_game()
   tab.press("e")
   wait(1600ms)
   press_keys(tab, "d z m")
@@ -88,14 +83,14 @@ test "leaving the window during the night keeps the plan, and the clock stays st
 }
 
 test "choosing another night drops the plan" {
-  tab = open_muted_game()
+  tab = open_game()
   press_keys(tab, "d e")
   tab.click("Friday, 0 stars")
   expect summary(tab) == "" and tab.count(css(".path")) == 0
 }
 
 test "Cancel leaves the waiter walking, though an arrow that drew is still down" {
-  tab = open_muted_game()
+  tab = open_game()
   tab.press("e")
   wait(1s)
   press_keys(tab, "d m")
@@ -106,7 +101,7 @@ test "Cancel leaves the waiter walking, though an arrow that drew is still down"
 }
 
 test "Cancel leaves the waiter steered by an arrow that's been down all along" {
-  tab = open_muted_game()
+  tab = open_game()
   tab.key_down("up")
   wait(600ms)
   tab.press("d")
@@ -116,7 +111,7 @@ test "Cancel leaves the waiter steered by an arrow that's been down all along" {
 }
 
 test "a new order drops a wait and the rest of its plan" {
-  tab = open_muted_game()
+  tab = open_game()
   press_keys(tab, "d zzzzzzzz e d")
   wait(1s)
   tab.press("s")
@@ -127,7 +122,7 @@ test "a new order drops a wait and the rest of its plan" {
 }
 
 test "Undo takes back a held arrow, a drag and a press, and skips a touch that was canceled" {
-  tab = open_game()
+  tab = open_game(has_sound: true)
   tab.click("Plan")
   click_at(tab, point(112.0, 500.0))
   pressed = corners_of(tab, ".path")
@@ -152,7 +147,7 @@ test "Undo takes back a held arrow, a drag and a press, and skips a touch that w
 }
 
 test "a drag that's still down after Go sends the waiter nowhere else" {
-  tab = open_game()
+  tab = open_game(has_sound: true)
   tab.press("d")
   point_to(tab, room.dish(:soup))
   tab.pointer_down()
@@ -165,7 +160,7 @@ test "a drag that's still down after Go sends the waiter nowhere else" {
 
 test "the sixty-first wait adds nothing, and says why" {
   set_time_limit(2m)
-  tab = open_muted_game()
+  tab = open_game()
   press_keys(tab, "d e z*61")
   expect summary(tab) == "34.96 seconds ahead: 1 new request, 12 bites, tips down £2.43."
   expect tab.texts(css(".advice")) == ["A plan holds at most 30 seconds of waits."]
@@ -175,7 +170,7 @@ test "the sixty-first wait adds nothing, and says why" {
 
 test "a held Z fills the plan with waits, which leave no time for an offer and go in one Undo" {
   set_time_limit(2m)
-  tab = open_muted_game()
+  tab = open_game()
   press_keys(tab, "d 1")
   tab.key_down("z")
   for _ in 0..62 { tab.key_repeat("z") }
@@ -190,7 +185,7 @@ test "a held Z fills the plan with waits, which leave no time for an offer and g
 }
 
 test "each hold of Z is its own piece to undo, and adds nothing after an Undo" {
-  tab = open_muted_game()
+  tab = open_game()
   press_keys(tab, "d z")
   tab.key_down("z")
   for _ in 0..3 { tab.key_repeat("z") }
@@ -203,7 +198,7 @@ test "each hold of Z is its own piece to undo, and adds nothing after an Undo" {
 test "a held Wait adds ten waits a second until it's let go, by the mouse or by a finger" {
   set_time_limit(2m)
   by_finger = each(false, true)
-  tab = open_muted_game()
+  tab = open_game()
   tab.click("Plan")
   tab.click("Wait")
   if by_finger { tab.finger_down("Wait", 20.0, 20.0) } else { press_down_on_wait(tab) }
@@ -227,7 +222,7 @@ type Interruption = slide_off | pause | look_away | new_plan
 test "a held Wait stops when it's interrupted, and the keyboard can still press it" {
   set_time_limit(2m)
   interruption = Interruption.all[each(0..Interruption.all.size)]
-  tab = open_muted_game()
+  tab = open_game()
   tab.click("Plan")
   press_down_on_wait(tab)
   wait(550ms)
@@ -251,7 +246,7 @@ test "a held Wait stops when it's interrupted, and the keyboard can still press 
 }
 
 test "Escape cancels a plan just after it has closed the help" {
-  tab = open_game()
+  tab = open_game(has_sound: true)
   click_at(tab, room.kitchen_door)
   press_keys(tab, "d 4")
   tab.click("How to play")

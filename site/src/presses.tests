@@ -4,8 +4,7 @@ import ./gaze { Seat }
 import ./geometry { Point, point }
 import ./nights { Night }
 import ./page_helpers {
-  click_at, is_waiter_at, open_exact_game, open_muted_game, point_to, position_of, press_keys,
-  summary,
+  click_at, every_tick, is_waiter_at, open_game, point_to, position_of, press_keys, summary, tap_at,
 }
 import ./room
 
@@ -15,7 +14,7 @@ with test_tabs
 const bubble_corner = point(183.0, 77.0)
 
 fn open_with_cake_for_the_vicar() -> BrowserTab {
-  tab = open_exact_game()
+  tab = open_game(frame_rate: every_tick)
   press_keys(tab, "d 1 a c z d")
   wait(5s)
   expect tab.count(css(".tray .dish")) == 1 and is_vicar_waiting(tab)
@@ -33,7 +32,7 @@ test "a press on the upper left of the Vicar's bubble serves him" {
 }
 
 test "in a plan, that press shows him served and the tips up" {
-  tab = open_muted_game()
+  tab = open_game()
   press_keys(tab, "d 1 a c z")
   expect is_vicar_waiting(tab)
   click_at(tab, bubble_corner)
@@ -42,7 +41,7 @@ test "in a plan, that press shows him served and the tips up" {
 
 test "with no bubble there, that press leads just to the spot" {
   set_time_limit(2m)
-  tab = open_muted_game()
+  tab = open_game()
   click_at(tab, bubble_corner)
   wait(4s)
   expect is_waiter_at(tab, bubble_corner)
@@ -106,18 +105,10 @@ fn try_in_plan(tab: BrowserTab, gesture: Gesture, thing: Str, aim: Point, nearby
   if is_shown { end } else { none }
 }
 
-fn open_still_game(width: Int) -> BrowserTab {
-  tab = open_muted_game()
-  tab.set_reduced_motion(true)
-  tab.resize(width, 800)
-  wait(200ms)
-  tab
-}
-
 test "however the rim of a bubble is pointed at, the path ends within reach of its table" {
   set_time_limit(4m)
   (night, bubbles, width) = each((Night.saturday, 11, 1280), (Night.tuesday, 5, 390))
-  tab = open_still_game(width)
+  tab = open_game(window: (width, 800), is_still: true)
   tab.click("{night.title}, 0 stars")
 
   // The plan fetches some of what's asked for, so those bubbles go as soon as they're pressed.
@@ -150,16 +141,9 @@ fn supper_letter(tab: BrowserTab, share: F64) -> Point {
 test "after a press or a touch on the word Supper, the first bite ends at 7.02 seconds" {
   set_time_limit(3m)
   (width, share) = (each(1280, 390), each(0.5, 0.1, 0.9))
-  tab = open_still_game(width)
-  tab.set_frame_rate(50)
+  tab = open_game(window: (width, 800), frame_rate: every_tick, is_still: true)
   letter = supper_letter(tab, share)
-  if width == 390 {
-    tab.finger_down(css(".room"), letter.x, letter.y)
-    tab.finger_up()
-  } else {
-    click_at(tab, letter)
-  }
-
+  if width == 390 { tap_at(tab, letter) } else { click_at(tab, letter) }
   wait(7s)
   expect tab.is_visible("0 of 12 bites")
   wait(20ms)
@@ -167,7 +151,7 @@ test "after a press or a touch on the word Supper, the first bite ends at 7.02 s
 }
 
 test "in a plan, a press on the word Supper and five waits show one bite" {
-  tab = open_muted_game()
+  tab = open_game()
   tab.press("d")
   click_at(tab, supper_letter(tab, 0.5))
   press_keys(tab, "z*5")
@@ -176,7 +160,7 @@ test "in a plan, a press on the word Supper and five waits show one bite" {
 
 test "a waiter who's standing on the word Supper is sent to the seat by a press on it" {
   set_time_limit(2m)
-  tab = open_exact_game()
+  tab = open_game(frame_rate: every_tick)
   click_at(tab, point(956.0, 420.0))
   wait(6s)
   tab.key_down("up")
@@ -191,7 +175,7 @@ test "a waiter who's standing on the word Supper is sent to the seat by a press 
 
 test "however the word Supper or the plate is pointed at, the path ends at the seat" {
   set_time_limit(4m)
-  tab = open_still_game(each(1280, 390))
+  tab = open_game(window: (each(1280, 390), 800), is_still: true)
   press_keys(tab, "d 5")
   (word, plate) = (drawn_box(tab, ".supper-label"), drawn_box(tab, ".bite"))
   var aims = List<(Point, Point)>()
@@ -222,7 +206,7 @@ test "however the word Supper or the plate is pointed at, the path ends at the s
 
 test "on a phone, a press on a dish's name fetches it even for a waiter who's standing there" {
   set_time_limit(2m)
-  tab = open_still_game(390)
+  tab = open_game(window: (390, 800), is_still: true)
   tab.press("w")
   wait(2s)
   tab.press("x")

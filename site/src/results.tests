@@ -1,13 +1,13 @@
 import test_tabs { BrowserTab, becomes_true, css, role, wait }
 import ./geometry { point }
-import ./page_helpers { click_at, open_game, open_muted_game, press_keys, time_ahead }
+import ./page_helpers { click_at, open_game, press_keys, time_ahead }
 import ./robot
 
 with test_tabs
 
 test "a night spent behind the screen ends with a clean plate and no tips" {
   set_time_limit(2m)
-  tab = open_game()
+  tab = open_game(has_sound: true)
   click_at(tab, room.supper_table)
   wait(89s)
   expect not tab.is_visible("Closing time, Tuesday")
@@ -32,7 +32,7 @@ fn pence_in(tab: BrowserTab, selector: Str) -> List<Int> {
 
 test "the receipt, the ledger and the plate agree with a night of mixed fortunes" {
   set_time_limit(2m)
-  tab = open_game()
+  tab = open_game(has_sound: true)
   click_at(tab, room.supper_table)
   expect becomes_true(30s, () => tab.is_visible("5 of 12 bites"))
   click_at(tab, point(450.0, 400.0))
@@ -58,9 +58,9 @@ test "the receipt, the ledger and the plate agree with a night of mixed fortunes
 
 test "two tabs that work different nights at once both keep their results, and an older one" {
   set_time_limit(4m)
-  first = open_game()
+  first = open_game(has_sound: true)
   first.store(:local, "records", `{"outcomes":[{"night":"friday","tips":2200,"bites":12}]}`)
-  second = open_game()
+  second = open_game(has_sound: true)
   second.click("Wednesday, 0 stars")
   for tab in [first, second] { tab.press("e") }
   wait(106s)
@@ -71,7 +71,7 @@ test "two tabs that work different nights at once both keep their results, and a
 
 test "a star for the tips and a star for the plate are both kept, though won on different tries" {
   set_time_limit(2m)
-  tab = open_game()
+  tab = open_game(has_sound: true)
   tab.store(:local, "records", `{"outcomes":[{"night":"tuesday","tips":950,"bites":3}]}`)
   tab.press("e")
   wait(91s)
@@ -85,7 +85,7 @@ test "a star for the tips and a star for the plate are both kept, though won on 
 
 test "a quiet try wins the ribbon though it isn't the best, and a later one doesn't lose it" {
   set_time_limit(4m)
-  tab = open_muted_game()
+  tab = open_game()
   tab.store(:local, "records", `{"outcomes":[{"night":"tuesday","tips":1420,"bites":12}]}`)
   for keys in robot.sneaking_plans(:tuesday) {
     press_keys(tab, "d {keys}")

@@ -1,5 +1,5 @@
 import test_tabs { BrowserTab, css, role, wait }
-import ./page_helpers { open_muted_game }
+import ./page_helpers { open_game }
 
 with test_tabs
 
@@ -12,7 +12,7 @@ fn expect_earlier_results(tab: BrowserTab) {
 
 test "what an earlier version saved shows as before, even after a worse try and a reload" {
   set_time_limit(2m)
-  tab = open_muted_game()
+  tab = open_game()
   outcomes = [
     `{"night":"friday","tips":2200,"bites":12}`,
     `{"night":"tuesday","tips":950,"bites":3}`,
@@ -32,7 +32,7 @@ test "what an earlier version saved shows as before, even after a worse try and 
 
 test "when storage is full, the result still shows, and the page says that it wasn't saved" {
   set_time_limit(2m)
-  tab = open_muted_game()
+  tab = open_game()
   tab.set_storage_full(true)
   tab.press("e")
   wait(91s)

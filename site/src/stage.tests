@@ -1,14 +1,14 @@
 import test_tabs { BrowserTab, css, wait }
 import ./nights { Night }
 import ./page_helpers {
-  click_at, is_waiter_at, open_game, open_muted_game, point_to, position_of, press_keys, summary,
+  click_at, every_tick, is_waiter_at, open_game, point_to, position_of, press_keys, summary,
   time_ahead,
 }
 
 with test_tabs
 
 test "a click on the supper sends the waiter there" {
-  tab = open_game()
+  tab = open_game(has_sound: true)
   click_at(tab, room.supper_table)
   expect tab.count(css(".path")) == 1
   wait(6s)
@@ -16,7 +16,7 @@ test "a click on the supper sends the waiter there" {
 }
 
 test "a drawn path is walked as it was drawn, once it's let go" {
-  tab = open_game()
+  tab = open_game(has_sound: true)
   point_to(tab, room.kitchen_door)
   tab.pointer_down()
   point_to(tab, point(150.0, 60.0))
@@ -31,7 +31,7 @@ test "a drawn path is walked as it was drawn, once it's let go" {
 }
 
 test "the room holds still during a drawing, and a click on the waiter stops them" {
-  tab = open_game()
+  tab = open_game(has_sound: true)
   click_at(tab, point(112.0, 60.0))
   wait(1s)
   midway = position_of(tab, ".waiter")
@@ -47,7 +47,7 @@ test "the room holds still during a drawing, and a click on the waiter stops the
 }
 
 test "a canceled touch leaves the old path alone" {
-  tab = open_game()
+  tab = open_game(has_sound: true)
   click_at(tab, room.station(:mustard))
   tab.finger_down(css(".room"), 300.0, 200.0)
   tab.cancel_touch()
@@ -56,7 +56,7 @@ test "a canceled touch leaves the old path alone" {
 }
 
 test "a second finger neither bends a path nor ends it" {
-  tab = open_game()
+  tab = open_game(has_sound: true)
   tab.finger_down(css(".room"), 130.0, 200.0)
   path = tab.attribute(css(".path"), "points")
   tab.finger_down(css(".room"), 400.0, 200.0, finger: 2)
@@ -67,7 +67,7 @@ test "a second finger neither bends a path nor ends it" {
 }
 
 test "the marks on a drawing foretell how many requests it brings" {
-  tab = open_game()
+  tab = open_game(has_sound: true)
   point_to(tab, point(465.0, 240.0))
   tab.pointer_down()
   point_to(tab, room.supper_table)
@@ -81,7 +81,7 @@ test "the marks on a drawing foretell how many requests it brings" {
 
 test "a long drawing through a full house is forecast, and then walked" {
   set_time_limit(2m)
-  tab = open_game()
+  tab = open_game(has_sound: true)
   tab.click("Saturday, 0 stars")
   point_to(tab, room.kitchen_door)
   tab.pointer_down()
@@ -96,7 +96,7 @@ test "a long drawing through a full house is forecast, and then walked" {
 }
 
 test "a drawing that runs out of ink says so" {
-  tab = open_game()
+  tab = open_game(has_sound: true)
   point_to(tab, room.kitchen_door)
   tab.pointer_down()
   for i in 0..6 {
@@ -112,7 +112,7 @@ fn is_reading(tab: BrowserTab, guest: Str) -> Bool {
 }
 
 test "a plan's room has the requests and menus of its last moment, and the panels don't" {
-  tab = open_muted_game()
+  tab = open_game()
   press_keys(tab, "d e")
   expect tab.count(css(".request")) == 1
   expect tab.count(css("[data-guest=captain] .request [data-item=bread]")) == 1
@@ -131,7 +131,7 @@ test "a plan's room has the requests and menus of its last moment, and the panel
 
 test "during the night, the clock, the tips and the panels stay in the present" {
   set_time_limit(2m)
-  tab = open_muted_game()
+  tab = open_game()
   tab.press("e")
   wait(5600ms)
   present = tab.texts(css("header, aside"))
@@ -170,8 +170,7 @@ test "what a plan shows is what the room looks like when Go has run its course" 
     ("4", "zzzzzz m z 4 z"),
     ("e", "w z 6 zz"),
   ][each(0..4)]
-  tab = open_muted_game()
-  tab.set_frame_rate(50)
+  tab = open_game(frame_rate: every_tick)
   press_keys(tab, earlier)
   wait(1s)
   press_keys(tab, "d" + plan)
@@ -185,8 +184,7 @@ test "what a plan shows is what the room looks like when Go has run its course" 
 test "a night goes on just the same after a plan is made, undone and canceled" {
   set_time_limit(2m)
   pictures = ["p p", "d m zz 5"].map(keys => {
-    tab = open_muted_game()
-    tab.set_frame_rate(50)
+    tab = open_game(frame_rate: every_tick)
     press_keys(tab, "d z 4 zzzz e d")
     wait(2s)
     press_keys(tab, keys)
