@@ -1,4 +1,5 @@
 import ./geometry { point }
+import ./helpers { route_through }
 import ./nights { Night }
 import ./plan { Plan }
 import ./room
@@ -65,8 +66,7 @@ test "a drag is changed by a bubble only if it ends on it, and would fall short"
   places: [(Across, Down); 5],
 ) {
   pointers = places.map(((x, y)) => point(F64(x), F64(y)))
-  var plain = Route(room.kitchen_door)
-  for pointer in pointers { plain.extend_to(pointer) }
+  plain = route_through(room.kitchen_door, pointers)
   route = dragged(room.kitchen_door, pointers, [vicar])
   if vicar.is_under(pointers[4]) and not room.is_at_table(plain.end(), 1) {
     expect room.is_at_table(route.end(), 1)

@@ -1,17 +1,15 @@
 import ./geometry { point }
-import ./helpers { carry_out, diner_of, pass, route_by, walk_to }
+import ./helpers { carry_out, diner_of, pass, pick_key, route_by, route_through, walk_to }
 import ./nights { Night }
 import ./room
 
-fn route_through(shift: Shift, pointers: [Point]) -> Route {
-  var route = Route(shift.waiter.position())
-  for pointer in pointers { route.extend_to(pointer) }
-  route
-}
-
 test "those who are forecast to ask are just those who do" {
   var shift = Shift(:saturday)
-  route = route_through(shift, [point(465.0, 240.0), point(700.0, 400.0), room.supper_seat])
+  route = route_through(shift.waiter.position(), [
+    point(465.0, 240.0),
+    point(700.0, 400.0),
+    room.supper_seat,
+  ])
   omens = forecast(shift, route).omens
   shift.follow(route)
   while shift.waiter.is_walking() { shift.pass_tick() }
@@ -26,7 +24,7 @@ test "a forecast tells of picking up and serving, in order" {
   var shift = Shift(:tuesday)
   walk_to(edit shift, point(465.0, 320.0))
   while not diner_of(shift, :colonel).wants(:mustard) { shift.pass_tick() }
-  route = route_through(shift, [room.station(:mustard), room.table_center(4)])
+  route = route_through(shift.waiter.position(), [room.station(:mustard), room.table_center(4)])
   omens = forecast(shift, route).omens
   fetched = omens.find_where(omen => omen.event == :picked_up(:mustard)) else panic("not fetched")
   served = omens.find_where(omen => omen.event is :served(seat, _) and seat.guest == :colonel)
@@ -36,10 +34,11 @@ test "a forecast tells of picking up and serving, in order" {
 
 test "a path behind the screen is never exposed" {
   var shift = Shift(:saturday)
-  expect not forecast(shift, route_through(shift, [room.supper_seat])).exposed.is_empty()
+  expect not forecast(shift, route_through(shift.waiter.position(), [room.supper_seat])).exposed
+    .is_empty()
   walk_to(edit shift, room.supper_seat)
   pass(edit shift, 1000)
-  found = forecast(shift, route_through(shift, [point(925.0, 270.0)]))
+  found = forecast(shift, route_through(shift.waiter.position(), [point(925.0, 270.0)]))
   expect found.exposed.is_empty() and found.omens.map(omen => omen.event) == [:lost_bite]
 }
 
@@ -62,7 +61,9 @@ test "someone who's anxious is forecast to be calmed, and is" {
   var shift = Shift(:tuesday)
   walk_to(edit shift, room.supper_seat)
   while diner_of(shift, :colonel).mood() != :anxious { shift.pass_tick() }
-  route = route_through(shift, [point(465.0, 400.0), point(465.0, 240.0), point(300.0, 240.0)])
+  route = route_through(shift.waiter.position(), [
+    point(465.0, 400.0), point(465.0, 240.0), point(300.0, 240.0),
+  ])
   omens = forecast(shift, route).omens
   shift.follow(route)
   while shift.waiter.is_walking() {
@@ -147,7 +148,7 @@ test "a forecast stops at closing time" {
 type Delay = Int where 0 <= it <= 40_000
 
 fn keys_from(choices: [u8]) -> Text {
-  choices.map(choice => "{Char("12345678mbcwsezzzzzzzzaaaa"[choice % 26])}").join("")
+  choices.map(choice => "{pick_key(choice, others: "zzzzzzzzaaaa")}").join("")
 }
 
 test "a forecast's ending is what the clock brings, whatever the waiter was doing" (

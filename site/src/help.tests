@@ -1,5 +1,6 @@
 import test_tabs { css, open_tab }
 import ./diner { Diner, tick }
+import ./helpers { asking }
 
 with test_tabs
 
@@ -33,21 +34,16 @@ test "the list of diners fits a phone" {
   expect not tab.overflows_horizontally(css("td"))
 }
 
-// Someone who has just asked, at time 0.
-fn asking() -> Diner {
-  var diner = Diner(Night.tuesday.seats()[0])
-  while diner.request is none { diner.pass_tick(0, true) }
-  diner
-}
+const vicar = Diner(Night.tuesday.seats()[0])
 
 fn thanks_after(delay: Int) -> Int {
-  var diner = asking()
+  var diner = asking(vicar)
   diner.serve(delay)
-  diner.tip - asking().tip
+  diner.tip - asking(vicar).tip
 }
 
 fn loss_in_a_second_of_fretting() -> Int {
-  var diner = Diner(Night.tuesday.seats()[0])
+  var diner = vicar
   while diner.mood() != :fretting { diner.pass_tick(0, false) }
   before = diner.tip
   for _ in 0..1000 / tick { diner.pass_tick(0, false) }
@@ -55,7 +51,7 @@ fn loss_in_a_second_of_fretting() -> Int {
 }
 
 test "every amount of money in the help is what a diner really gives or takes" {
-  var ignored = asking(), waited = 0
+  var ignored = asking(vicar), waited = 0
   while ignored.request is not none {
     waited += tick
     ignored.pass_tick(waited, true)
@@ -72,7 +68,7 @@ test "every amount of money in the help is what a diner really gives or takes" {
     "{loss_in_a_second_of_fretting()}p",
     "{thanks_after(waited)}p",
     "{thanks_after(tick)}p",
-    "£{F64(asking().tip - ignored.tip) / 100.0}",
+    "£{F64(asking(vicar).tip - ignored.tip) / 100.0}",
   ]
 }
 

@@ -8,10 +8,14 @@ import ./room
 import ./route { Route }
 import ./shift { Shift }
 
+pub fn route_through(start: Point, pointers: [Point]) -> Route {
+  var route = Route(start)
+  for pointer in pointers { route.extend_to(pointer) }
+  route
+}
+
 pub fn head_for(edit shift: Shift, pointer: Point) {
-  var route = Route(shift.waiter.position())
-  route.extend_to(pointer)
-  shift.follow(route)
+  shift.follow(route_through(shift.waiter.position(), [pointer]))
 }
 
 pub fn walk_to(edit shift: Shift, pointer: Point) {
@@ -25,6 +29,18 @@ pub fn pass(edit shift: Shift, time: Int) {
 
 pub fn diner_of(shift: Shift, guest: Guest) -> Diner {
   shift.diners.first_where(diner => diner.seat.guest == guest) else panic("they aren't booked")
+}
+
+// The diner, once they've seen the waiter for long enough to ask. They do so at time 0.
+pub fn asking(take diner: Diner) -> Diner {
+  while diner.request is none { diner.pass_tick(0, true) }
+  diner
+}
+
+// Turns a generated number into the key of a table, a dish or the supper, or one of `others`.
+pub fn pick_key(choice: u8, others: Str = "") -> Char {
+  keys = "12345678mbcwse{others}"
+  Char(keys[choice % keys.size])
 }
 
 // Where one of the keys that draw would lead.

@@ -1,6 +1,6 @@
 import ./forecast { forecast }
 import ./geometry { point }
-import ./helpers { route_by }
+import ./helpers { pick_key, route_by, route_through }
 import ./nights { Night }
 
 fn expect_readable(night: Night, route: Route) {
@@ -27,15 +27,12 @@ test "every omen has a mark, and none hides another, the ghost or a label" (
   stops: [u8; 4],
 ) {
   set_time_limit(2m)
-  keys = stops
-    .map(stop => "{Char("12345678mbcwse"[stop % 14])}{"z".repeat(stop % 16)}{"a".repeat(stop % 3)}")
-    .join("")
+  keys = stops.map(stop => "{pick_key(stop)}{"z".repeat(stop % 16)}{"a".repeat(stop % 3)}").join("")
   expect_readable(night, route_by(Shift(night), keys))
 }
 
 test "sixty waits a step apart, in the middle of a full house, can all be read" {
-  var route = Route(room.kitchen_door)
-  route.extend_to(point(445.0, 240.0))
+  var route = route_through(room.kitchen_door, [point(445.0, 240.0)])
   for i in 0..60 {
     expect route.add_wait()
     route.extend_toward(F64(i) * 90.0)

@@ -1,5 +1,5 @@
 import ./geometry { point }
-import ./helpers { place_for }
+import ./helpers { pick_key, place_for }
 import ./room
 
 type Across = Int where -50 <= it <= 1050
@@ -12,7 +12,7 @@ fn make(edit plan: Plan, gesture: Gesture) {
       plan.begin_stroke()
       for (x, y) in places { plan.drag_to(point(F64(x), F64(y))) }
     }
-    :key(choice) => plan.add_place(place_for(Char("12345678mbcwse"[choice % 14])))
+    :key(choice) => plan.add_place(place_for(pick_key(choice)))
     :arrow(turn) => {
       plan.begin_stroke()
       for _ in 0..3 { plan.add_stretch(F64(turn) * 45.0) }

@@ -1,14 +1,11 @@
 import ./geometry { point }
+import ./helpers { route_through }
 import ./sight { is_clear, spot_at }
 
-fn from_door_to(pointer: Point) -> Route {
-  var route = Route(room.kitchen_door)
-  route.extend_to(pointer)
-  route
-}
+const door = room.kitchen_door
 
 test "open floor is crossed in a straight line, at the given pace" {
-  var route = from_door_to(point(112.0, 386.0))
+  var route = route_through(door, [point(112.0, 386.0)])
   expect route.ahead == [:walk(point(112.0, 386.0))] and route.length() == 200.0
   route.advance(50.0)
   expect route.position == point(112.0, 536.0)
@@ -17,23 +14,24 @@ test "open floor is crossed in a straight line, at the given pace" {
 }
 
 test "pointing at the supper, a table or the pass leads there" {
-  expect from_door_to(room.supper_table).end() == room.supper_seat
+  expect route_through(door, [room.supper_table]).end() == room.supper_seat
   for number in 1..=room.table_count {
-    expect room.is_at_table(from_door_to(room.table_center(number)).end(), number)
+    expect room.is_at_table(route_through(door, [room.table_center(number)]).end(), number)
   }
 
   for item in Item.all {
-    expect from_door_to(room.station(item) + point(-60.0, 20.0)).end() == room.station(item)
+    expect route_through(door, [room.station(item) + point(-60.0, 20.0)]).end()
+      == room.station(item)
   }
 }
 
 test "the way to the supper is not much longer than a straight line" {
-  straight = room.kitchen_door.distance_to(room.supper_seat)
-  expect straight < from_door_to(room.supper_table).length() < straight * 1.2
+  straight = door.distance_to(room.supper_seat)
+  expect straight < route_through(door, [room.supper_table]).length() < straight * 1.2
 }
 
 test "a scribble runs out of ink" {
-  var route = Route(room.kitchen_door)
+  var route = Route(door)
   for i in 0..100 {
     route.extend_to(point(112.0, if i % 2 == 0 { 86.0 } else { 586.0 }))
   }
@@ -45,7 +43,7 @@ type Across = Int where -50 <= it <= 1050
 type Down = Int where -50 <= it <= 690
 
 test "no drawing leads through furniture or a wall" (pointers: List<(Across, Down)>) {
-  var route = Route(room.kitchen_door)
+  var route = Route(door)
   for (x, y) in pointers[..min(pointers.size, 6)] { route.extend_to(point(F64(x), F64(y))) }
   while not route.ahead.is_empty() {
     route.advance(4.0)
@@ -58,7 +56,7 @@ test "every part of the floor can be reached, and left again for the supper" {
     for y in 40..600 by 37 {
       goal = point(F64(x), F64(y))
       if not room.is_free(goal) or goal.distance_to(room.supper_seat) < 90.0 { continue }
-      var route = from_door_to(goal)
+      var route = route_through(door, [goal])
       expect route.end().distance_to(goal) < 6.0
       route.extend_to(room.supper_table)
       expect route.end() == room.supper_seat
@@ -87,7 +85,7 @@ test "steering never leads into furniture" (turns: List<u8>) {
 }
 
 test "waits in a row are one step, and a route holds 30 seconds of them in all" {
-  var route = Route(room.kitchen_door)
+  var route = Route(door)
   for _ in 0..59 { expect route.add_wait() }
   route.extend_to(point(112.0, 386.0))
   expect route.add_wait() and not route.add_wait()
@@ -95,7 +93,7 @@ test "waits in a row are one step, and a route holds 30 seconds of them in all" 
 }
 
 test "waits use no ink, and can still be added when it has run out" {
-  var route = Route(room.kitchen_door)
+  var route = Route(door)
   for i in 0..10 {
     route.extend_to(point(112.0, if i % 2 == 0 { 86.0 } else { 586.0 }))
     for _ in 0..6 { expect route.add_wait() }

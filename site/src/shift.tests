@@ -1,7 +1,7 @@
 import ./gaze { Seat }
 import ./geometry { point }
 import ./guests { Guest }
-import ./helpers { diner_of, head_for, pass, route_by, walk_to }
+import ./helpers { asking, diner_of, head_for, pass, route_by, walk_to }
 
 // These guests sit at table 4, evenly spaced from its left side, and the waiter stands at
 // `position`.
@@ -13,11 +13,6 @@ fn table_for(guests: [Guest], position: Point) -> Shift {
   var empty_room = Shift { night: :tuesday, diners: [] }
   walk_to(edit empty_room, position)
   Shift { night: :tuesday, diners, waiter: empty_room.waiter }
-}
-
-fn asking(take diner: Diner) -> Diner {
-  while diner.request is none { diner.pass_tick(0, true) }
-  diner
 }
 
 const before_pillar = point(465.0, 320.0)

@@ -1,4 +1,7 @@
-import ./helpers { carry_out, diner_of, finish_route, head_for, pass, place_for, route_by, walk_to }
+import ./helpers {
+  carry_out, diner_of, finish_route, head_for, pass, pick_key, place_for, route_by, route_through,
+  walk_to,
+}
 import ./nights { Night }
 import ./shift { Shift }
 
@@ -57,15 +60,12 @@ type Waits = Int where 1 <= it <= 20
 // The other waiter has no waits, and is sent on by hand when the time comes.
 test "a wait is a stop like any other" (night: Night, stops: [(u8, Waits); 3]) {
   set_time_limit(2m)
-  keys = "12345678mbcwse".chars.list()
   var planned = Shift(night), by_hand = Shift(night), route = Route(room.kitchen_door)
   for (choice, waits) in stops {
-    place = place_for(keys[choice % keys.size])
-    var leg = Route(route.end())
-    leg.extend_to(place)
+    place = place_for(pick_key(choice))
 
     // By hand, asking for the dish that's beside the waiter would be a new stop.
-    if leg.length() > 0.0 {
+    if route_through(route.end(), [place]).length() > 0.0 {
       route.extend_to(place)
       walk_to(edit by_hand, place)
     }
@@ -149,7 +149,7 @@ test "an offer differs from a wait only in what its own table asks for at the en
   earlier: [u8; 2],
 ) {
   set_time_limit(2m)
-  var offered = after(night, earlier.map(key => "{Char("12345678mbcwse"[key % 14])}z").join(""))
+  var offered = after(night, earlier.map(key => "{pick_key(key)}z").join(""))
   pass(edit offered, delay)
   walk_to(edit offered, room.table_center(number))
   var waited = copy offered
