@@ -16,15 +16,15 @@ h1 { flex: 1; margin: 0; font-size: 1.9rem; letter-spacing: 0; white-space: nowr
 h1 em { color: var(--brass) }
 
 /* In an unusually wide font, these give way before the header's buttons are pushed off the page. */
-h1, .targets { min-width: 0; overflow-x: clip }
+h1, .objectives { min-width: 0; overflow-x: clip }
 
 dl { display: flex; align-items: baseline; gap: 1.5rem; margin: 0 }
 dl div { display: flex; align-items: baseline; gap: 0.5rem }
 dt { color: var(--faded); font-size: 1rem }
 dd { margin: 0; font-size: 1.6rem; font-weight: 700 }
-.targets { flex-direction: column; gap: 0; line-height: 1.1; white-space: nowrap }
-.targets div { gap: 0.3rem }
-.targets dt, .targets dd { color: var(--faded); font-size: 0.95rem }
+.objectives { flex-direction: column; gap: 0; line-height: 1.1; white-space: nowrap }
+.objectives div { gap: 0.3rem }
+.objectives dt, .objectives dd { color: var(--faded); font-size: 0.95rem }
 .tally dd { color: var(--mint) }
 .tally.over dd { color: var(--alarm) }
 nav { display: flex }
@@ -56,13 +56,13 @@ aside { grid-area: side; display: flex; flex-direction: column; gap: 0.6rem; min
   .figures div { flex-direction: column; gap: 0; line-height: 1 }
   .figures dt { font-size: 0.75rem }
   .figures dd { font-size: 1.2rem }
-  .targets dt, .targets dd { font-size: 0.82rem }
+  .objectives dt, .objectives dd { font-size: 0.82rem }
 }
 
 @media (max-width: 22rem) {
   header { gap: 0.2rem }
   .figures { gap: 0.4rem }
-  .figures dt, .targets dt, .targets dd { font-size: 0.7rem }
+  .figures dt, .objectives dt, .objectives dd { font-size: 0.7rem }
   .figures dd { font-size: 1rem }
 }
 

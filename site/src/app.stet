@@ -58,7 +58,7 @@ view Page() {
       } else {
         <panels.SupperPanel/>
         <panels.LoadPanel/>
-        <panels.OrderPad/>
+        <panels.RequestPad/>
       }
     </aside>
     if game.phase == :over {
@@ -88,7 +88,7 @@ view Header() {
       </div>
       <div><dt>"Tips"</dt><dd class="tips">{pounds(game.shift.tips())}</dd></div>
     </dl>
-    <dl class="targets">
+    <dl class="objectives">
       <div class="aims">
         <dt>"Goals"</dt><dd>"£{@night.fair_tips / 100} and £{@night.handsome_tips / 100}"</dd>
       </div>

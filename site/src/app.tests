@@ -8,7 +8,7 @@ import ./shift { Shift }
 
 with test_tabs
 
-test "the room has eight numbered tables, and five dishes on the pass" {
+test "the room has eight numbered tables, and five dishes on the sideboard" {
   tab = open_tab("/")
   expect tab.texts(css(".table-number")) == ["1", "2", "3", "4", "5", "6", "7", "8"]
   expect tab.texts(css(".caption")) == ["Mustard", "Bread", "Cake", "Wine", "Soup"]

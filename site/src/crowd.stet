@@ -1,7 +1,7 @@
 // The diners on the floor plan: what they can see, where they sit, and what's on their minds.
 import ./diner { Diner }
 import ./dishes { Dish }
-import ./drawing { Dial, Sign, points, rotate, translate }
+import ./svg { Dial, Sign, points, rotate, translate }
 import ./figures { SeatedGuest }
 import ./outline { outline }
 import ./shift { Shift }

@@ -2,9 +2,7 @@
 import ./gaze { Gaze, Seat }
 import ./items { Item }
 import ./promises { stake }
-
-// The game moves in steps of this length, so a night plays the same way at any frame rate.
-pub const tick = 20
+import ./ticks { tick }
 
 // A request is withdrawn once it has waited this long.
 pub const patience = 30_000

@@ -28,7 +28,8 @@ pub fn Event.table_number(self) -> Int? {
   if self is :declined(number) { number } else { (try @seat()).table_number }
 }
 
-pub fn step(edit shift: Shift) -> List<Event> {
+// Runs one tick of the shift, and says what came of it.
+pub fn pass_tick(edit shift: Shift) -> List<Event> {
   before = copy shift
   shift.pass_tick()
   var events = List<Event>()

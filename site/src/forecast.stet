@@ -1,10 +1,10 @@
 // What would happen along a route, found by playing it out on a copy of the shift.
-import ./diner { tick }
 import ./events { Event }
 import ./geometry { Point }
 import ./route { Route }
 import ./shift { Shift }
 import ./words { pounds, seconds }
+import ./ticks { tick }
 
 // An event, with where the waiter would be when it happened, and how many milliseconds from now.
 pub data Omen { at: Point, after: Int, event: Event }
@@ -32,7 +32,7 @@ pub fn forecast(shift: Shift, route: Route) -> Forecast {
 
     passed += 1
     is_walking = found.ending.waiter.is_walking()
-    happened = events.step(edit found.ending)
+    happened = events.pass_tick(edit found.ending)
     (at, after) = (found.ending.waiter.position(), passed * tick)
     found.omens.append(happened.map(event => Omen { at, after, event }))
     if not found.ending.is_exposed() {

@@ -1,5 +1,4 @@
 // The night that's being played, and the clock that drives it.
-import ./diner { tick }
 import ./drag { Drag }
 import ./events { Event }
 import ./forecast { forecast }
@@ -15,6 +14,7 @@ import ./shift { Shift }
 import ./sound
 import ./targets { targets_in }
 import ./waiter
+import ./ticks { tick }
 
 pub type Phase = ready | playing | over
 
@@ -278,12 +278,12 @@ fn heading() -> F64? {
 
 fn steer() {
   angle = heading() else return
-  @shift.follow(Route.step(@shift.waiter.position(), angle))
+  @shift.follow(Route.toward(@shift.waiter.position(), angle))
 }
 
 fn pass_tick() {
   steer()
-  for event in events.step(edit @shift) { report(event) }
+  for event in events.pass_tick(edit @shift) { report(event) }
   @recent_news.retain(news => @shift.now - news.at < news_lifetime)
   if @shift.is_over() { close() }
 }

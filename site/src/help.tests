@@ -1,6 +1,7 @@
 import test_tabs { css, open_tab }
-import ./diner { Diner, tick }
+import ./diner { Diner }
 import ./helpers { asking }
+import ./ticks { tick }
 
 with test_tabs
 

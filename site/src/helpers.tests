@@ -1,5 +1,5 @@
 // Ways to play a shift without a page.
-import ./diner { Diner, tick }
+import ./diner { Diner }
 import ./geometry { Point }
 import ./guests { Guest }
 import ./items { Item }
@@ -7,6 +7,7 @@ import ./plan { Plan }
 import ./room
 import ./route { Route }
 import ./shift { Shift }
+import ./ticks { tick }
 
 pub fn route_through(start: Point, pointers: [Point]) -> Route {
   var route = Route(start)

@@ -1,4 +1,4 @@
-// The things that diners ask for, in the order in which they stand along the kitchen's pass.
+// The things that diners ask for, in the order in which they stand along the sideboard.
 
 // Something that doesn't fit on the tray has to be carried in a hand.
 pub table Item | label: Str | fits_tray: Bool {

@@ -5,7 +5,7 @@ import ./geometry { Point, point }
 import ./items { Item }
 import ./room
 
-type Order =
+type Shortcut =
   | fetch(Item)
   | visit(room.TableNumber)
   | eat
@@ -24,24 +24,24 @@ table key_for(item: Item) -> shortcuts.Keys {
   :soup    => "s"
 }
 
-const pause_command = Command { id: Order.pause, label: "Pause", keys: "p" }
+const pause_command = Command { id: Shortcut.pause, label: "Pause", keys: "p" }
 
-const commands: List<Command<Order>> = [
-  Command { id: Order.eat, label: "Go and eat", keys: "e" },
-  Command { id: Order.plan, label: "Plan, or Go", keys: "d" },
-  Command { id: Order.wait, label: "Wait", keys: "z" },
-  Command { id: Order.offer, label: "Anything else?", keys: "a" },
-  Command { id: Order.undo, label: "Undo", keys: "backspace" },
-  Command { id: Order.set_down_spares, label: "Set down spares", keys: "x" },
+const commands: List<Command<Shortcut>> = [
+  Command { id: Shortcut.eat, label: "Go and eat", keys: "e" },
+  Command { id: Shortcut.plan, label: "Plan, or Go", keys: "d" },
+  Command { id: Shortcut.wait, label: "Wait", keys: "z" },
+  Command { id: Shortcut.offer, label: "Anything else?", keys: "a" },
+  Command { id: Shortcut.undo, label: "Undo", keys: "backspace" },
+  Command { id: Shortcut.set_down_spares, label: "Set down spares", keys: "x" },
   pause_command,
 ]
   + Item.all.map(item => Command {
-    id: Order.fetch(item),
+    id: Shortcut.fetch(item),
     label: "Fetch {item.name}",
     keys: key_for(item),
   })
   + List.filled_by(room.table_count, i => Command {
-    id: Order.visit(i + 1),
+    id: Shortcut.visit(i + 1),
     label: "Table {i + 1}",
     keys: "{i + 1}",
   })
@@ -68,8 +68,8 @@ pub fn press(event: KeyEvent) {
   } else if event.key == "Escape" {
     event.prevent_default()
     escape()
-  } else if @listener.press(event, commands) is some(order) {
-    carry_out(order)
+  } else if @listener.press(event, commands) is some(shortcut) {
+    carry_out(shortcut)
   }
 }
 
@@ -97,8 +97,8 @@ pub fn release(event: KeyEvent) {
   if direction_of(event.key) is some(direction) { game.let_go(direction) }
 }
 
-fn carry_out(order: Order) {
-  match order {
+fn carry_out(shortcut: Shortcut) {
+  match shortcut {
     :fetch(item) => game.head_for(room.dish(item))
     :visit(number) => game.head_for(room.table_center(number))
     :eat => game.head_for(room.supper_seat)

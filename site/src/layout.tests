@@ -23,7 +23,9 @@ fn window_of(width: Int, height: Int) -> BoundingBox {
 fn fits_across(tab: BrowserTab, width: Int) -> Bool {
   boxes = tab.bounding_boxes(css("main, main :not(svg *)"))
   boxes.all(box => box.x >= 0.0 and box.x + box.width <= F64(width))
-    and not tab.overflows_horizontally(css("html, header, h1, .targets, aside, dialog, .planner"))
+    and not tab.overflows_horizontally(
+      css("html, header, h1, .objectives, aside, dialog, .planner")
+    )
 }
 
 test "on a small phone on its side, a touch fetches a cake, and the plan's buttons all show" {

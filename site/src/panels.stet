@@ -1,7 +1,7 @@
 // What's shown beside the room during a shift.
 import ./diner { Diner, Request }
 import ./dishes { Dish }
-import ./drawing { Dial }
+import ./svg { Dial }
 import ./game
 import ./items { Item }
 import ./load { hand_count, tray_slots }
@@ -55,7 +55,7 @@ view Slot(item: Item?) {
   }
 }
 
-pub view OrderPad() {
+pub view RequestPad() {
   live waiting = game.shift.waiting()
 
   <section class="pad">
@@ -63,13 +63,13 @@ pub view OrderPad() {
     if @waiting.is_empty() { <p>"Nobody has thought of anything. Keep it that way."</p> }
     <ol>
       for diner in @waiting key diner.seat.guest {
-        if diner.request is some(request) { <Order diner={diner} request={request}/> }
+        if diner.request is some(request) { <RequestRow diner={diner} request={request}/> }
       }
     </ol>
   </section>
 }
 
-view Order(diner: Diner, request: Request) {
+view RequestRow(diner: Diner, request: Request) {
   <li class.late={request.is_late(game.shift.now)}>
     <svg viewBox="-18 -18 36 36" aria-hidden="true"><Dish item={request.item}/></svg>
     <span>

@@ -46,22 +46,22 @@ test "with both hands full the plate stays full, until something is set down" {
 test "the Colonel's request shows by his chair and on the pad, until it's served" {
   set_time_limit(2m)
   tab = open_game(has_sound: true)
-  order = css(".pad li", showing: "Colonel Pym, table 4")
+  row = css(".pad li", showing: "Colonel Pym, table 4")
   bubble = css("[data-guest=colonel] .request [data-item=mustard]")
   click_at(tab, point(465.0, 320.0))
   expect becomes_true(15s, () => tab.count(bubble) == 1)
-  expect tab.texts(order) == ["Mustard Colonel Pym, table 4 30s"]
+  expect tab.texts(row) == ["Mustard Colonel Pym, table 4 30s"]
   expect tab.is_visible("Waiter! Mustard!")
   fetch(tab, :mustard)
   expect not tab.is_visible("Waiter! Mustard!")
-  expect tab.texts(order) == ["Mustard Colonel Pym, table 4 27s"]
+  expect tab.texts(row) == ["Mustard Colonel Pym, table 4 27s"]
   expect tab.count(css(".view.harmless[data-guest=colonel]")) == 1
   click_at(tab, room.table_center(4))
   wait(2s)
 
   // He's served with about 25.6 of his 30 seconds to spare, which is worth 10p and then 17p of 20p.
   expect tab.is_visible("+27p")
-  expect tab.count(order) == 0 and tab.count(bubble) == 0
+  expect tab.count(row) == 0 and tab.count(bubble) == 0
 
   // A request that's been served still counts toward the ribbon's limit.
   expect tab.texts(css(".tally dd")) == ["{tab.count(css(".pad li")) + 1} of 3"]

@@ -1,6 +1,6 @@
 // The waiter's path on the floor, and while it's being drawn, what would come of it.
 import ./dishes { Dish }
-import ./drawing { Sign, points }
+import ./svg { Sign, points }
 import ./forecast { Forecast }
 import ./marks { Mark, Meaning }
 import ./route { Route }

@@ -1,5 +1,5 @@
 // The picture of the supper, which has one morsel for each bite that's left.
-import ./drawing { translate }
+import ./svg { translate }
 import ./geometry { Point, point }
 import ./nights { Night }
 import ./supper { bite_count }

@@ -1,5 +1,5 @@
 // The game's rules, in the form in which a Shift is proved to keep them.
-import ./diner { Diner, tick }
+import ./diner { Diner }
 import ./geometry { Point, turn_between }
 import ./guests { Guest }
 import ./items { Item }
@@ -8,6 +8,7 @@ import ./room
 import ./shift { Shift }
 import ./sight { Cover, is_clear, spot_at }
 import ./supper
+import ./ticks { tick }
 
 // These two count for themselves, so that a slip in the game's own counting isn't in the rules too.
 pub spec fn carried(load: Load, item: Item) -> Int {

@@ -1,5 +1,5 @@
 // Words that float up for a moment when something happens.
-import ./drawing { Sign }
+import ./svg { Sign }
 import ./events { Event }
 import ./game
 import ./gaze { Seat }

@@ -1,4 +1,4 @@
-// The floor plan. The kitchen's pass runs down the left wall, and the supper is by the right one.
+// The floor plan. The sideboard runs down the left wall, and the supper is by the right one.
 import ./geometry { Point, point }
 import ./items { Item }
 import ./sight { Cover, segments_meet, spot_at }
@@ -50,7 +50,7 @@ pub const supper_table = point(960.0, 320.0)
 pub const supper_seat = point(918.0, 320.0)
 pub const supper_label = point(956.0, 376.0)
 
-// The sideboard runs down the left wall, and reaches this far from it.
+// The sideboard reaches this far from the left wall.
 pub const sideboard_edge = 84.0
 
 // Where an item is laid out, and where the waiter stands to pick it up.

@@ -81,10 +81,10 @@ pub fn Route.extend_to(edit self, pointer: Point) {
   @ahead.append(find_way(@end(), goal).map(to => Step.walk(to)))
 }
 
-// Goes on by two short steps, which is as far as one press of an arrow draws.
+// Goes on by two short walks, which is as far as one press of an arrow draws.
 pub fn Route.extend_toward(edit self, angle: F64) {
   if @is_full() { return }
-  for _ in 0..2 { @ahead.append(Route.step(@end(), angle).ahead) }
+  for _ in 0..2 { @ahead.append(Route.toward(@end(), angle).ahead) }
 }
 
 // Waits in a row are one step. Returns false if the route can hold no more.
@@ -128,8 +128,8 @@ pub fn Route.switch_to(edit self, take other: Route) {
   if other.position == @position { @ahead = other.ahead }
 }
 
-// A short step in a direction, which veers round furniture. It goes nowhere if it's boxed in.
-pub fn Route.step(position: Point, angle: F64) -> Route {
+// A short walk in a direction, which veers round furniture. It goes nowhere if it's boxed in.
+pub fn Route.toward(position: Point, angle: F64) -> Route {
   tries =
     [0.0, 30.0, -30.0, 55.0, -55.0, 80.0, -80.0].map(veer => position.moved(angle + veer, 8.0))
   goal = tries.first_where(goal => room.can_walk(position, goal)) else return Route(position)
@@ -162,7 +162,7 @@ pub fn Route.stand(edit self, time: Size) {
   }
 }
 
-// Pointing at the supper or the pass means standing there, and at furniture, beside its near side.
+// Pointing at the supper or a dish means standing there, and at furniture, beside its near side.
 fn destination(pointer: Point, coming_from: Point) -> Point {
   if room.is_at_supper(pointer) or pointer.distance_to(room.supper_table) < 45.0 {
     return room.supper_seat

@@ -13,7 +13,7 @@ test "open floor is crossed in a straight line, at the given pace" {
   expect route.position == point(112.0, 386.0) and route.ahead.is_empty()
 }
 
-test "pointing at the supper, a table or the pass leads there" {
+test "pointing at the supper, a table or the sideboard leads there" {
   expect route_through(door, [room.supper_table]).end() == room.supper_seat
   for number in 1..=room.table_count {
     expect room.is_at_table(route_through(door, [room.table_center(number)]).end(), number)
@@ -77,7 +77,7 @@ test "steering never leads into furniture" (turns: List<u8>) {
   var route = Route(point(445.0, 240.0))
   for turn in turns[..min(turns.size, 8)] {
     for _ in 0..40 {
-      route = Route.step(route.position, F64(turn) * 45.0)
+      route = Route.toward(route.position, F64(turn) * 45.0)
       route.advance(4.0)
       expect room.is_free(route.position)
     }

@@ -1,6 +1,6 @@
 // The parts of the room that never move.
 import ./dishes { Dish }
-import ./drawing { Sign, points, translate }
+import ./svg { Sign, points, translate }
 import ./items { Item }
 import ./room
 
@@ -40,7 +40,7 @@ pub view Floor(is_blueprint: Bool) {
 // These are drawn over the diners' light, so that it seems to stop at them.
 pub view Furniture() {
   <Walls/>
-  <Pass/>
+  <Sideboard/>
   for number in 1..=room.table_count {
     <Sign at={room.table_center(number)}><text class="table-number" y="6">"{number}"</text></Sign>
   }
@@ -85,7 +85,7 @@ view Palm(x: Int, y: Int) {
   </g>
 }
 
-view Pass() {
+view Sideboard() {
   <rect x="0" y="0" width={room.sideboard_edge} height={room.height} fill="#2b1712"/>
   <rect
     x="8"

@@ -1,5 +1,5 @@
 // One night's work, in which the waiter, the diners and the supper meet.
-import ./diner { Diner, tick }
+import ./diner { Diner }
 import ./gaze { Seat }
 import ./geometry { Point }
 import ./items { Item }
@@ -11,6 +11,7 @@ import ./route { Route }
 import ./sight { Cover, is_clear, spot_at }
 import ./supper { Supper }
 import ./waiter { Waiter }
+import ./ticks { tick }
 
 pub type Shift {
   pub readonly night: Night,

@@ -1,6 +1,6 @@
 // The picture of the room, on which the player draws.
 import ./crowd
-import ./drawing { Dial, Sign, points, rotate, translate }
+import ./svg { Dial, Sign, points, rotate, translate }
 import ./figures { WaiterFigure }
 import ./game
 import ./geometry { point }

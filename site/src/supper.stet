@@ -1,5 +1,5 @@
 // The waiter's own supper. Times are in milliseconds.
-import ./diner { tick }
+import ./ticks { tick }
 
 pub const bite_count = 12
 

@@ -1,8 +1,8 @@
 // The waiter's legs.
-import ./diner { tick }
 import ./geometry { Point, turn_between }
 import ./room
 import ./route { Route }
+import ./ticks { tick }
 
 // This is in units of the floor plan for each millisecond.
 pub const speed = 0.2
@@ -10,7 +10,7 @@ pub const speed = 0.2
 pub type Waiter {
   pub readonly route: Route,
   pub readonly heading: F64,
-  // How long it's been since the last step.
+  // How long it's been since the waiter last walked.
   pub readonly still_for: Int = 0,
 }
   claim @still_for >= 0
