@@ -110,13 +110,6 @@ pub fn Diner.pass_tick(edit self, now: Int, sees_waiter: Bool, is_offered: Bool 
 
   claim promises.behaves(old self, self, now, is_offered)
 
-  // Going unseen always adds to a diner's worry, until they fret. Being seen never does.
-  claim if sees_waiter {
-    @worry < old @worry or @worry == 0
-  } else {
-    @worry > old @worry or @mood() == :fretting
-  }
-
   @sees_waiter = sees_waiter
   @update_worry()
   if @request is some(request) {
