@@ -115,17 +115,6 @@ test "a wait in someone's view is marked, and so is the request that it brings" 
   expect found.exposed_waits == [omen.at] and tuesday_after("e zzzz").exposed_waits.is_empty()
 }
 
-fn refusals(found: Forecast) -> List<(Event, Int)> {
-  found.omens.filter(omen => omen.event is :declined(_)).map(omen => (omen.event, omen.after))
-}
-
-test "an offer is declined just when nobody at its table asks at its end" {
-  expect refusals(tuesday_after("1 a")).is_empty() and refusals(tuesday_after("1 z")).is_empty()
-  expect refusals(tuesday_after("1 a a")) == [(:declined(1), 3020)]
-  expect refusals(tuesday_after("cz 1 a z a")) == [(:declined(1), 4220)]
-  expect refusals(tuesday_after("m z*12 1 a")) == [(:declined(1), 9340)]
-}
-
 test "the summary counts only what's new, and a tip that goes up" {
   var shift = Shift(:tuesday)
   carry_out(edit shift, "e zzzzz")

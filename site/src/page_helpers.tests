@@ -62,6 +62,8 @@ pub fn press_keys(tab: BrowserTab, keys: Str) {
   for key in spelled_out(keys).chars { tab.press("{key}") }
 }
 
+pub fn advice(tab: BrowserTab) -> Text { tab.texts(css(".advice")).join("") }
+pub fn remarks(tab: BrowserTab) -> List<Text> { tab.texts(css(".remark")) }
 pub fn summary(tab: BrowserTab) -> Text { tab.texts(css(".summary")).join("") }
 
 pub fn time_ahead(tab: BrowserTab) -> Duration {

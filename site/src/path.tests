@@ -47,20 +47,6 @@ test "after Go the wait that's under way counts down, and a new order drops ever
   expect waits(tab).is_empty()
 }
 
-test "a plan that's made partway through a bite carries it on" {
-  set_time_limit(2m)
-  tab = open_game(frame_rate: every_tick)
-  tab.press("e")
-  wait(6s)
-  press_keys(tab, "d zzz 8")
-  expect tab.name_of(css(".eats")) == "You’ve eaten 1 bite, 1.02 seconds ahead"
-  tab.press("d")
-  wait(1s)
-  expect tab.is_visible("0 of 12 bites") and waits(tab) == ["0.5s"]
-  wait(20ms)
-  expect tab.is_visible("1 of 12 bites")
-}
-
 test "a wait's mark is no bigger than a diner, and has room for its time" {
   set_time_limit(2m)
   tab = open_game()

@@ -46,16 +46,6 @@ test "Undo takes back the last gesture that added something, as far as an empty 
   expect plan.route == empty
 }
 
-test "a wait that's refused adds nothing to undo" {
-  var plan = Plan(room.kitchen_door)
-  for _ in 0..60 { plan.add_wait() }
-  expect plan.refusal is none
-  plan.add_wait()
-  expect plan.refusal == :no_time_to_wait and plan.route.waiting_time() == 30_000
-  plan.undo()
-  expect plan.refusal is none and plan.route.waiting_time() == 29_500
-}
-
 test "a drag can take hold of the plan's end without moving it, and then draw finely" {
   var plan = Plan(room.kitchen_door)
   plan.add_place(point(112.0, 386.0))
@@ -65,34 +55,4 @@ test "a drag can take hold of the plan's end without moving it, and then draw fi
   expect plan.route.ahead.size == 2
   for y in [356.0, 346.0] { plan.drag_to(point(112.0, y)) }
   expect plan.route.ahead[2..] == [:walk(point(112.0, 356.0)), :walk(point(112.0, 346.0))]
-}
-
-test "pressing the place where the plan already ends keeps its waits in a row" {
-  key = Char("4we"[each(0..3)])
-  var plan = Plan(room.kitchen_door)
-  for _ in 0..2 {
-    plan.add_place(place_for(key))
-    plan.add_wait()
-  }
-
-  expect plan.route.ahead.last() == :wait(1000)
-}
-
-test "an offer needs a table, and takes its half second from the thirty" {
-  var plan = Plan(room.kitchen_door)
-  plan.add_offer()
-  expect plan.refusal == :no_table and plan.route == Route(room.kitchen_door)
-  plan.add_place(place_for('1'))
-  for _ in 0..58 { plan.add_wait() }
-  for _ in 0..2 { plan.add_offer() }
-  full = copy plan.route
-  expect plan.refusal is none
-  expect full.ahead[full.ahead.size - 3..] == [:wait(29_000), :offer(500), :offer(500)]
-  plan.add_offer()
-  expect plan.refusal == :no_time_to_offer and plan.route == full
-  plan.add_wait()
-  expect plan.refusal == :no_time_to_wait and plan.route == full
-  plan.undo()
-  expect plan.refusal is none and plan.route.ahead.last() == :offer(500)
-  expect plan.route.waiting_time() == 29_500
 }

@@ -1,9 +1,7 @@
-import test_tabs { BrowserTab, css, role, wait }
-import ./geometry { Point, point }
-import ./items { Item }
+import test_tabs { css, role, wait }
+import ./geometry { point }
 import ./page_helpers {
-  click_at, corners_of, is_waiter_at, open_game, point_to, position_of, press_keys, summary, tap_at,
-  time_ahead,
+  click_at, corners_of, is_waiter_at, open_game, point_to, position_of, press_keys, summary,
 }
 import ./room
 
@@ -23,25 +21,6 @@ test "half a second's wait gets the waiter to the plate with nothing asked for" 
   wait(6s)
   expect is_waiter_at(tab, room.supper_seat) and tab.count(css(".request")) == 0
   expect summary(tab) == "" and tab.is_visible("Plan")
-}
-
-test "a wait at each dish takes all five, by the keys or by a finger" {
-  set_time_limit(2m)
-  (by_finger, has_waits) = (each(false, true), each(false, true))
-  tab = open_game()
-  if by_finger { tab.tap("Plan") } else { tab.press("d") }
-  for item in Item.all.reversed() {
-    if by_finger { tap_at(tab, room.dish(item)) } else { tab.press(item.name.first_bytes(1)) }
-    if not has_waits { continue }
-    if by_finger { tab.tap("Wait") } else { tab.press("z") }
-  }
-
-  expect summary(tab).starts_with(if has_waits { "4.92 seconds" } else { "2.4 seconds" })
-  if by_finger { tab.tap("Go") } else { tab.press("d") }
-  wait(5400ms)
-  expect tab.count(css(".hands .dish")) == if has_waits { 2 } else { 0 }
-  expect tab.count(css(".tray .dish")) == if has_waits { 3 } else { 1 }
-  expect tab.count(css(".tray [data-item=mustard]")) == 1
 }
 
 test "a plan that's only a wait starts the night, and an empty one doesn't" {
@@ -110,17 +89,6 @@ test "Cancel leaves the waiter steered by an arrow that's been down all along" {
   expect position_of(tab, ".waiter").y < 45.0
 }
 
-test "a new order drops a wait and the rest of its plan" {
-  tab = open_game()
-  press_keys(tab, "d zzzzzzzz e d")
-  wait(1s)
-  tab.press("s")
-  wait(1s)
-  expect is_waiter_at(tab, room.station(:soup))
-  wait(4s)
-  expect is_waiter_at(tab, room.station(:soup))
-}
-
 test "Undo takes back a held arrow, a drag and a press, and skips a touch that was canceled" {
   tab = open_game(has_sound: true)
   tab.click("Plan")
@@ -156,93 +124,6 @@ test "a drag that's still down after Go sends the waiter nowhere else" {
   tab.pointer_up()
   wait(3s)
   expect is_waiter_at(tab, room.station(:soup))
-}
-
-test "the sixty-first wait adds nothing, and says why" {
-  set_time_limit(2m)
-  tab = open_game()
-  press_keys(tab, "d e z*61")
-  expect summary(tab) == "34.96 seconds ahead: 1 new request, 12 bites, tips down £2.43."
-  expect tab.texts(css(".advice")) == ["A plan holds at most 30 seconds of waits."]
-  tab.press("backspace")
-  expect summary(tab).starts_with("34.46 seconds") and not tab.has_text(css(".advice"), "at most")
-}
-
-test "a held Z fills the plan with waits, which leave no time for an offer and go in one Undo" {
-  set_time_limit(2m)
-  tab = open_game()
-  press_keys(tab, "d 1")
-  tab.key_down("z")
-  for _ in 0..62 { tab.key_repeat("z") }
-  tab.key_up("z")
-  expect tab.texts(css(".waits text")) == ["30s"]
-  tab.press("a")
-  expect summary(tab).starts_with("32.02 seconds") and tab.count(css(".offers")) == 0
-  expect tab.texts(css(".advice"))
-    == ["A plan holds at most 30 seconds of waits, and offers count too."]
-  tab.press("backspace")
-  expect summary(tab).starts_with("2.02 seconds") and tab.count(css(".waits")) == 0
-}
-
-test "each hold of Z is its own piece to undo, and adds nothing after an Undo" {
-  tab = open_game()
-  press_keys(tab, "d z")
-  tab.key_down("z")
-  for _ in 0..3 { tab.key_repeat("z") }
-  expect time_ahead(tab) == 2500ms
-  tab.press("backspace")
-  tab.key_repeat("z")
-  expect time_ahead(tab) == 500ms
-}
-
-test "a held Wait adds ten waits a second until it's let go, by the mouse or by a finger" {
-  set_time_limit(2m)
-  by_finger = each(false, true)
-  tab = open_game()
-  tab.click("Plan")
-  tab.click("Wait")
-  if by_finger { tab.finger_down("Wait", 20.0, 20.0) } else { press_down_on_wait(tab) }
-  wait(1350ms)
-  if by_finger { tab.finger_up() } else { tab.pointer_up() }
-  wait(1s)
-  expect time_ahead(tab) == 5500ms
-  tab.click("Undo")
-  expect time_ahead(tab) == 500ms
-  tab.tap("Wait")
-  expect time_ahead(tab) == 1s
-}
-
-fn press_down_on_wait(tab: BrowserTab) {
-  tab.hover("Wait")
-  tab.pointer_down()
-}
-
-type Interruption = slide_off | pause | look_away | new_plan
-
-test "a held Wait stops when it's interrupted, and the keyboard can still press it" {
-  set_time_limit(2m)
-  interruption = Interruption.all[each(0..Interruption.all.size)]
-  tab = open_game()
-  tab.click("Plan")
-  press_down_on_wait(tab)
-  wait(550ms)
-  match interruption {
-    :slide_off => point_to(tab, room.kitchen_door)
-    :pause => press_keys(tab, "p p")
-    :look_away => {
-      tab.hide()
-      tab.show()
-    }
-    :new_plan => {
-      tab.press("escape")
-      press_keys(tab, "d zz")
-    }
-  }
-
-  wait(1s)
-  expect time_ahead(tab) == 1s
-  tab.press_in("Wait", "enter")
-  expect time_ahead(tab) == 1500ms
 }
 
 test "Escape cancels a plan just after it has closed the help" {

@@ -83,21 +83,3 @@ test "steering never leads into furniture" (turns: List<u8>) {
     }
   }
 }
-
-test "waits in a row are one step, and a route holds 30 seconds of them in all" {
-  var route = Route(door)
-  for _ in 0..59 { expect route.add_wait() }
-  route.extend_to(point(112.0, 386.0))
-  expect route.add_wait() and not route.add_wait()
-  expect route.ahead == [:wait(29_500), :walk(point(112.0, 386.0)), :wait(500)]
-}
-
-test "waits use no ink, and can still be added when it has run out" {
-  var route = Route(door)
-  for i in 0..10 {
-    route.extend_to(point(112.0, if i % 2 == 0 { 86.0 } else { 586.0 }))
-    for _ in 0..6 { expect route.add_wait() }
-  }
-
-  expect route.length() == 3000.0 and route.waiting_time() == 30_000
-}

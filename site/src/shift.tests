@@ -1,11 +1,10 @@
-import ./gaze { Seat }
 import ./geometry { point }
 import ./guests { Guest }
-import ./helpers { asking, diner_of, head_for, pass, route_by, walk_to }
+import ./helpers { asking, diner_of, head_for, pass, walk_to }
 
 // These guests sit at table 4, evenly spaced from its left side, and the waiter stands at
 // `position`.
-fn table_for(guests: [Guest], position: Point) -> Shift {
+pub fn table_for(guests: [Guest], position: Point) -> Shift {
   diners = List.filled_by(guests.size, i => {
     Diner(Seat { guest: guests[i], table_number: 4, angle: F64(180 + 360 * i / guests.size) })
   })
@@ -15,7 +14,12 @@ fn table_for(guests: [Guest], position: Point) -> Shift {
   Shift { night: :tuesday, diners, waiter: empty_room.waiter }
 }
 
-const before_pillar = point(465.0, 320.0)
+// The same moment, with diners who have only just sat down.
+pub fn with_fresh_diners(shift: Shift) -> Shift {
+  Shift { ..shift, diners: shift.diners.map(diner => Diner(diner.seat)) }
+}
+
+pub const before_pillar = point(465.0, 320.0)
 const behind_pillar = point(541.0, 320.0)
 
 test "the Colonel asks a waiter in front of a pillar, and never one behind it" {
@@ -37,25 +41,6 @@ test "a raised menu hides the waiter from the reader's neighbor" {
   }
 
   expect sightings > 100
-}
-
-test "a raised menu keeps an offer from the reader's neighbor" {
-  var shift = table_for([:colonel, :professor], before_pillar), answers = List<Bool>()
-  while shift.now < 30_000 {
-    var offered = Shift { ..shift, diners: shift.diners.map(diner => Diner(diner.seat)) }
-    offered.follow(route_by(offered, "a"))
-    pass(edit offered, 480)
-    is_unanswered = offered.diners[0].request is none
-    offered.pass_tick()
-    if is_unanswered {
-      answers.push(offered.diners[0].request is not none)
-      expect answers.last() == not offered.diners[1].seat.is_reading(offered.now)
-    }
-
-    pass(edit shift, 1000)
-  }
-
-  expect answers.has(true) and answers.has(false)
 }
 
 test "what's wanted is picked up in passing, and goes to the one who asked" {
@@ -194,19 +179,6 @@ test "hiding all night clears the plate, and loses every tip" {
   walk_to(edit shift, room.supper_seat)
   pass(edit shift, 200_000)
   expect shift.now == 90_000 and shift.supper.bites == 12 and shift.tips() == 0
-}
-
-test "the waiter walks a fifth of the room's length in a second" {
-  var shift = Shift(:tuesday)
-  head_for(edit shift, point(112.0, 86.0))
-  pass(edit shift, 1000)
-  expect shift.waiter.position().distance_to(point(112.0, 386.0)) < 0.001
-}
-
-test "a route that starts somewhere else is ignored" {
-  var shift = Shift(:tuesday)
-  shift.follow(Route(room.supper_seat))
-  expect shift.waiter.position() == room.kitchen_door
 }
 
 type Place = Int where 0 <= it < 14
