@@ -1,6 +1,12 @@
+// Looking ahead: what a forecast finds, and how the page shows it.
+import test_tabs { BrowserTab, css, wait }
 import ./geometry { point }
 import ./helpers { carry_out, diner_of, pass, pick_key, route_by, route_through, walk_to }
 import ./nights { Night }
+import ./page_helpers {
+  every_tick, is_waiter_at, open_game, picture, point_to, position_of, press_keys, summary,
+  time_ahead,
+}
 import ./room
 
 test "those who are forecast to ask are just those who do" {
@@ -155,4 +161,88 @@ test "a forecast's ending is what the clock brings, whatever the waiter was doin
   shift.follow(route)
   pass(edit shift, found.ending.now - shift.now)
   expect shift == found.ending and shift.waiter.position() == route.end()
+}
+
+test "the marks on a drawing foretell how many requests it brings" with test_tabs {
+  tab = open_game(has_sound: true)
+  point_to(tab, point(465.0, 240.0))
+  tab.pointer_down()
+  point_to(tab, room.supper_table)
+  foretold = tab.count(css(".asks"))
+  expect foretold > 0 and tab.count(css(".exposed")) > 0
+  tab.pointer_up()
+  expect tab.count(css(".mark")) == 0 and tab.count(css(".exposed")) == 0
+  wait(8s)
+  expect tab.count(css(".request")) == foretold
+}
+
+test "a long drawing through a full house is forecast, and then walked" with test_tabs {
+  set_time_limit(2m)
+  tab = open_game(has_sound: true)
+  tab.click("Saturday, 0 stars")
+  point_to(tab, room.kitchen_door)
+  tab.pointer_down()
+  for x in 150..800 by 25 { point_to(tab, point(F64(x), 410.0)) }
+  for x in 200..850 by 25 { point_to(tab, point(F64(1000 - x), 230.0)) }
+  point_to(tab, room.supper_table)
+  foretold = tab.count(css(".asks"))
+  tab.pointer_up()
+  wait(15s)
+  expect is_waiter_at(tab, room.supper_seat) and foretold > 0
+  expect tab.count(css(".request")) == foretold
+}
+
+fn is_reading(tab: BrowserTab, guest: Str) -> Bool {
+  tab.count(css(".diner[data-guest={guest}] .menu")) == 1
+}
+
+test "a plan's room has the requests and menus of its last moment, and the panels don't"
+    with test_tabs {
+  tab = open_game()
+  press_keys(tab, "d e")
+  expect tab.count(css(".request")) == 1
+  expect tab.count(css("[data-guest=captain] .request [data-item=bread]")) == 1
+  tab.press("backspace")
+  press_keys(tab, "z e")
+  expect tab.count(css(".request")) == 0 and tab.count(css(".menu")) == 3
+  expect ["professor", "aunt", "poet"].all(guest => is_reading(tab, guest))
+  expect position_of(tab, ".ghost-waiter") == room.supper_seat
+  expect is_waiter_at(tab, room.kitchen_door)
+    and tab.texts(css(".time-stamp .amount")) == ["+5.46s"]
+  expect tab.count(css(".blueprint")) == 1
+    and tab.name_of(css(".room")).ends_with("when the plan ends")
+  tab.press("escape")
+  expect tab.count(css(".menu, .ghost-waiter, .blueprint, .time-stamp")) == 0
+}
+
+test "during the night, the clock, the tips and the panels stay in the present" with test_tabs {
+  set_time_limit(2m)
+  tab = open_game()
+  tab.press("e")
+  wait(5600ms)
+  present = tab.texts(css("header, aside"))
+  press_keys(tab, "d z*60")
+  expect summary(tab).contains("12 bites, tips down") and tab.texts(css("header, aside")) == present
+  expect tab.count(css(".room .morsel")) == 0 and tab.count(css(".supper .morsel")) == 12
+  expect tab.count(css(".request")) == 0 and tab.count(css(".pad li")) == 1
+  expect tab.count(css(".worry.fretting")) > 0
+}
+
+test "what a plan shows is what the room looks like when Go has run its course" with test_tabs {
+  set_time_limit(4m)
+  (earlier, plan) = [
+    ("", "e zzzz 8"),
+    ("", "e zzzzz 8"),
+    ("4", "zzzzzz m z 4 z"),
+    ("e", "w z 6 zz"),
+  ][each(0..4)]
+  tab = open_game(frame_rate: every_tick)
+  press_keys(tab, earlier)
+  wait(1s)
+  press_keys(tab, "d" + plan)
+  shown = picture(tab, ".ghost-waiter")
+  time = time_ahead(tab)
+  tab.press("d")
+  wait(time)
+  expect picture(tab, ".waiter") == shown
 }

@@ -1,8 +1,5 @@
-import test_tabs { BrowserTab, css, role, wait }
-import ./nights { Night }
-import ./page_helpers {
-  click_at, corners_of, every_tick, is_waiter_at, open_game, point_to, position_of,
-}
+import test_tabs { css, role, wait }
+import ./page_helpers { every_tick, is_waiter_at, open_game, position_of }
 
 with test_tabs
 
@@ -72,18 +69,6 @@ test "keys do nothing behind the rules" {
   expect tab.texts(role(:timer)) == ["1:30"]
 }
 
-test "Escape drops a drawing, and letting go then starts nothing" {
-  tab = open_game(has_sound: true)
-  point_to(tab, room.supper_table)
-  tab.pointer_down()
-  expect tab.count(css(".path")) == 1
-  tab.press("escape")
-  tab.pointer_up()
-  wait(2s)
-  expect tab.count(css(".path")) == 0 and tab.count(css("dialog")) == 0
-  expect tab.texts(role(:timer)) == ["1:30"]
-}
-
 test "setting things down leaves the requests and the clock alone" {
   set_time_limit(2m)
   tab = open_game(has_sound: true)
@@ -103,18 +88,6 @@ test "setting things down leaves the requests and the clock alone" {
   // The Colonel had 15 seconds left, and the Vicar 19. The last ten are marked as late.
   wait(6s)
   expect tab.texts(css(".pad .late small")) == ["Colonel Pym, table 4"]
-}
-
-test "a key that's pressed during a drawing sends the waiter nowhere" {
-  tab = open_game(has_sound: true)
-  point_to(tab, room.station(:cake))
-  tab.pointer_down()
-  tab.press("e")
-  wait(2s)
-  expect is_waiter_at(tab, room.kitchen_door)
-  tab.pointer_up()
-  wait(3s)
-  expect is_waiter_at(tab, room.station(:cake))
 }
 
 test "walking into the sideboard by the arrows takes a spare of the dish that's there" {
@@ -261,93 +234,4 @@ test "P with a modifier neither pauses nor carries on" {
   if is_paused { tab.press("p") }
   tab.press(key)
   expect tab.is_visible("Carry on") == is_paused
-}
-
-test "a path can be drawn by the keys, and its marks read before it's walked" {
-  tab = open_game(has_sound: true)
-  for key in ["d", "4", "5", "e"] { tab.press(key) }
-  wait(2s)
-  foretold = tab.count(css(".asks"))
-  expect foretold > 0 and tab.count(css(".exposed")) > 0
-  expect is_waiter_at(tab, room.kitchen_door) and tab.texts(role(:timer)) == ["1:30"]
-  tab.press("d")
-  wait(9s)
-  expect is_waiter_at(tab, room.supper_seat) and tab.count(css(".request")) == foretold
-}
-
-fn drawing_of(tab: BrowserTab) -> (Text?, List<Text>, Int) {
-  (tab.attribute(css(".path"), "points"), tab.texts(css(".mark")), tab.count(css(".exposed")))
-}
-
-test "the keys draw the same path as the pointer, with the same marks" {
-  set_time_limit(3m)
-  (night, first) = (each(Night.tuesday, Night.saturday), each(0..3))
-  stops = [
-    ("b", room.dish(:bread)),
-    ("7", room.table_center(7)),
-    ("e", room.supper_table),
-    ("w", room.dish(:wine)),
-    ("2", room.table_center(2)),
-  ][first..first + 3]
-  tab = open_game(has_sound: true)
-  tab.click("{night.title}, 0 stars")
-  point_to(tab, room.kitchen_door)
-  tab.pointer_down()
-  for (_, place) in stops { point_to(tab, place) }
-  by_pointer = drawing_of(tab)
-  tab.press("escape")
-  tab.pointer_up()
-  tab.press("d")
-  for (key, _) in stops { tab.press(key) }
-  expect drawing_of(tab) == by_pointer
-}
-
-test "the arrows draw a stretch for each press or repeat, and two draw a diagonal" {
-  tab = open_game(has_sound: true)
-  tab.press("d")
-  tab.key_down("up")
-  for _ in 0..4 { tab.key_repeat("up") }
-  tab.key_down("right")
-  tab.key_up("up")
-  wait(1s)
-  expect is_waiter_at(tab, room.kitchen_door)
-  tab.press("d")
-  tab.key_repeat("right")
-  wait(2s)
-  expect is_waiter_at(tab, room.kitchen_door + point(11.3, -5.0 * 16.0 - 11.3))
-}
-
-test "a passing mouse leaves the keys' plan alone, and a press adds to it" {
-  tab = open_game(has_sound: true)
-  click_at(tab, room.kitchen_door)
-  for key in ["d", "c"] { tab.press(key) }
-  path = tab.attribute(css(".path"), "points")
-  point_to(tab, point(450.0, 240.0))
-  expect tab.attribute(css(".path"), "points") == path
-  expect tab.has_text(css(".advice"), "press Go to walk")
-  click_at(tab, room.dish(:soup))
-  wait(1s)
-  expect is_waiter_at(tab, room.kitchen_door)
-  expect corners_of(tab, ".path") == [room.station(:soup), room.station(:cake), room.kitchen_door]
-}
-
-test "neither D nor an arrow interrupts a drawing outside a plan" {
-  tab = open_game(has_sound: true)
-  point_to(tab, room.dish(:soup))
-  tab.pointer_down()
-  for key in ["d", "up", "z", "backspace"] { tab.press(key) }
-  wait(1s)
-  expect is_waiter_at(tab, room.kitchen_door) and tab.is_visible("Plan")
-  tab.pointer_up()
-  wait(2s)
-  expect is_waiter_at(tab, room.station(:soup))
-}
-
-test "the keys run out of ink too, and the advice says how to set off" {
-  tab = open_game(has_sound: true)
-  for key in ["d", "e", "m", "e", "m"] { tab.press(key) }
-  path = tab.attribute(css(".path"), "points")
-  for key in ["e", "right"] { tab.press(key) }
-  expect tab.attribute(css(".path"), "points") == path
-  expect tab.texts(css(".advice")) == ["That’s as long as a path can be. Press Go to walk it."]
 }

@@ -2,6 +2,7 @@
 import test_tabs { BrowserTab, css, open_blank_tab }
 import ./geometry { Point, point }
 import ./helpers { spelled_out }
+import ./nights { Night }
 
 // At this frame rate each frame is one tick, so a test can tell just when something happens.
 pub const every_tick = 50
@@ -69,4 +70,24 @@ pub fn summary(tab: BrowserTab) -> Text { tab.texts(css(".summary")).join("") }
 pub fn time_ahead(tab: BrowserTab) -> Duration {
   seconds = summary(tab).cut(' ').0.to_float() else panic("it doesn't begin with the seconds")
   Duration.from_ms((seconds * 1000.0).round().to_int_clamped())
+}
+
+// Every head, gaze, mood and request, what's carried and eaten, and where the waiter is.
+pub fn picture(tab: BrowserTab, waiter: Str) -> List<Text> {
+  var parts = tab.texts(css(".room .worry"))
+  for seat in Night.tuesday.seats() {
+    guest = "[data-guest={seat.guest.name}]"
+    for (part, name) in [
+      (".view{guest}", "points"),
+      (".diner{guest} g > g", "transform"),
+      ("{guest} .request .dish", "data-item"),
+    ] {
+      if tab.count(css(part)) == 1 {
+        parts.push("{part} {tab.attribute(css(part), name) else ""}")
+      }
+    }
+  }
+
+  counts = [".menu", ".room .morsel", "{waiter} .dish"].map(part => "{tab.count(css(part))}")
+  parts + counts + [tab.attribute(css(waiter), "transform") else ""]
 }

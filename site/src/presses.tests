@@ -1,14 +1,146 @@
-// Presses and drags on the things in the room that stand for somewhere to go.
+// Where a press or a drag leads.
 import test_tabs { BoundingBox, BrowserTab, css, wait }
+import ./drag { Drag }
 import ./gaze { Seat }
 import ./geometry { Point, point }
+import ./helpers { head_for, pass, route_through, walk_to }
+import ./items { Item }
 import ./nights { Night }
 import ./page_helpers {
   click_at, every_tick, is_waiter_at, open_game, point_to, position_of, press_keys, summary, tap_at,
 }
+import ./plan { Plan }
 import ./room
+import ./shift { table_for }
+import ./route { Route }
+import ./targets { Target }
 
-with test_tabs
+test "pointing at the supper, a table or the sideboard leads there" {
+  expect route_through(room.kitchen_door, [room.supper_table]).end() == room.supper_seat
+  for number in 1..=room.table_count {
+    expect room.is_at_table(
+      route_through(room.kitchen_door, [room.table_center(number)]).end(),
+      number,
+    )
+  }
+
+  for item in Item.all {
+    expect route_through(room.kitchen_door, [room.station(item) + point(-60.0, 20.0)]).end()
+      == room.station(item)
+  }
+}
+
+type Delay = Int where 0 <= it <= 3000
+
+test "pressing a dish fetches it, from wherever an earlier errand has got to" (
+  earlier: Item,
+  delay: Delay,
+  item: Item,
+) {
+  var shift = table_for([], room.kitchen_door)
+  head_for(edit shift, room.dish(earlier))
+  pass(edit shift, delay)
+  shift.set_down_spares()
+  walk_to(edit shift, room.dish(item))
+  pass(edit shift, 100)
+  expect shift.load.hands + shift.load.tray == [item]
+}
+
+// Tuesday's Vicar, whose bubble is at (195, 86).
+const vicar = Target.bubble(Night.tuesday.seats()[0])
+
+fn dragged(from: Point, pointers: [Point], targets: [Target]) -> Route {
+  var drag = Drag(Route(from))
+  for pointer in pointers { drag.move_to(pointer, targets) }
+  drag.route
+}
+
+test "a press anywhere on any night's bubble leads within reach, from afar or from just short" {
+  set_time_limit(3m)
+  seats = each(Night.all).seats()
+  bubbles = seats.map(seat => Target.bubble(seat))
+  for seat in seats {
+    just_short = [-12.0, 0.0, 12.0].map(
+      turn => room.table_center(seat.table_number).moved(seat.angle + turn, 94.5)
+    )
+    for from in [room.kitchen_door, room.supper_seat] + just_short.filter(room.is_free) {
+      for angle in 0..360 by 30 {
+        for radius in [12.0, 24.0] {
+          end = dragged(from, [seat.behind_chair().moved(F64(angle), radius)], bubbles).end()
+          expect room.is_at_table(end, seat.table_number) and room.is_free(end)
+        }
+      }
+    }
+  }
+}
+
+test "from wherever the waiter stands behind the screen, the word and the plate lead within reach" {
+  set_time_limit(2m)
+  targets = [Target.plate, Target.supper_word(each(false, true))]
+  var pointers = List<Point>()
+  for x in 930..=990 by 6 {
+    for y in 290..=404 by 6 { pointers.push(point(F64(x), F64(y))) }
+  }
+
+  pointers.retain(pointer => targets.any(target => target.is_under(pointer)))
+  expect pointers.size > 90
+  for x in 896..=968 by 12 {
+    for y in 250..=430 by 12 {
+      from = point(F64(x), F64(y))
+      if not room.is_free(from) { continue }
+      for pointer in pointers {
+        expect room.is_at_supper(dragged(from, [pointer], targets).end())
+      }
+    }
+  }
+}
+
+test "a drag that leaves the seat by way of the word isn't drawn back to it" {
+  pointers = [point(935.0, 372.0), point(955.0, 378.0), point(958.0, 430.0)]
+  route = dragged(room.supper_seat, pointers, [Target.supper_word(false)])
+  expect route.points() == [room.supper_seat].list() + pointers
+}
+
+type Across = Int where 150 <= it <= 240
+type Down = Int where 40 <= it <= 130
+
+test "a drag is changed by a bubble only if it ends on it, and would fall short" (
+  places: [(Across, Down); 5],
+) {
+  pointers = places.map(((x, y)) => point(F64(x), F64(y)))
+  plain = route_through(room.kitchen_door, pointers)
+  route = dragged(room.kitchen_door, pointers, [vicar])
+  if vicar.is_under(pointers[4]) and not room.is_at_table(plain.end(), 1) {
+    expect room.is_at_table(route.end(), 1)
+  } else {
+    expect route == plain
+  }
+}
+
+test "a press just off a bubble leads to the bare floor there" {
+  spot = vicar.place() + point(-26.0, 0.0)
+  expect dragged(room.kitchen_door, [spot], [vicar]).end() == spot
+}
+
+test "a drag that's taken off a bubble before it has drawn anything leaves nothing to undo" {
+  var plan = Plan(room.kitchen_door)
+  plan.add_place(point(170.0, 70.0))
+  before = copy plan.route
+  plan.drag_to(point(183.0, 77.0), targets: [vicar])
+  expect plan.route.ends_at_table()
+  plan.drag_to(point(165.0, 70.0), targets: [vicar])
+  expect plan.route == before
+  plan.undo()
+  expect plan.route == Route(room.kitchen_door)
+}
+
+test "a click on the supper sends the waiter there" with test_tabs {
+  tab = open_game(has_sound: true)
+  click_at(tab, room.supper_table)
+  expect tab.count(css(".path")) == 1
+  wait(6s)
+  expect is_waiter_at(tab, room.supper_seat) and tab.count(css(".path")) == 0
+}
 
 // This is the upper left of the Vicar's bubble on Tuesday, and is just out of his table's reach.
 const bubble_corner = point(183.0, 77.0)
@@ -23,7 +155,7 @@ fn open_with_cake_for_the_vicar() -> BrowserTab {
 
 fn is_vicar_waiting(tab: BrowserTab) -> Bool { tab.count(css("[data-guest=vicar] .request")) == 1 }
 
-test "a press on the upper left of the Vicar's bubble serves him" {
+test "a press on the upper left of the Vicar's bubble serves him" with test_tabs {
   set_time_limit(2m)
   tab = open_with_cake_for_the_vicar()
   click_at(tab, bubble_corner)
@@ -31,7 +163,7 @@ test "a press on the upper left of the Vicar's bubble serves him" {
   expect not is_vicar_waiting(tab) and tab.count(css(".tray .dish")) == 0
 }
 
-test "in a plan, that press shows him served and the tips up" {
+test "in a plan, that press shows him served and the tips up" with test_tabs {
   tab = open_game()
   press_keys(tab, "d 1 a c z")
   expect is_vicar_waiting(tab)
@@ -39,7 +171,7 @@ test "in a plan, that press shows him served and the tips up" {
   expect not is_vicar_waiting(tab) and summary(tab).contains("tips up")
 }
 
-test "with no bubble there, that press leads just to the spot" {
+test "with no bubble there, that press leads just to the spot" with test_tabs {
   set_time_limit(2m)
   tab = open_game()
   click_at(tab, bubble_corner)
@@ -49,7 +181,7 @@ test "with no bubble there, that press leads just to the spot" {
   expect tab.has_text(css(".advice"), "You must be beside a table")
 }
 
-test "a press on the bubble serves him from just short of his reach" {
+test "a press on the bubble serves him from just short of his reach" with test_tabs {
   set_time_limit(2m)
   tab = open_with_cake_for_the_vicar()
   for (key, time) in [("up", 1120ms), ("right", 380ms)] {
@@ -105,7 +237,8 @@ fn try_in_plan(tab: BrowserTab, gesture: Gesture, thing: Str, aim: Point, nearby
   if is_shown { end } else { none }
 }
 
-test "however the rim of a bubble is pointed at, the path ends within reach of its table" {
+test "however the rim of a bubble is pointed at, the path ends within reach of its table"
+    with test_tabs {
   set_time_limit(4m)
   (night, bubbles, width) = each((Night.saturday, 11, 1280), (Night.tuesday, 5, 390))
   tab = open_game(window: (width, 800), is_still: true)
@@ -138,7 +271,8 @@ fn supper_letter(tab: BrowserTab, share: F64) -> Point {
   point(box.x + box.width * share, middle_of(box).y)
 }
 
-test "after a press or a touch on the word Supper, the first bite ends at 7.02 seconds" {
+test "after a press or a touch on the word Supper, the first bite ends at 7.02 seconds"
+    with test_tabs {
   set_time_limit(3m)
   (width, share) = (each(1280, 390), each(0.5, 0.1, 0.9))
   tab = open_game(window: (width, 800), frame_rate: every_tick, is_still: true)
@@ -150,7 +284,7 @@ test "after a press or a touch on the word Supper, the first bite ends at 7.02 s
   expect tab.is_visible("1 of 12 bites")
 }
 
-test "in a plan, a press on the word Supper and five waits show one bite" {
+test "in a plan, a press on the word Supper and five waits show one bite" with test_tabs {
   tab = open_game()
   tab.press("d")
   click_at(tab, supper_letter(tab, 0.5))
@@ -158,7 +292,8 @@ test "in a plan, a press on the word Supper and five waits show one bite" {
   expect summary(tab).contains(" 1 bite,")
 }
 
-test "a waiter who's standing on the word Supper is sent to the seat by a press on it" {
+test "a waiter who's standing on the word Supper is sent to the seat by a press on it"
+    with test_tabs {
   set_time_limit(2m)
   tab = open_game(frame_rate: every_tick)
   click_at(tab, point(956.0, 420.0))
@@ -173,7 +308,8 @@ test "a waiter who's standing on the word Supper is sent to the seat by a press 
   expect is_waiter_at(tab, room.supper_seat) and tab.is_visible("1 of 12 bites")
 }
 
-test "however the word Supper or the plate is pointed at, the path ends at the seat" {
+test "however the word Supper or the plate is pointed at, the path ends at the seat"
+    with test_tabs {
   set_time_limit(4m)
   tab = open_game(window: (each(1280, 390), 800), is_still: true)
   press_keys(tab, "d 5")
@@ -204,7 +340,8 @@ test "however the word Supper or the plate is pointed at, the path ends at the s
   expect misses == []
 }
 
-test "on a phone, a press on a dish's name fetches it even for a waiter who's standing there" {
+test "on a phone, a press on a dish's name fetches it even for a waiter who's standing there"
+    with test_tabs {
   set_time_limit(2m)
   tab = open_game(window: (390, 800), is_still: true)
   tab.press("w")

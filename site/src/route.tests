@@ -13,18 +13,6 @@ test "open floor is crossed in a straight line, at the given pace" {
   expect route.position == point(112.0, 386.0) and route.ahead.is_empty()
 }
 
-test "pointing at the supper, a table or the sideboard leads there" {
-  expect route_through(door, [room.supper_table]).end() == room.supper_seat
-  for number in 1..=room.table_count {
-    expect room.is_at_table(route_through(door, [room.table_center(number)]).end(), number)
-  }
-
-  for item in Item.all {
-    expect route_through(door, [room.station(item) + point(-60.0, 20.0)]).end()
-      == room.station(item)
-  }
-}
-
 test "the way to the supper is not much longer than a straight line" {
   straight = door.distance_to(room.supper_seat)
   expect straight < route_through(door, [room.supper_table]).length() < straight * 1.2

@@ -91,22 +91,6 @@ test "stopping at a dish takes one spare, which can be set down again" {
   expect shift.load.tray.is_empty()
 }
 
-type Delay = Int where 0 <= it <= 3000
-
-test "pressing a dish fetches it, from wherever an earlier errand has got to" (
-  earlier: Item,
-  delay: Delay,
-  item: Item,
-) {
-  var shift = table_for([], room.kitchen_door)
-  head_for(edit shift, room.dish(earlier))
-  pass(edit shift, delay)
-  shift.set_down_spares()
-  walk_to(edit shift, room.dish(item))
-  pass(edit shift, 100)
-  expect shift.load.hands + shift.load.tray == [item]
-}
-
 test "setting down what somebody wants leaves their request waiting" {
   for guest in [Guest.colonel, :dowager, :vicar, :doctor, :captain] {
     var shift = table_for([guest], before_pillar)
