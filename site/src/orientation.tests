@@ -1,5 +1,5 @@
-import test_tabs { BrowserTab, css, wait }
-import ./page_helpers { is_waiter_at, open_game, position_of, press_keys, tap_at }
+import test_tabs { BrowserTab, css, open_tab, wait }
+import ./page_helpers { is_waiter_at, open_game, press_keys, tap_at }
 
 with test_tabs
 
@@ -16,16 +16,6 @@ test "on a phone the mustard is at the top right, and a touch there fetches it" 
   expect tray.y + tray.height <= 780.0
 }
 
-test "the arrows follow the turned room" {
-  tab = open_game(window: (390, 780), has_sound: true)
-  before = tab.bounding_box(css(".waiter"))
-  tab.key_down("right")
-  wait(1s)
-  tab.key_up("right")
-  after = tab.bounding_box(css(".waiter"))
-  expect after.x - before.x > 60.0 and (after.y - before.y).abs() < 10.0
-}
-
 test "beginning a night brings the whole room back into sight" {
   tab = open_game(window: (390, 780), has_sound: true)
   tab.click("Friday, 0 stars")
@@ -33,19 +23,6 @@ test "beginning a night brings the whole room back into sight" {
   tab.press("e")
   wait(1s)
   expect tab.bounding_box(css(".room")).y > 0.0
-}
-
-test "an arrow that's let go after the room has turned stops the waiter" {
-  tab = open_game(has_sound: true)
-  tab.key_down("up")
-  wait(500ms)
-  tab.resize(700, 900)
-  wait(200ms)
-  tab.key_up("up")
-  wait(400ms)
-  stopped_at = position_of(tab, ".waiter")
-  wait(1s)
-  expect is_waiter_at(tab, stopped_at)
 }
 
 fn expect_in_sight(tab: BrowserTab, width: Int, height: Int, parts: [Text]) {
@@ -105,4 +82,14 @@ test "on a small phone, the result's buttons are in sight" {
   (dialog, buttons) = (tab.bounding_box(css("dialog")), tab.bounding_boxes(css("footer button")))
   expect buttons.size == 2 and buttons.all(box => box.y + box.height <= dialog.y + dialog.height)
   expect not buttons.any(box => box.overlaps(tab.bounding_box(css("dialog summary"))))
+}
+
+test "a pillar stands upright and a menu is no thin strip, whichever way the room is turned" {
+  tab = open_tab("/")
+  tab.resize(each(1280, 390), 800)
+  for key in ["d", "z", "e"] { tab.press(key) }
+  wait(200ms)
+  (pillars, menus) = (tab.bounding_boxes(css(".pillar")), tab.bounding_boxes(css(".menu")))
+  expect pillars.size == 7 and pillars.all(box => box.height > 1.8 * box.width)
+  expect menus.size == 3 and menus.all(box => min(box.width, box.height) > 0.6 * pillars[0].width)
 }

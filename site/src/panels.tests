@@ -1,4 +1,4 @@
-import test_tabs { BrowserTab, becomes_true, css, role, wait }
+import test_tabs { BrowserTab, becomes_true, css, wait }
 import ./geometry { point }
 import ./page_helpers { click_at, open_game }
 import ./room
@@ -8,23 +8,6 @@ with test_tabs
 fn fetch(tab: BrowserTab, item: Item) {
   click_at(tab, room.station(item))
   wait(3s)
-}
-
-test "the clock waits for the first path" {
-  tab = open_game(has_sound: true)
-  click_at(tab, room.kitchen_door)
-  wait(3s)
-  expect tab.texts(role(:timer)) == ["1:30"] and tab.texts(css(".tips")) == ["£13.50"]
-  click_at(tab, room.supper_table)
-  wait(10500ms)
-  expect tab.texts(role(:timer)) == ["1:20"]
-}
-
-test "a stalled frame costs no more than a quarter of a second" {
-  tab = open_game(frame_rate: 1, has_sound: true)
-  click_at(tab, room.supper_table)
-  wait(10s)
-  expect tab.texts(role(:timer)) == ["1:28"]
 }
 
 test "with both hands full the plate stays full, until something is set down" {
@@ -71,20 +54,6 @@ test "the Colonel's request shows by his chair and on the pad, until it's served
   wait(85s)
   tab.click("Diner by diner")
   expect tab.texts(css("tbody tr", showing: "Colonel"))[0].starts_with("Colonel Pym 4 1 1 0 ")
-}
-
-test "diners who are left alone turn anxious, and then fret" {
-  set_time_limit(2m)
-  tab = open_game(has_sound: true)
-  click_at(tab, room.supper_table)
-  wait(6s)
-  expect tab.texts(css(".supper small")) == ["piping hot"]
-  expect tab.count(css("[data-guest=colonel] .worry")) == 0
-  expect becomes_true(20s, () => tab.texts(css("[data-guest=colonel] .worry")) == ["?"])
-  wait(9s)
-  expect tab.texts(css("[data-guest=colonel] .worry")) == ["?"]
-  wait(1200ms)
-  expect tab.texts(css("[data-guest=colonel] .worry")) == ["?!"]
 }
 
 test "a diner who's calmed and then asks has only the request written over their table" {

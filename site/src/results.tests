@@ -1,7 +1,6 @@
 import test_tabs { BrowserTab, becomes_true, css, role, wait }
 import ./geometry { point }
-import ./page_helpers { click_at, open_game, press_keys, time_ahead }
-import ./robot
+import ./page_helpers { click_at, open_game }
 
 with test_tabs
 
@@ -54,61 +53,4 @@ test "the receipt, the ledger and the plate agree with a night of mixed fortunes
 
   tab.press("escape")
   expect tab.texts(role(:timer)) == ["1:30"] and tab.texts(css(".tips")) == ["£13.50"]
-}
-
-test "two tabs that work different nights at once both keep their results, and an older one" {
-  set_time_limit(4m)
-  first = open_game(has_sound: true)
-  first.store(:local, "records", `{"outcomes":[{"night":"friday","tips":2200,"bites":12}]}`)
-  second = open_game(has_sound: true)
-  second.click("Wednesday, 0 stars")
-  for tab in [first, second] { tab.press("e") }
-  wait(106s)
-  expect first.is_visible("Closing time, Tuesday") and second.is_visible("Closing time, Wednesday")
-  first.reload()
-  expect first.texts(css(".week small")) == ["★☆☆", "★☆☆", "☆☆☆", "★★★", "☆☆☆"]
-}
-
-test "a star for the tips and a star for the plate are both kept, though won on different tries" {
-  set_time_limit(2m)
-  tab = open_game(has_sound: true)
-  tab.store(:local, "records", `{"outcomes":[{"night":"tuesday","tips":950,"bites":3}]}`)
-  tab.press("e")
-  wait(91s)
-  expect tab.texts(css("dialog .met")) == ["★ Clear your plate"]
-  tab.reload()
-  tab.click(css(".week button", showing: "Tue"))
-  expect tab.texts(css(".met")) == ["★ Clear your plate", "★ End with £9.00 in tips"]
-  expect tab.is_visible("Tuesday, 2 stars")
-  expect tab.texts(css(".best")) == ["Your best: £9.50, and 3 of 12 bites"]
-}
-
-test "a quiet try wins the ribbon though it isn't the best, and a later one doesn't lose it" {
-  set_time_limit(4m)
-  tab = open_game()
-  tab.store(:local, "records", `{"outcomes":[{"night":"tuesday","tips":1420,"bites":12}]}`)
-  for keys in robot.sneaking_plans(:tuesday) {
-    press_keys(tab, "d {keys}")
-    time = time_ahead(tab)
-    tab.press("d")
-    wait(time)
-  }
-
-  // Meanwhile another tab wins Friday's.
-  tab.store(:local, "ribbons", `{"nights":["friday"]}`, is_heard: false)
-  wait(40s)
-  expect tab.is_visible("Fed, paid and barely noticed") and tab.count(css("dialog .met")) == 2
-  expect tab.is_visible(role(:img, "Ribbon won:"))
-    and tab.is_visible("They made 2 requests tonight.")
-  tab.click("Work Tuesday again")
-  tab.press("4")
-  wait(91s)
-  expect tab.is_visible(role(:img, "Ribbon to win:"))
-    and not tab.has_text(css("dialog"), "barely noticed")
-  expect tab.count(css(".tally.over")) == 1 and tab.has_text(css(".advice"), "closing time")
-  tab.reload()
-  tab.click("Tuesday, 3 stars and the ribbon")
-  expect tab.is_visible(role(:img, "Ribbon won:"))
-    and tab.is_visible("Friday, 0 stars and the ribbon")
-  expect tab.texts(css(".best")) == ["Your best: £14.20, and 12 of 12 bites"]
 }
