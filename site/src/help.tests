@@ -25,16 +25,6 @@ test "the help tells all that hovering over the diners does, on every night" {
   expect List.filled_by(names.size, i => "{names[i]}, who is fond of {dishes[i]}") == titles
 }
 
-test "the list of diners fits a phone" {
-  tab = open_tab("/")
-  tab.resize(360, 780)
-  tab.click("Saturday, 0 stars")
-  tab.press("p")
-  tab.click("Who’s in tonight")
-  expect tab.bounding_box(css("table")).width <= tab.bounding_box(css(".rules")).width
-  expect not tab.overflows_horizontally(css("td"))
-}
-
 const vicar = Diner(Night.tuesday.seats()[0])
 
 fn thanks_after(delay: Int) -> Int {

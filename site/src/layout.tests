@@ -1,22 +1,30 @@
-// Small windows, and those of any other size from 320×320 up.
-import test_tabs { BoundingBox, BrowserTab, css, open_blank_tab, wait }
+// Fitting the game to a window, of any size from 320×320 up.
+import test_tabs { BoundingBox, BrowserTab, css, open_tab, wait }
 import ./items { Item }
 import ./page_helpers { open_game, press_keys, tap_at }
 import ./room
 
 with test_tabs
 
-fn holds(outer: BoundingBox, inner: BoundingBox) -> Bool {
-  // Boxes are measured in fractions of a pixel, and scrolled by whole ones.
-  slack = 0.5
+fn window_of(width: Int, height: Int) -> BoundingBox {
+  BoundingBox { x: 0.0, y: 0.0, width: F64(width), height: F64(height) }
+}
+
+fn holds(outer: BoundingBox, inner: BoundingBox, slack: F64 = 0.0) -> Bool {
   outer.x - slack <= inner.x
     and inner.x + inner.width <= outer.x + outer.width + slack
     and outer.y - slack <= inner.y
     and inner.y + inner.height <= outer.y + outer.height + slack
 }
 
-fn window_of(width: Int, height: Int) -> BoundingBox {
-  BoundingBox { x: 0.0, y: 0.0, width: F64(width), height: F64(height) }
+// Boxes are measured in fractions of a pixel, and scrolled by whole ones.
+const scrolling_slack = 0.5
+
+// Whether the window, and each of the panels that scroll, has all of this box in view.
+fn is_in_view(tab: BrowserTab, box: BoundingBox, window: BoundingBox, panels: Str) -> Bool {
+  ([window] + tab.bounding_boxes(css(panels))).all(
+    outer => holds(outer, box, slack: scrolling_slack)
+  )
 }
 
 // An SVG cuts off what's drawn outside it, so only its own box counts.
@@ -28,18 +36,102 @@ fn fits_across(tab: BrowserTab, width: Int) -> Bool {
     )
 }
 
+// Each of the parts shows whole and clear of the others, and each button is big enough to touch.
+fn expect_in_sight(tab: BrowserTab, width: Int, height: Int, parts: [Text]) {
+  boxes = parts.map(part => tab.bounding_box(css(part)))
+  for i, box in boxes {
+    expect box.width > 0.0 and box.height > 0.0 and holds(window_of(width, height), box)
+    expect not boxes[..i].any(other => other.overlaps(box))
+  }
+
+  for box in tab.bounding_boxes(css(".planner button")) {
+    expect holds(window_of(width, height), box) and min(box.width, box.height) >= 44.0
+  }
+
+  expect fits_across(tab, width)
+}
+
+test "the room, the plan's buttons and line, the goals and the requests fit without scrolling" {
+  set_time_limit(3m)
+  (width, height) = each((390, 800), (360, 640), (800, 390), (1024, 700))
+  always_there: List<Text> = [".room", ".planner", ".advice", ".aims", ".tally", "nav"]
+  tab = open_game(window: (width, height))
+  expect_in_sight(tab, width, height, always_there)
+  room_box = tab.bounding_box(css(".room"))
+
+  // Choosing the night may have scrolled the page, and this plan has the longest things to say.
+  tab.click("Wednesday, 0 stars")
+  press_keys(tab, "d 4 5 e z*61")
+  wait(1s)
+  expect_in_sight(tab, width, height, always_there + [".summary", ".figures"])
+
+  // A room that moved when a plan opened would move under the player's finger.
+  expect tab.bounding_box(css(".room")) == room_box
+  tab.press("d")
+  wait(4s)
+  expect_in_sight(tab, width, height, always_there + [".figures"])
+  expect tab.bounding_box(css(".room")) == room_box
+}
+
+test "the offer's button fits both phones, in a plan and out of one, and so does why it's refused" {
+  set_time_limit(3m)
+  (width, height) = each((390, 800), (360, 640))
+  tab = open_game(window: (width, height))
+  for (keys, also) in [
+    ("a", ".aims"), ("e a", ".tray"), ("d a", ".summary"), ("4 z*60 a", ".summary"),
+  ] {
+    press_keys(tab, keys)
+    wait(200ms)
+    expect_in_sight(tab, width, height, [".room", ".offer", ".advice", also])
+    expect not tab.overflows_horizontally(css(".planner, .planner button"))
+  }
+}
+
+test "on a phone, the tray shows below the room without scrolling" {
+  tab = open_game(window: (390, 780))
+  tab.press("m")
+  wait(3s)
+  expect_in_sight(tab, 390, 780, [".room", ".tray"])
+}
+
+test "on a small phone, the result's buttons are in sight" {
+  set_time_limit(2m)
+  tab = open_game(window: (360, 640))
+  tab.press("e")
+  wait(91s)
+  (dialog, buttons) = (tab.bounding_box(css("dialog")), tab.bounding_boxes(css("footer button")))
+  expect buttons.size == 2 and buttons.all(box => box.y + box.height <= dialog.y + dialog.height)
+  expect not buttons.any(box => box.overlaps(tab.bounding_box(css("dialog summary"))))
+}
+
+test "beginning a night brings the whole room back into sight" {
+  tab = open_game(window: (390, 780), has_sound: true)
+  tab.click("Friday, 0 stars")
+  expect tab.bounding_box(css(".room")).y < 0.0
+  tab.press("e")
+  wait(1s)
+  expect tab.bounding_box(css(".room")).y > 0.0
+}
+
+test "the list of diners fits a phone" {
+  tab = open_tab("/")
+  tab.resize(360, 780)
+  tab.click("Saturday, 0 stars")
+  tab.press("p")
+  tab.click("Who’s in tonight")
+  expect tab.bounding_box(css("table")).width <= tab.bounding_box(css(".rules")).width
+  expect not tab.overflows_horizontally(css("td"))
+}
+
 test "on a small phone on its side, a touch fetches a cake, and the plan's buttons all show" {
   tab = open_game(window: (568, 320), has_sound: true, has_touch_screen: true)
-  window = window_of(568, 320)
-  expect holds(window, tab.bounding_box(css(".room")))
+  expect_in_sight(tab, 568, 320, [".room"])
   tap_at(tab, room.dish(Item.cake))
   wait(3s)
   expect tab.is_visible("Set down the cake")
   tab.tap("Plan")
-  buttons = tab.bounding_boxes(css(".planner button"))
-  expect buttons.size == 5 and buttons.all(box => holds(window, box))
-  expect buttons.all(box => min(box.width, box.height) >= 44.0)
-  expect holds(window, tab.bounding_box(css(".room")))
+  expect tab.bounding_boxes(css(".planner button")).size == 5
+  expect_in_sight(tab, 568, 320, [".room"])
 }
 
 test "in a narrow window, nothing is off either side from before the night to its result" {
@@ -113,17 +205,13 @@ fn can_reach_both_ends(tab: BrowserTab, screen: Screen, height: Int) -> Bool {
 
   parts = css("main > header, .room, .planner, .words p, aside")
   tab.scroll_by(css(".words"), 0.0, 5000.0)
-  reaches_bottom = tab.bounding_boxes(parts).all(box => box.y + box.height <= F64(height) + 0.5)
+  reaches_bottom =
+    tab.bounding_boxes(parts).all(box => box.y + box.height <= F64(height) + scrolling_slack)
   tab.scroll_by(css("main > header"), 0.0, -5000.0)
   reaches_top = tab.bounding_boxes(parts).all(box => box.y >= 0.0)
 
   // A finger on the room draws, so it mustn't fill the window and leave nothing to scroll by.
   reaches_bottom and reaches_top and tab.bounding_box(css(".room")).height <= F64(height - 44)
-}
-
-// Whether the window and each panel that scrolls have all of this box in view.
-fn is_in_view(tab: BrowserTab, box: BoundingBox, window: BoundingBox, panels: Str) -> Bool {
-  holds(window, box) and tab.bounding_boxes(css(panels)).all(panel => holds(panel, box))
 }
 
 fn shows_load_and_first_request(tab: BrowserTab, window: BoundingBox) -> Bool {

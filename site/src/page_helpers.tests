@@ -10,7 +10,7 @@ pub const every_tick = 50
 // Sound needs Chromium, so a test that opens many games is much quicker without it. In a still game
 // nothing is animated, so what's drawn can be measured. `records` is what an earlier visit saved.
 pub fn open_game(
-  window: (Int, Int) = (1280, 800),
+  window: (Int, Int)? = none,
   frame_rate: Int = 5,
   has_sound: Bool = false,
   has_touch_screen: Bool = false,
@@ -18,7 +18,7 @@ pub fn open_game(
   records: Str? = none,
 ) -> BrowserTab {
   tab = open_blank_tab()
-  tab.resize(window.0, window.1)
+  if window is some((width, height)) { tab.resize(width, height) }
   if not has_sound { tab.store(:local, "muted", "true") }
   if has_touch_screen { tab.add_touch_screen() }
   if is_still { tab.set_reduced_motion(true) }
