@@ -1,5 +1,7 @@
+import test_tabs { wait }
 import ./geometry { point }
 import ./helpers { pass, walk_to }
+import ./page_helpers { open_game, press_keys }
 
 test "the advice follows a request from the asking to the table" {
   var shift = Shift(:tuesday)
@@ -31,4 +33,14 @@ test "after closing there are no errands, wherever the waiter was left" {
   expect not advice(shift).contains("closing")
   shift.pass_tick()
   expect advice(shift) == "That’s closing time. There’s nothing more to do tonight."
+}
+
+test "a waiter who stays at the door is told to eat, and then who's anxious" with test_tabs {
+  tab = open_game()
+  press_keys(tab, "d z d")
+  wait(10s)
+  expect page_helpers.advice(tab) == "Nobody needs you. Slip behind the screen and eat."
+  wait(1s)
+  expect page_helpers.advice(tab)
+    == "Captain Roe (table 8) is getting anxious. A glimpse of you will do."
 }

@@ -4,7 +4,7 @@ import ./geometry { point }
 import ./helpers { carry_out, diner_of, pass, pick_key, route_by, route_through, walk_to }
 import ./nights { Night }
 import ./page_helpers {
-  every_tick, is_waiter_at, open_game, picture, point_to, position_of, press_keys, summary,
+  advice, every_tick, is_waiter_at, open_game, picture, point_to, position_of, press_keys, summary,
   time_ahead,
 }
 import ./room
@@ -245,4 +245,15 @@ test "what a plan shows is what the room looks like when Go has run its course" 
   tab.press("d")
   wait(time)
   expect picture(tab, ".waiter") == shown
+}
+
+test "a plan that runs past closing says so, in its line and on the sign" with test_tabs {
+  set_time_limit(4m)
+  tab = open_game()
+  tab.press("e")
+  wait(87s)
+  expect advice(tab) == "The plate is clean. Now look after those tips."
+  press_keys(tab, "d z*8")
+  expect summary(tab) == "Closing time, 3 seconds ahead: 0 new requests, 0 bites, tips unchanged."
+  expect tab.texts(css(".time-stamp text")) == ["At closing", "+3s"]
 }

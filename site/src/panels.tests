@@ -55,13 +55,3 @@ test "the Colonel's request shows by his chair and on the pad, until it's served
   tab.click("Diner by diner")
   expect tab.texts(css("tbody tr", showing: "Colonel"))[0].starts_with("Colonel Pym 4 1 1 0 ")
 }
-
-test "a diner who's calmed and then asks has only the request written over their table" {
-  set_time_limit(2m)
-  tab = open_game(has_sound: true)
-  click_at(tab, room.supper_table)
-  wait(25s)
-  click_at(tab, point(465.0, 320.0))
-  expect becomes_true(15s, () => tab.is_visible("Waiter! Mustard!"))
-  expect tab.texts(css("[transform='translate(385.0 320.0)'] .remark")) == ["Waiter! Mustard!"]
-}

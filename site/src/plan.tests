@@ -4,8 +4,8 @@ import ./geometry { point }
 import ./helpers { pick_key, place_for }
 import ./nights { Night }
 import ./page_helpers {
-  click_at, corners_of, every_tick, is_waiter_at, open_game, picture, point_to, position_of,
-  press_keys, summary,
+  advice, click_at, corners_of, every_tick, is_waiter_at, open_game, picture, point_to, position_of,
+  press_keys, summary, time_ahead,
 }
 import ./room
 
@@ -295,4 +295,45 @@ test "the keys run out of ink too, and the advice says how to set off" with test
   for key in ["e", "right"] { tab.press(key) }
   expect tab.attribute(css(".path"), "points") == path
   expect tab.texts(css(".advice")) == ["That’s as long as a path can be. Press Go to walk it."]
+}
+
+test "a full path takes no more for a press on the word Supper, which leaves nothing to undo"
+    with test_tabs {
+  tab = open_game()
+  press_keys(tab, "d e m e m")
+  full: Text = "19.56 seconds ahead: 4 new requests, 0 bites, tips unchanged."
+  expect summary(tab) == full
+  click_at(tab, room.supper_label)
+  expect summary(tab) == full
+  expect advice(tab) == "That’s as long as a path can be. Press Go to walk it."
+  tab.click("Undo")
+  expect summary(tab).starts_with("14.7 seconds ahead: 2 new requests,")
+}
+
+test "Undo takes back a drag that's still down, and the rest of it adds nothing" with test_tabs {
+  tab = open_game()
+  press_keys(tab, "d c")
+  expect time_ahead(tab) == 1440ms
+  point_to(tab, point(46.0, 490.0))
+  tab.pointer_down()
+  expect time_ahead(tab) == 2400ms
+  tab.press("backspace")
+  point_to(tab, room.dish(:mustard))
+  tab.pointer_up()
+  expect time_ahead(tab) == 1440ms
+}
+
+test "setting something down happens at once, changes what a plan shows, and outlasts Cancel"
+    with test_tabs {
+  tab = open_game(frame_rate: every_tick)
+  tab.press("c")
+  wait(2s)
+  press_keys(tab, "d 1 a z")
+  expect summary(tab) == "1.78 seconds ahead: 1 new request, 0 bites, tips up £0.29."
+  expect tab.count(css(".tray .dish")) == 1
+  tab.press("x")
+  expect tab.count(css(".tray .dish")) == 0
+  expect summary(tab) == "1.78 seconds ahead: 1 new request, 0 bites, tips unchanged."
+  tab.press("escape")
+  expect tab.count(css(".tray .dish")) == 0 and tab.is_visible("Plan")
 }

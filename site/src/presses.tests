@@ -352,3 +352,23 @@ test "on a phone, a press on a dish's name fetches it even for a waiter who's st
   wait(1s)
   expect tab.is_visible("Set down the wine")
 }
+
+type Press = key | plate | word
+
+test "pressing E, the plate or the word Supper again doesn't disturb a bite" with test_tabs {
+  set_time_limit(2m)
+  press = each(Press.all)
+  tab = open_game(frame_rate: every_tick)
+  tab.press("e")
+  wait(6s)
+  match press {
+    :key => tab.press("e")
+    :plate => click_at(tab, room.supper_table)
+    :word => click_at(tab, supper_letter(tab, 0.5))
+  }
+
+  wait(1s)
+  expect tab.is_visible("0 of 12 bites")
+  wait(20ms)
+  expect tab.is_visible("1 of 12 bites")
+}

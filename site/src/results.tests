@@ -54,3 +54,14 @@ test "the receipt, the ledger and the plate agree with a night of mixed fortunes
   tab.press("escape")
   expect tab.texts(role(:timer)) == ["1:30"] and tab.texts(css(".tips")) == ["£13.50"]
 }
+
+test "Saturday's result offers Saturday again, and no next night" {
+  set_time_limit(5m)
+  tab = open_game()
+  tab.click("Saturday, 0 stars")
+  tab.press("e")
+  wait(136s)
+  expect tab.texts(css(".total strong")) == ["£0.00"] and tab.is_visible("You ate 12 of 12 bites")
+  expect tab.is_visible("You dined better than they did")
+  expect tab.texts(css("footer button")) == ["Work Saturday again"]
+}
