@@ -23,6 +23,15 @@ test "tables don't block the view" {
   }
 }
 
+test "the screen hides the supper from every table" {
+  for number in 1..=table_count {
+    for angle in 0..360 by 5 {
+      eye = spot_at(table_center(number).moved(F64(angle), 52.0))
+      expect not is_clear(eye, spot_at(supper_seat), fixed_covers)
+    }
+  }
+}
+
 test "the screen hides every place where a bite can be taken, from every chair" {
   for center in table_centers {
     for chair in 0..360 by 15 {
