@@ -5,7 +5,7 @@ import ./svg { Dial, Sign, points, rotate, translate }
 import ./figures { SeatedGuest }
 import ./outline { outline }
 import ./shift { Shift }
-import ./targets { bubble_radius }
+import ./sizes { bubble_radius }
 
 pub view Views(shift: Shift) {
   live covers = shift.covers()

@@ -1,5 +1,4 @@
 // The night that's being played, and the clock that drives it.
-import ./drag { Drag }
 import ./events { Event }
 import ./forecast { forecast }
 import ./geometry { Point }
@@ -7,12 +6,12 @@ import ./items { Item }
 import ./nights { Night }
 import ./orientation { floor_direction }
 import ./plan { Plan }
+import ./presses { Drag, after_key, targets_in }
 import ./room
 import ./route { Route }
 import ./saved
 import ./shift { Shift }
 import ./sound
-import ./targets { targets_in }
 import ./waiter
 import ./ticks { tick }
 
@@ -191,9 +190,7 @@ pub fn head_for(place: Point) {
 
   if edit @plan is some(plan) { return plan.add_place(place) }
   if @phase == :over or @sketch is not none { return }
-  var route = Route(@shift.waiter.position())
-  if not route.is_gripped_at(place) { route.extend_to(place) }
-  set_off(route)
+  set_off(after_key(Route(@shift.waiter.position()), place))
 }
 
 // So does this, but only beside a table.

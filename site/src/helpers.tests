@@ -4,6 +4,7 @@ import ./geometry { Point }
 import ./guests { Guest }
 import ./items { Item }
 import ./plan { Plan }
+import ./presses { lead_to }
 import ./room
 import ./route { Route }
 import ./shift { Shift }
@@ -11,7 +12,7 @@ import ./ticks { tick }
 
 pub fn route_through(start: Point, pointers: [Point]) -> Route {
   var route = Route(start)
-  for pointer in pointers { route.extend_to(pointer) }
+  for pointer in pointers { lead_to(edit route, pointer) }
   route
 }
 

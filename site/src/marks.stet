@@ -5,6 +5,7 @@ import ./geometry { Point }
 import ./room
 import ./route { Route }
 import ./shift { Shift }
+import ./sizes { bubble_radius, ghost_radius, plate_radius }
 
 // The bites at one place share a mark. `after` is the time to the event, or to the last of the
 // bites.
@@ -32,7 +33,7 @@ pub fn marks_for(route: Route, omens: [Omen], shown: Shift) -> List<Mark> {
   for omen in omens { add_omen(edit marks, omen) }
 
   // The waiter will stand at each stop, so its mark is beside it from the first.
-  var taken = in_the_way(shown) + stops.map(((at, _)) => Disc { center: at, radius: 29.0 })
+  var taken = in_the_way(shown) + stops.map(((at, _)) => Disc { center: at, radius: ghost_radius })
   for edit mark in marks {
     mark.center = free_place(mark.at, mark.radius(), taken)
     taken.push(Disc { center: mark.center, radius: mark.radius() })
@@ -57,12 +58,12 @@ fn add_omen(edit marks: List<Mark>, omen: Omen) {
 fn in_the_way(shown: Shift) -> List<Disc> {
   // The word stays upright when the room is turned, so its disc has room for it either way.
   var discs: List<Disc> = [
-    Disc { center: room.supper_table, radius: 26.0 },
+    Disc { center: room.supper_table, radius: plate_radius },
     Disc { center: room.supper_label, radius: 30.0 },
   ]
 
   if not shown.waiter.is_walking() {
-    discs.push(Disc { center: shown.waiter.position(), radius: 29.0 })
+    discs.push(Disc { center: shown.waiter.position(), radius: ghost_radius })
   }
 
   for number in 1..=room.table_count {
@@ -72,7 +73,8 @@ fn in_the_way(shown: Shift) -> List<Disc> {
   for diner in shown.diners {
     discs.push(Disc { center: diner.seat.eye(), radius: 20.0 })
     if diner.request is not none {
-      discs.push(Disc { center: diner.seat.behind_chair(), radius: 23.0 })
+      // A mark may touch the outer edge of the bubble's ring.
+      discs.push(Disc { center: diner.seat.behind_chair(), radius: bubble_radius + 1.0 })
     }
   }
 

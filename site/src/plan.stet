@@ -1,9 +1,8 @@
 // A route that's put together a piece at a time. It knows nothing of the night but where it starts.
 import extra/undo
-import ./drag { Drag }
 import ./geometry { Point }
+import ./presses { Drag, Target, after_key }
 import ./route { Route }
-import ./targets { Target }
 
 // A drag adds many times, and so does an arrow or a wait that's held, but Undo takes each back as
 // one.
@@ -41,11 +40,9 @@ pub fn Plan.take_back_drag(edit self) {
   if @stroke == :drag { @undo() }
 }
 
-// A place's key does what a press on that place would.
 pub fn Plan.add_place(edit self, place: Point) {
   @begin_stroke()
-  @drag_to(place)
-  @begin_stroke()
+  @grow_to(after_key(@route, place), none)
 }
 
 pub fn Plan.add_stretch(edit self, angle: F64) {

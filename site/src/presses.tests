@@ -1,19 +1,12 @@
 // Where a press or a drag leads.
 import test_tabs { BoundingBox, BrowserTab, css, wait }
-import ./drag { Drag }
-import ./gaze { Seat }
-import ./geometry { Point, point }
 import ./helpers { head_for, pass, route_through, walk_to }
-import ./items { Item }
 import ./nights { Night }
 import ./page_helpers {
   click_at, every_tick, is_waiter_at, open_game, point_to, position_of, press_keys, summary, tap_at,
 }
 import ./plan { Plan }
-import ./room
 import ./shift { table_for }
-import ./route { Route }
-import ./targets { Target }
 
 test "pointing at the supper, a table or the sideboard leads there" {
   expect route_through(room.kitchen_door, [room.supper_table]).end() == room.supper_seat
@@ -93,6 +86,15 @@ test "from wherever the waiter stands behind the screen, the word and the plate 
       }
     }
   }
+}
+
+test "the nook bends a drag and gives way to a grip, but the plate overrides a grip" {
+  (beside, below) = (point(960.0, 368.0), point(958.0, 430.0))
+  (in_nook, on_plate) = (point(960.0, 360.0), point(960.0, 345.0))
+  expect dragged(below, [in_nook, below], [Target.plate]).points().has(room.supper_seat)
+  expect dragged(beside, [in_nook], [Target.plate]) == Route(beside)
+  expect dragged(beside, [on_plate], [Target.plate]).end() == room.supper_seat
+  expect dragged(beside, [on_plate, below], [Target.plate]).points() == [beside, below]
 }
 
 test "a drag that leaves the seat by way of the word isn't drawn back to it" {

@@ -1,8 +1,7 @@
-// Turns the places that a player points at into a route that can be walked.
+// The walks, waits and offers that the waiter has still to make, or that a plan holds.
 import ./geometry { Point }
-import ./items { Item }
 import ./room
-import ./ways { find_way, nearest_corner }
+import ./ways { find_way }
 
 // The ink runs out here, which is about three times the length of the room.
 const longest = 3000.0
@@ -66,19 +65,9 @@ pub fn Route.ends_at_table(self) -> Bool { room.table_beside(@end()) is not none
 
 pub fn Route.is_full(self) -> Bool { @length() >= longest }
 
-// A press this close to the end takes hold of it, and doesn't lead anywhere. One on the sideboard
-// is always meant for a dish.
-pub fn Route.is_gripped_at(self, pointer: Point) -> Bool {
-  pointer.distance_to(@end()) < 28.0 and pointer.x > room.sideboard_edge
-}
-
-// Goes on to whatever is being pointed at, by the shortest way round the furniture.
-pub fn Route.extend_to(edit self, pointer: Point) {
-  goal = destination(pointer, @end())
-
-  // Fetching a dish takes a new stop there, so that walk is made however short it is.
-  is_fetching = not @has_walk() and Item.all.any(item => goal == room.station(item))
-  if (goal.distance_to(@end()) < 6.0 and not is_fetching) or @is_full() { return }
+// Goes on to a place on the free floor, by the shortest way round the furniture.
+pub fn Route.extend_to(edit self, goal: Point) {
+  if @is_full() { return }
   @ahead.append(find_way(@end(), goal).map(to => Step.walk(to)))
 }
 
@@ -161,23 +150,4 @@ pub fn Route.stand(edit self, time: Size) {
     :offer(left) if left > time => @ahead[0] = :offer(left - time)
     :wait(_) | :offer(_) => _ = @ahead.remove(0)
   }
-}
-
-// Pointing at the supper or a dish means standing there, and at furniture, beside its near side.
-fn destination(pointer: Point, coming_from: Point) -> Point {
-  if room.is_at_supper(pointer) or pointer.distance_to(room.supper_table) < 45.0 {
-    return room.supper_seat
-  }
-
-  inside = room.within_walls(pointer)
-  if pointer.x < inside.x
-      and Item.all.first_where(item => room.is_at_station(inside, item)) is some(item) {
-    return room.station(item)
-  }
-
-  solid = room.solids.first_where(solid => solid.contains(inside)) else return inside
-  core = inside.nearest_on(solid.from, solid.to)
-  beside = core.moved(core.angle_to(coming_from), solid.clearance + 3.0)
-  if room.is_free(beside) { return beside }
-  nearest_corner(inside) else coming_from
 }

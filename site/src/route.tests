@@ -1,5 +1,6 @@
 import ./geometry { point }
 import ./helpers { route_through }
+import ./presses { lead_to }
 
 const door = room.kitchen_door
 
@@ -15,7 +16,7 @@ test "open floor is crossed in a straight line, at the given pace" {
 test "a scribble runs out of ink" {
   var route = Route(door)
   for i in 0..100 {
-    route.extend_to(point(112.0, if i % 2 == 0 { 86.0 } else { 586.0 }))
+    lead_to(edit route, point(112.0, if i % 2 == 0 { 86.0 } else { 586.0 }))
   }
 
   expect route.length() == 3000.0

@@ -1,5 +1,6 @@
 // The picture of the room, on which the player draws.
 import ./crowd
+import ./sizes { ghost_radius, plate_radius, supper_word_length }
 import ./svg { Dial, Sign, points, rotate, translate }
 import ./figures { WaiterFigure }
 import ./game
@@ -14,7 +15,6 @@ import ./route { Route }
 import ./scenery
 import ./shift { Shift }
 import ./supper { warmth }
-import ./targets { plate_radius, supper_word_length }
 import ./words { in_seconds }
 
 // This corner of the floor has nothing in it, whichever way the room is turned.
@@ -118,7 +118,7 @@ view Ghost(future: Shift) {
     class="ghost-waiter"
     transform="{translate(future.waiter.position())} {rotate(future.waiter.heading)}"
   >
-    <circle class="aura" r="29"/>
+    <circle class="aura" r={ghost_radius}/>
     <g opacity="0.7"><WaiterFigure load={future.load} stride={0.0}/></g>
   </g>
 }

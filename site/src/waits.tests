@@ -11,6 +11,7 @@ import ./page_helpers {
   every_tick, is_waiter_at, open_game, point_to, press_keys, summary, tap_at, time_ahead,
 }
 import ./plan { Plan }
+import ./presses { lead_to }
 import ./room
 import ./route { Route }
 import ./shift { Shift }
@@ -18,7 +19,7 @@ import ./shift { Shift }
 test "waits in a row are one step, and a route holds 30 seconds of them in all" {
   var route = Route(room.kitchen_door)
   for _ in 0..59 { expect route.add_wait() }
-  route.extend_to(point(112.0, 386.0))
+  lead_to(edit route, point(112.0, 386.0))
   expect route.add_wait() and not route.add_wait()
   expect route.ahead == [:wait(29_500), :walk(point(112.0, 386.0)), :wait(500)]
 }
@@ -26,7 +27,7 @@ test "waits in a row are one step, and a route holds 30 seconds of them in all" 
 test "waits use no ink, and can still be added when it has run out" {
   var route = Route(room.kitchen_door)
   for i in 0..10 {
-    route.extend_to(point(112.0, if i % 2 == 0 { 86.0 } else { 586.0 }))
+    lead_to(edit route, point(112.0, if i % 2 == 0 { 86.0 } else { 586.0 }))
     for _ in 0..6 { expect route.add_wait() }
   }
 
@@ -115,7 +116,7 @@ test "a wait is a stop like any other" (night: Night, stops: [(u8, Waits); 3]) {
 
     // By hand, asking for the dish that's beside the waiter would be a new stop.
     if route_through(route.end(), [place]).length() > 0.0 {
-      route.extend_to(place)
+      lead_to(edit route, place)
       walk_to(edit by_hand, place)
     }
 

@@ -1,5 +1,6 @@
 import ./geometry { point }
 import ./helpers { route_through }
+import ./presses { lead_to }
 import ./route { Route }
 
 test "the way to the supper is not much longer than a straight line" {
@@ -12,7 +13,7 @@ type Down = Int where -50 <= it <= 690
 
 test "no drawing leads through furniture or a wall" (pointers: List<(Across, Down)>) {
   var route = Route(room.kitchen_door)
-  for (x, y) in pointers[..min(pointers.size, 6)] { route.extend_to(point(F64(x), F64(y))) }
+  for (x, y) in pointers[..min(pointers.size, 6)] { lead_to(edit route, point(F64(x), F64(y))) }
   while not route.ahead.is_empty() {
     route.advance(4.0)
     expect room.is_free(route.position)
@@ -26,7 +27,7 @@ test "every part of the floor can be reached, and left again for the supper" {
       if not room.is_free(goal) or goal.distance_to(room.supper_seat) < 90.0 { continue }
       var route = route_through(room.kitchen_door, [goal])
       expect route.end().distance_to(goal) < 6.0
-      route.extend_to(room.supper_table)
+      lead_to(edit route, room.supper_table)
       expect route.end() == room.supper_seat
     }
   }
