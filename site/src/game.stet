@@ -89,7 +89,7 @@ pub fn begin_stroke(id: Int, place: Point) {
   if @phase == :over or @pointer is not none { return }
   @pointer = id
   if edit @plan is some(plan) {
-    plan.begin_stroke()
+    plan.end_stroke()
   } else {
     @sketch = Drag(Route(@shift.waiter.position()))
   }
@@ -111,6 +111,7 @@ pub fn finish_stroke(id: Int) {
 
   if @pointer != id { return }
   @pointer = none
+  if edit @plan is some(plan) { plan.end_drag() }
   if @sketch.take() is some(drag) { set_off(drag.route) }
 }
 
@@ -210,7 +211,7 @@ pub fn hold(direction: Point) {
   claim if old @plan is not none { identical(@shift, old @shift) and @phase == old @phase }
 
   if not @held.has(direction) { @held.push(direction) }
-  if edit @plan is some(plan) { return plan.begin_stroke() }
+  if edit @plan is some(plan) { return plan.end_stroke() }
   sound.wake()
   if @sketch is not none { return }
   if @phase == :ready { @phase = :playing }

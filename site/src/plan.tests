@@ -16,12 +16,12 @@ type Gesture = drag([(Across, Down); 3]) | key(u8) | arrow(u8) | wait | held_wai
 fn make(edit plan: Plan, gesture: Gesture) {
   match gesture {
     :drag(places) => {
-      plan.begin_stroke()
+      plan.end_stroke()
       for (x, y) in places { plan.drag_to(point(F64(x), F64(y))) }
     }
     :key(choice) => plan.add_place(place_for(pick_key(choice)))
     :arrow(turn) => {
-      plan.begin_stroke()
+      plan.end_stroke()
       for _ in 0..3 { plan.add_stretch(F64(turn) * 45.0) }
     }
     :wait => plan.add_wait()
@@ -57,7 +57,7 @@ test "a drag can take hold of the plan's end without moving it, and then draw fi
   var plan = Plan(room.kitchen_door)
   plan.add_place(point(112.0, 386.0))
   plan.add_wait()
-  plan.begin_stroke()
+  plan.end_stroke()
   plan.drag_to(point(122.0, 380.0))
   expect plan.route.ahead.size == 2
   for y in [356.0, 346.0] { plan.drag_to(point(112.0, y)) }
