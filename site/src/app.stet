@@ -1,16 +1,18 @@
 import icons { Icon }
 import widgets/tooltips
 import ./briefing { Briefing }
+import ./clock
 import ./coach
 import ./game
 import ./help { Help }
 import ./keys
+import ./news
 import ./panels
 import ./planner { PlanButtons }
 import ./results { Results }
 import ./sound
 import ./stage { Stage }
-import ./words { clock, pounds }
+import ./words { countdown, pounds }
 
 live is_planning = game.plan is not none
 
@@ -20,7 +22,7 @@ live advice: Text = if game.plan is some(plan) {
   "That’s as long as a path can be. Let go to walk it."
 } else if game.sketch is not none {
   "Time stands still while you draw. Red is where they’d see you, and ! is where one would ask."
-} else if game.has_refused_offer {
+} else if news.has_refused_offer {
   "You must be beside a table to ask “Anything else?”"
 } else if game.phase == :ready {
   "Draw a path through the room to begin, or just press where you want to go."
@@ -64,7 +66,7 @@ view Page() {
     if game.phase == :over {
       <Results shift={game.shift} on.choose={game.set_up(value)}/>
     }
-    if game.is_paused { <Help/> }
+    if clock.is_paused { <Help/> }
     <tooltips.Tooltips/>
   </main>
 }
@@ -84,7 +86,7 @@ view Header() {
     <h1>"Don’t Catch Their " <em>"Eye"</em></h1>
     <dl class="figures">
       <div>
-        <dt>{@night.title}</dt><dd role="timer">{clock(game.shift.time_left())}</dd>
+        <dt>{@night.title}</dt><dd role="timer">{countdown(game.shift.time_left())}</dd>
       </div>
       <div><dt>"Tips"</dt><dd class="tips">{pounds(game.shift.tips())}</dd></div>
     </dl>
@@ -109,7 +111,7 @@ view Header() {
         class="icon ghost"
         aria-label={@pause_label}
         data-tip={tip(@pause_label)}
-        on.click={game.pause()}
+        on.click={clock.pause()}
       >
         <Icon name={if game.phase == :playing { icons.pause } else { icons.circle_question_mark }}/>
       </button>

@@ -79,24 +79,24 @@ test "the browser's own Ctrl+P doesn't end a pause" {
 
 test "a key pauses or carries on just once, however long it's held" {
   set_time_limit(3m)
-  (key, is_paused, repeats) = (each("p", "escape", "enter"), each(false, true), each(0..3))
+  (key, starts_paused, repeats) = (each("p", "escape", "enter"), each(false, true), each(0..3))
   tab = open_game()
   tab.press("e")
 
   // Enter needs the focus on the button. That shows its tooltip, which an Escape would only close.
   if key == "enter" { tab.focus("Pause") }
-  if is_paused { tab.press("p") }
+  if starts_paused { tab.press("p") }
   tab.key_down(key)
   for _ in 0..repeats { tab.key_repeat(key) }
   tab.key_up(key)
-  expect tab.is_visible("Carry on") != is_paused
+  expect tab.is_visible("Carry on") != starts_paused
 }
 
 test "P with a modifier neither pauses nor carries on" {
-  (key, is_paused) = (each("ctrl+p", "alt+p", "meta+p"), each(false, true))
+  (key, starts_paused) = (each("ctrl+p", "alt+p", "meta+p"), each(false, true))
   tab = open_game()
   tab.press("e")
-  if is_paused { tab.press("p") }
+  if starts_paused { tab.press("p") }
   tab.press(key)
-  expect tab.is_visible("Carry on") == is_paused
+  expect tab.is_visible("Carry on") == starts_paused
 }

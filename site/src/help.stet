@@ -2,6 +2,7 @@
 import fields
 import extra/data_table
 import widgets/dialog
+import ./clock
 import ./game
 import ./keys { KeyList }
 import ./nights { Night }
@@ -13,7 +14,7 @@ pub view Help() {
   <dialog.Dialog
     class="help"
     aria-label={@title}
-    on.close={game.resume()}
+    on.close={clock.resume()}
     on.keydown={keys.press_while_paused(event)}
   >
     <header>
@@ -21,7 +22,7 @@ pub view Help() {
       if @is_playing {
         <button on.click={game.set_up(game.shift.night)}>"Start over"</button>
       }
-      <button class="primary" autofocus on.click={game.resume()}>
+      <button class="primary" autofocus on.click={clock.resume()}>
         if @is_playing { "Carry on" } else { "Got it" }
       </button>
     </header>

@@ -1,5 +1,7 @@
 // Playing from the keyboard.
 import widgets/shortcuts { Command }
+import ./arrows
+import ./clock
 import ./game
 import ./geometry { Point, point }
 import ./items { Item }
@@ -76,14 +78,14 @@ pub fn press(event: KeyEvent) {
 fn escape() {
   if game.plan is not none { return game.cancel_plan() }
   if game.sketch is not none { return game.drop_sketch() }
-  game.pause()
+  clock.pause()
 }
 
 pub fn press_while_paused(event: KeyEvent) {
   if event.repeat {
     ignore_repeat(event)
   } else if @listener.press(event, [pause_command]) is not none {
-    game.resume()
+    clock.resume()
   }
 }
 
@@ -94,7 +96,7 @@ fn ignore_repeat(event: KeyEvent) {
 }
 
 pub fn release(event: KeyEvent) {
-  if direction_of(event.key) is some(direction) { game.let_go(direction) }
+  if direction_of(event.key) is some(direction) { arrows.let_go(direction) }
 }
 
 fn carry_out(shortcut: Shortcut) {
@@ -108,7 +110,7 @@ fn carry_out(shortcut: Shortcut) {
     :offer => game.offer()
     :undo => game.undo()
     :set_down_spares => game.set_down_spares()
-    :pause => game.pause()
+    :pause => clock.pause()
   }
 }
 

@@ -1,4 +1,5 @@
 // The buttons for an offer and for a plan.
+import ./clock
 import ./game
 
 const hold_delay = 400ms
@@ -54,9 +55,9 @@ view WaitButton() {
   // A button that's let go in another window, or behind the help, is never reported.
   task let_go_when_away {
     run while @is_down
-    restart on game.is_paused
+    restart on clock.is_paused
 
-    if not game.is_paused { await Window.wait_for(["blur"]) }
+    if not clock.is_paused { await Window.wait_for(["blur"]) }
     @is_down = false
   }
 

@@ -1,14 +1,14 @@
 // Words that float up for a moment when something happens.
+import ./news
 import ./svg { Sign }
 import ./events { Event }
-import ./game
 import ./gaze { Seat }
 import ./geometry { Point }
 import ./items { Item }
 import ./room
 
 pub view Remarks() {
-  for news in game.recent_news { <Remark event={news.event}/> }
+  for latest in news.recent { <Remark event={latest.event}/> }
 }
 
 view Remark(event: Event) {

@@ -1,4 +1,5 @@
 // The picture of the room, on which the player draws.
+import ./clock
 import ./crowd
 import ./sizes { ghost_radius, plate_radius, supper_word_length }
 import ./svg { Dial, Sign, points, rotate, translate }
@@ -50,7 +51,7 @@ pub view Stage() {
 }
 
 view Layers() {
-  live route = game.drawn else game.shown_route
+  live route = game.drawn else clock.shown_route
 
   <scenery.Floor is_blueprint={game.future is not none}/>
   <crowd.Views shift={game.shown}/>
@@ -108,7 +109,7 @@ view Waiter() {
   live waiter = game.shift.waiter
   live stride = if @waiter.is_walking() { (F64(game.shift.now) / 55.0).sin() } else { 0.0 }
 
-  <g class="waiter" transform="{translate(game.shown_route.position)} {rotate(@waiter.heading)}">
+  <g class="waiter" transform="{translate(clock.shown_route.position)} {rotate(@waiter.heading)}">
     <WaiterFigure load={game.shift.load} stride={@stride}/>
   </g>
 }

@@ -3,7 +3,7 @@
 pub fn pounds(pence: Int) -> Text { "£{pence / 100}.{(pence % 100).zero_pad(2)}" }
 
 // This rounds up, so that it only says 0:00 once the time has gone.
-pub fn clock(milliseconds: Int) -> Text {
+pub fn countdown(milliseconds: Int) -> Text {
   seconds = milliseconds.ceil_div(1000)
   "{seconds / 60}:{(seconds % 60).zero_pad(2)}"
 }
@@ -23,6 +23,6 @@ pub table heat(warmth: Int) -> Str {
 }
 
 expect pounds(0) == "£0.00" and pounds(1305) == "£13.05"
-expect clock(90_000) == "1:30" and clock(59_020) == "1:00" and clock(20) == "0:01"
+expect countdown(90_000) == "1:30" and countdown(59_020) == "1:00" and countdown(20) == "0:01"
 expect seconds(0) == "0 seconds" and seconds(1000) == "1 second"
 expect seconds(2400) == "2.4 seconds" and seconds(7020) == "7.02 seconds"
