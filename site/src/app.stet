@@ -3,24 +3,24 @@ import widgets/tooltips
 import ./briefing { Briefing }
 import ./clock
 import ./coach
+import ./controls
 import ./game
 import ./help { Help }
 import ./keys
 import ./news
 import ./panels
 import ./planner { PlanButtons }
+import ./preview
 import ./results { Results }
 import ./sound
 import ./stage { Stage }
 import ./words { countdown, pounds }
 
-live is_planning = game.plan is not none
-
-live advice: Text = if game.plan is some(plan) {
+live advice: Text = if controls.draft is :plan(_, plan) {
   coach.planning_advice(plan)
-} else if game.sketch is some(drag) and drag.route.is_full() {
+} else if controls.draft is :sketch(_, drag) and drag.route.is_full() {
   "That’s as long as a path can be. Let go to walk it."
-} else if game.sketch is not none {
+} else if controls.is_sketching {
   "Time stands still while you draw. Red is where they’d see you, and ! is where one would ask."
 } else if news.has_refused_offer {
   "You must be beside a table to ask “Anything else?”"
@@ -32,8 +32,8 @@ live advice: Text = if game.plan is some(plan) {
 
 // On a phone the nights are chosen below the room, which may have been scrolled out of sight.
 task show_room {
-  run while game.phase == :playing or @is_planning
-  restart on @is_planning
+  run while game.phase == :playing or controls.is_planning
+  restart on controls.is_planning
 
   Window.scroll_to("top")
 }
@@ -41,7 +41,7 @@ task show_room {
 view Page() {
   <main
     id="top"
-    class.planning={@is_planning}
+    class.planning={controls.is_planning}
     on.keydown={keys.press(event)}
     on.keyup={keys.release(event)}
   >
@@ -50,7 +50,9 @@ view Page() {
     <PlanButtons/>
     <div class="words">
       <p class="summary" role="status">
-        if @is_planning and game.outlook is some(forecast) { {forecast.summary(game.shift)} }
+        if controls.is_planning and preview.outlook is some(forecast) {
+          {forecast.summary(game.shift)}
+        }
       </p>
       <p class="advice" role="status">{@advice}</p>
     </div>
@@ -79,10 +81,10 @@ view Header() {
 
   // A tooltip would take the Escape that's meant to cancel a plan.
   fn tip(label: Str) -> Text? {
-    if @is_planning { none } else { label }
+    if controls.is_planning { none } else { label }
   }
 
-  <header class.ready={game.phase == :ready and not @is_planning}>
+  <header class.ready={game.phase == :ready and not controls.is_planning}>
     <h1>"Don’t Catch Their " <em>"Eye"</em></h1>
     <dl class="figures">
       <div>

@@ -1,5 +1,6 @@
 // The clock that drives the night, and pausing it.
 import ./arrows
+import ./controls
 import ./game
 import ./ticks { tick }
 import ./waiter
@@ -26,7 +27,7 @@ pub fn reset() {
 
 pub fn pause() {
   @is_paused = true
-  game.let_go_of_everything()
+  controls.apply(:let_go_of_everything)
 }
 
 pub fn resume() { @is_paused = false }
@@ -35,12 +36,12 @@ pub fn resume() { @is_paused = false }
 task pause_when_away {
   loop {
     await Window.wait_for(["blur"])
-    if game.phase == :playing { pause() } else { game.let_go_of_everything() }
+    if game.phase == :playing { pause() } else { controls.apply(:let_go_of_everything) }
   }
 }
 
 task run_clock {
-  run while game.phase == :playing and game.drawn is none and not @is_paused
+  run while game.phase == :playing and controls.draft is :blank and not @is_paused
 
   var last_frame = await Window.next_frame()
   loop {

@@ -2,6 +2,7 @@
 import widgets/shortcuts { Command }
 import ./arrows
 import ./clock
+import ./controls
 import ./game
 import ./geometry { Point, point }
 import ./items { Item }
@@ -61,10 +62,10 @@ table direction_of(key: Str) -> Point? {
 pub fn press(event: KeyEvent) {
   if direction_of(event.key) is some(direction) and not (event.alt or event.ctrl or event.meta) {
     event.prevent_default()
-    if not event.repeat { game.hold(direction) }
-    game.extend_plan_by_arrows()
+    if not event.repeat { controls.apply(:hold_arrow(direction)) }
+    controls.apply(:draw_by_arrows)
   } else if event.repeat and @listener.press(event, commands) == :wait {
-    game.prolong_wait()
+    controls.apply(:prolong_wait)
   } else if event.repeat {
     ignore_repeat(event)
   } else if event.key == "Escape" {
@@ -76,9 +77,7 @@ pub fn press(event: KeyEvent) {
 }
 
 fn escape() {
-  if game.plan is not none { return game.cancel_plan() }
-  if game.sketch is not none { return game.drop_sketch() }
-  clock.pause()
+  if controls.draft is :blank { clock.pause() } else { controls.apply(:cancel) }
 }
 
 pub fn press_while_paused(event: KeyEvent) {
@@ -101,14 +100,13 @@ pub fn release(event: KeyEvent) {
 
 fn carry_out(shortcut: Shortcut) {
   match shortcut {
-    :fetch(item) => game.head_for(room.dish(item))
-    :visit(number) => game.head_for(room.table_center(number))
-    :eat => game.head_for(room.supper_seat)
-    :plan if game.plan is none => game.open_plan()
-    :plan => game.go()
-    :wait => game.add_wait()
-    :offer => game.offer()
-    :undo => game.undo()
+    :fetch(item) => controls.apply(:head_for(room.dish(item)))
+    :visit(number) => controls.apply(:head_for(room.table_center(number)))
+    :eat => controls.apply(:head_for(room.supper_seat))
+    :plan => controls.apply(if controls.is_planning { :go } else { :open_plan })
+    :wait => controls.apply(:add_wait)
+    :offer => controls.apply(:offer)
+    :undo => controls.apply(:undo)
     :set_down_spares => game.set_down_spares()
     :pause => clock.pause()
   }

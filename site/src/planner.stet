@@ -1,6 +1,6 @@
 // The buttons for an offer and for a plan.
 import ./clock
-import ./game
+import ./controls
 
 const hold_delay = 400ms
 const hold_interval = 100ms
@@ -8,27 +8,32 @@ const hold_interval = 100ms
 // The focus stays in the group when the button that had it goes.
 pub view PlanButtons() {
   <div class="planner" role="group" aria-label="Planning" tabindex="-1">
-    <button class="offer" aria-label="Anything else?" aria-keyshortcuts="A" on.click={game.offer()}>
+    <button
+      class="offer"
+      aria-label="Anything else?"
+      aria-keyshortcuts="A"
+      on.click={controls.apply(:offer)}
+    >
       <span>"Anything" <br/> "else? " <small>"A"</small></span>
     </button>
-    if game.plan is some(plan) {
+    if controls.draft is :plan(_, plan) {
       <WaitButton/>
       <button
         aria-label="Undo"
         aria-keyshortcuts="Backspace"
         aria-disabled={plan.route.ahead.is_empty()}
-        on.click={game.undo()}
+        on.click={controls.apply(:undo)}
       >
         "Undo" <small>"Backspace"</small>
       </button>
-      <button class="primary" aria-label="Go" aria-keyshortcuts="D" on.click={game.go()}>
+      <button class="primary" aria-label="Go" aria-keyshortcuts="D" on.click={controls.apply(:go)}>
         "Go" <small>"D"</small>
       </button>
-      <button aria-label="Cancel" aria-keyshortcuts="Escape" on.click={game.cancel_plan()}>
+      <button aria-label="Cancel" aria-keyshortcuts="Escape" on.click={controls.apply(:cancel)}>
         "Cancel" <small>"Esc"</small>
       </button>
     } else {
-      <button aria-label="Plan" aria-keyshortcuts="D" on.click={game.open_plan()}>
+      <button aria-label="Plan" aria-keyshortcuts="D" on.click={controls.apply(:open_plan)}>
         "Plan" <small>"D"</small>
       </button>
     }
@@ -45,10 +50,10 @@ view WaitButton() {
 
     await sleep(hold_delay)
     @was_held = true
-    game.add_wait()
+    controls.apply(:add_wait)
     loop {
       await sleep(hold_interval)
-      game.prolong_wait()
+      controls.apply(:prolong_wait)
     }
   }
 
@@ -73,7 +78,7 @@ view WaitButton() {
     on.pointercancel={@is_down = false}
     on.contextmenu={event.prevent_default()}
     // The click that ends a hold adds nothing more. One from the keyboard has no count.
-    on.click={if not @was_held or event.click_count == 0 { game.add_wait() }}
+    on.click={if not @was_held or event.click_count == 0 { controls.apply(:add_wait) }}
   >
     "Wait" <small>"Z"</small>
   </button>

@@ -1,6 +1,8 @@
 // The picture of the room, on which the player draws.
 import ./clock
+import ./controls
 import ./crowd
+import ./preview
 import ./sizes { ghost_radius, plate_radius, supper_word_length }
 import ./svg { Dial, Sign, points, rotate, translate }
 import ./figures { WaiterFigure }
@@ -33,39 +35,39 @@ const suggestion = {
 pub view Stage() {
   <svg
     class="room"
-    class.drawing={game.sketch is not none}
-    class.ahead={game.future is not none}
+    class.drawing={controls.is_sketching}
+    class.ahead={preview.future is not none}
     viewBox="0 0 {orientation.picture_size.x} {orientation.picture_size.y}"
     role="img"
     aria-label={
-      if game.future is none { "The dining room" } else { "The dining room, when the plan ends" }
+      if preview.future is none { "The dining room" } else { "The dining room, when the plan ends" }
     }
-    on.pointerdown={if event.button == 0 { game.begin_stroke(event.id, floor_point(event)) }}
-    on.pointermove={game.extend_stroke(event.id, floor_point(event))}
-    on.pointerup={game.finish_stroke(event.id)}
+    on.pointerdown={if event.button == 0 { controls.apply(:press(event.id, floor_point(event))) }}
+    on.pointermove={controls.apply(:drag(event.id, floor_point(event)))}
+    on.pointerup={controls.apply(:lift(event.id))}
     on.contextmenu={event.prevent_default()}
-    on.pointercancel={game.cancel_stroke(event.id)}
+    on.pointercancel={controls.apply(:lose(event.id))}
   >
     <g transform={orientation.floor_transform}><Layers/></g>
   </svg>
 }
 
 view Layers() {
-  live route = game.drawn else clock.shown_route
+  live route = preview.route else clock.shown_route
 
-  <scenery.Floor is_blueprint={game.future is not none}/>
-  <crowd.Views shift={game.shown}/>
+  <scenery.Floor is_blueprint={preview.future is not none}/>
+  <crowd.Views shift={preview.shown}/>
   <scenery.Furniture/>
-  <crowd.Diners shift={game.shown}/>
-  if game.outlook is some(forecast) { <Exposure forecast={forecast}/> }
+  <crowd.Diners shift={preview.shown}/>
+  if preview.outlook is some(forecast) { <Exposure forecast={forecast}/> }
   <Path route={@route}/>
   <Waiter/>
-  if game.future is some(future) { <Ghost future={future}/> }
-  <SupperTable shift={game.shown}/>
-  <crowd.Thoughts shift={game.shown}/>
-  if game.future is some(future) { <TimeStamp future={future}/> } else { <Remarks/> }
-  if game.phase == :ready and game.drawn is none { <Invitation/> }
-  <Marks marks={marks_for(@route, game.outlook?.omens else [], game.shown)}/>
+  if preview.future is some(future) { <Ghost future={future}/> }
+  <SupperTable shift={preview.shown}/>
+  <crowd.Thoughts shift={preview.shown}/>
+  if preview.future is some(future) { <TimeStamp future={future}/> } else { <Remarks/> }
+  if game.phase == :ready and preview.route is none { <Invitation/> }
+  <Marks marks={marks_for(@route, preview.outlook?.omens else [], preview.shown)}/>
 
   // The marks keep clear of this, and it's drawn over any line that leads to one.
   <Sign at={room.supper_label}>
