@@ -1,3 +1,4 @@
+/* How these change in a small window is in app.css, with the rest of the layouts. */
 section { display: flex; flex-direction: column; gap: 0.7rem; padding: 0.9rem; border-radius: 10px; line-height: 1.3 }
 
 .story { flex: 1 0 auto; background: var(--panel) }
@@ -24,17 +25,3 @@ p { margin: 0 }
 .week button[aria-pressed="true"] { background: var(--brass); color: var(--night); font-weight: 700 }
 .week button[aria-pressed="true"] small { color: inherit }
 .best { color: var(--brass); font-size: 0.9rem }
-
-/* The five nights need this room when a narrow side has a scroll bar. */
-@media (orientation: landscape) and (max-width: 40rem) {
-  section { padding-inline: 0.3rem }
-}
-
-@media (orientation: portrait), (max-width: 34rem) {
-  .story, .tonight { flex: 1 1 18rem }
-}
-
-@media (orientation: portrait), (max-height: 46rem) {
-  .story { justify-content: space-evenly }
-  .story svg { display: none }
-}

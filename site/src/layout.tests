@@ -151,7 +151,7 @@ test "in a narrow window, nothing is off either side from before the night to it
 }
 
 // The sides grow by a share each time, so small windows are tried most closely. A layout is
-// tightest just before another takes over, so the styles' own limits are tried too.
+// tightest just before another takes over, so the limits that app.css lists are tried too.
 fn window_sizes() -> List<(Int, Int)> {
   var widths: List<Int> = [353, 544, 545, 641, 897], heights: List<Int> = [481, 545]
   for step in 0..13 { widths.push((320.0 * 1.16.pow(F64(step))).to_int_clamped()) }

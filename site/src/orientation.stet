@@ -2,6 +2,7 @@
 import ./geometry { Point, point }
 import ./room
 
+// The upright layout in app.css has the same condition.
 const tall = "(orientation: portrait)"
 
 pub var is_turned = Window.matches_media(tall)

@@ -1,3 +1,4 @@
+/* How these change in a small window is in app.css, with the rest of the layouts. */
 section { background: var(--panel); border-radius: 10px; padding: 0.7rem 0.9rem }
 
 .supper { color: var(--mint) }
@@ -26,19 +27,3 @@ button.slot:hover { background: #ffc9b8 }
 .pad li span { flex: 1; display: grid }
 .pad small { color: #6b5844 }
 .pad .late time { color: #b3261e; font-weight: 700 }
-
-@media (orientation: portrait), (max-width: 40rem), (max-height: 34rem) {
-  section { padding: 0.4rem 0.5rem }
-  .supper { display: flex; align-items: center; gap: 0.3rem }
-  .supper h2 { display: none }
-  .supper svg { flex: none; width: 3.2rem }
-  .supper p { flex-direction: column; font-size: 0.85rem; line-height: 1.1 }
-  .supper small { font-size: 0.8rem }
-  .load div { grid-template-columns: repeat(var(--slots), 2.1rem); gap: 0.1rem }
-  .load h2 { font-size: 0.65rem }
-}
-
-@media (orientation: portrait), (max-width: 34rem) {
-  .supper { flex: 1 1 0 }
-  .pad { flex-basis: 100%; min-height: 0 }
-}
