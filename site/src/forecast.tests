@@ -1,7 +1,7 @@
 // Looking ahead: what a forecast finds, and how the page shows it.
 import test_tabs { BrowserTab, css, wait }
 import ./geometry { point }
-import ./helpers { carry_out, diner_of, pass, pick_key, route_by, route_through, walk_to }
+import ./helpers { Delay, carry_out, diner_of, pass, pick_key, route_by, route_through, walk_to }
 import ./nights { Night }
 import ./page_helpers {
   advice, every_tick, is_waiter_at, open_game, picture, point_to, position_of, press_keys, summary,
@@ -139,8 +139,6 @@ test "a forecast stops at closing time" {
   expect found.ending.now == 90_000 and found.ending.waiter.position() == room.supper_seat
   expect found.summary(shift).starts_with("Closing time, 1 second ahead: ")
 }
-
-type Delay = Int where 0 <= it <= 40_000
 
 fn keys_from(choices: [u8]) -> Text {
   choices.map(choice => "{pick_key(choice, others: "zzzzzzzzaaaa")}").join("")

@@ -10,6 +10,11 @@ import ./route { Route }
 import ./shift { Shift }
 import ./ticks { tick }
 
+// Generated places reach a little beyond the room, and a generated delay is in milliseconds.
+pub type Across = Int where -50 <= it <= 1050
+pub type Down = Int where -50 <= it <= 690
+pub type Delay = Int where 0 <= it <= 40_000
+
 pub fn route_through(start: Point, pointers: [Point]) -> Route {
   var route = Route(start)
   for pointer in pointers { lead_to(edit route, pointer) }

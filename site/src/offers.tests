@@ -2,7 +2,7 @@
 import test_tabs { css, role, wait }
 import ./events { Event }
 import ./forecast { forecast }
-import ./helpers { carry_out, diner_of, pass, pick_key, place_for, route_by, walk_to }
+import ./helpers { Delay, carry_out, diner_of, pass, pick_key, place_for, route_by, walk_to }
 import ./nights { Night }
 import ./page_helpers {
   advice, every_tick, is_waiter_at, open_game, point_to, press_keys, remarks, summary, tap_at,
@@ -89,8 +89,6 @@ test "a raised menu keeps an offer from the reader's neighbor" {
 
   expect answers.has(true) and answers.has(false)
 }
-
-type Delay = Int where 0 <= it <= 40_000
 
 test "an offer differs from a wait only in what its own table asks for at the end" (
   night: Night,

@@ -1,7 +1,7 @@
 // Making, undoing, walking and canceling a plan. Its waits and offers have files of their own.
 import test_tabs { BrowserTab, css, role, wait }
 import ./geometry { point }
-import ./helpers { pick_key, place_for }
+import ./helpers { Across, Down, pick_key, place_for }
 import ./nights { Night }
 import ./page_helpers {
   advice, click_at, corners_of, every_tick, is_waiter_at, open_game, picture, point_to, position_of,
@@ -9,8 +9,6 @@ import ./page_helpers {
 }
 import ./room
 
-type Across = Int where -50 <= it <= 1050
-type Down = Int where -50 <= it <= 690
 type Gesture = drag([(Across, Down); 3]) | key(u8) | arrow(u8) | wait | held_wait | offer | undo
 
 fn make(edit plan: Plan, gesture: Gesture) {
@@ -294,7 +292,7 @@ test "the keys run out of ink too, and the advice says how to set off" with test
   path = tab.attribute(css(".path"), "points")
   for key in ["e", "right"] { tab.press(key) }
   expect tab.attribute(css(".path"), "points") == path
-  expect tab.texts(css(".advice")) == ["That’s as long as a path can be. Press Go to walk it."]
+  expect advice(tab) == "That’s as long as a path can be. Press Go to walk it."
 }
 
 test "a full path takes no more for a press on the word Supper, which leaves nothing to undo"

@@ -8,7 +8,7 @@ import ./helpers {
 import ./items { Item }
 import ./nights { Night }
 import ./page_helpers {
-  every_tick, is_waiter_at, open_game, point_to, press_keys, summary, tap_at, time_ahead,
+  advice, every_tick, is_waiter_at, open_game, point_to, press_keys, summary, tap_at, time_ahead,
 }
 import ./plan { Plan }
 import ./presses { lead_to }
@@ -178,7 +178,7 @@ test "the sixty-first wait adds nothing, and says why" with test_tabs {
   tab = open_game()
   press_keys(tab, "d e z*61")
   expect summary(tab) == "34.96 seconds ahead: 1 new request, 12 bites, tips down £2.43."
-  expect tab.texts(css(".advice")) == ["A plan holds at most 30 seconds of waits."]
+  expect advice(tab) == "A plan holds at most 30 seconds of waits."
   tab.press("backspace")
   expect summary(tab).starts_with("34.46 seconds") and not tab.has_text(css(".advice"), "at most")
 }
@@ -194,8 +194,7 @@ test "a held Z fills the plan with waits, which leave no time for an offer and g
   expect tab.texts(css(".waits text")) == ["30s"]
   tab.press("a")
   expect summary(tab).starts_with("32.02 seconds") and tab.count(css(".offers")) == 0
-  expect tab.texts(css(".advice"))
-    == ["A plan holds at most 30 seconds of waits, and offers count too."]
+  expect advice(tab) == "A plan holds at most 30 seconds of waits, and offers count too."
   tab.press("backspace")
   expect summary(tab).starts_with("2.02 seconds") and tab.count(css(".waits")) == 0
 }

@@ -1,5 +1,5 @@
 import ./geometry { point }
-import ./helpers { route_through }
+import ./helpers { Across, Down, route_through }
 import ./presses { lead_to }
 import ./route { Route }
 
@@ -7,9 +7,6 @@ test "the way to the supper is not much longer than a straight line" {
   straight = room.kitchen_door.distance_to(room.supper_seat)
   expect straight < route_through(room.kitchen_door, [room.supper_table]).length() < straight * 1.2
 }
-
-type Across = Int where -50 <= it <= 1050
-type Down = Int where -50 <= it <= 690
 
 test "no drawing leads through furniture or a wall" (pointers: List<(Across, Down)>) {
   var route = Route(room.kitchen_door)
