@@ -52,22 +52,23 @@ pub fn apply(control: Control) {
     identical(game.shift, old game.shift) and game.phase == old game.phase
   }
 
+  // Those that may send the waiter return by themselves, which keeps the proof quick.
   match control {
     :press(pointer, place) => press(pointer, place)
     :drag(pointer, place) => if @draft.pointer() == pointer { drag_to(place) }
-    :lift(pointer) => if @draft.pointer() == pointer { lift() }
+    :lift(pointer) => if @draft.pointer() == pointer { return lift() }
     :lose(pointer) => if @draft.pointer() == pointer { @draft.take_back_drag() }
-    :hold_arrow(direction) => hold_arrow(direction)
+    :hold_arrow(direction) => return hold_arrow(direction)
     :draw_by_arrows => draw_by_arrows()
     :let_go_of_everything => let_go_of_everything()
-    :head_for(place) => head_for(place)
-    :offer => offer()
+    :head_for(place) => return head_for(place)
+    :offer => return offer()
     :open_plan => open_plan()
     :add_wait => if edit @draft is :plan(_, plan) { plan.add_wait() }
     :prolong_wait => if edit @draft is :plan(_, plan) { plan.prolong_wait() }
     :undo => @draft.undo()
     :cancel => cancel()
-    :go => if @draft is :plan(_, _) { walk_draft() }
+    :go => if @draft is :plan(_, _) { return walk_draft() }
   }
 }
 
